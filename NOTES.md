@@ -1,0 +1,21 @@
+# Notes
+
+## Open questions
+- **What happens to a player who accepts when their own party mate declines?** The party can't be
+  split, yet the player should keep their waiting time. For now the whole party leaves the queue, and
+  the player gets their time back by joining again, in any party, within `rejoin_window_ms`. So a
+  party can dodge a match at no cost in waiting time. The lobby is told who declined, and any penalty
+  is up to it.
+- **What does the skill gap measure?** For now it's the distance between the strongest and the
+  weakest party in a match, which also bounds the distance between the teams' averages.
+- **May a player be given a role that they don't prefer?** For now only if the lobby sets
+  `off_role_after_ms`, and their own party has waited that long.
+
+## Rules that must always hold
+1. My party plays together, on one team, or not at all.
+2. I'm never in two pending matches.
+3. A match that launches has exactly the required roles on each team, and all of us are on one build.
+4. If I accepted and someone else declined, I keep my original waiting time.
+5. No match launches with me in it unless I accepted.
+6. The skill gap in my match is no wider than its longest wait allows, and waiting never narrows it.
+7. If a match can be made, it is, and whoever has waited longest gets it first.
