@@ -1,0 +1,16 @@
+import ./samples { healer, party_of, tank }
+
+test "a party's rating is its players' mean, rounded down" {
+  var duo = party_of(1, 1000, [tank, healer])
+  duo.players[1].rating = 1501
+  expect duo.rating() == 1250
+  duo.players[1].rating = -1001
+  expect duo.rating() == -1
+}
+
+test "a player with no preference wants every role" {
+  duo = party_of(1, 1000, [0, healer])
+  role = each(0, 1, 63)
+  expect has_role(duo.players[0].wanted_roles(), role)
+  expect has_role(duo.players[1].wanted_roles(), role) == (role == 1)
+}

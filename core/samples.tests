@@ -1,0 +1,32 @@
+// Rules and parties that the tests share.
+
+import ./party { Build, Party, PartyId, Player, PlayerId, RoleSet }
+import ./rules { Rules }
+
+pub const tank: RoleSet = 1
+pub const healer: RoleSet = 2
+pub const damage: RoleSet = 4
+
+// The gap starts at 100, and grows by 50 every 10 seconds, up to 500.
+pub fn rules_for(team_count: u8, seats_per_role: [u8]) -> Rules {
+  Rules {
+    team_count,
+    seats_per_role,
+    initial_gap: 100,
+    gap_step: 50,
+    gap_interval_ms: 10_000,
+    max_gap: 500,
+    off_role_after_ms: none,
+    ready_timeout_ms: 15_000,
+    rejoin_window_ms: 60_000,
+  }
+}
+
+// Party 7's players are 700, 701 and so on.
+pub fn party_of(id: Int, rating: Int, roles: [RoleSet]) -> Party {
+  players = List.filled_by(roles.size, at => {
+    Player { id: PlayerId(u64(id * 100 + at)), rating: i32(rating), preferred_roles: roles[at] }
+  })
+
+  Party { id: PartyId(u64(id)), build: Build(1), players }
+}
