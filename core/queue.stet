@@ -1,0 +1,38 @@
+// Every party that's waiting for a match to launch. A party keeps its ticket all through a ready
+// check, and a ticket never changes, so a failed check can't cost it any waiting time.
+
+import ./party { Party, PartyId, PlayerId }
+import ./rules { Millis }
+
+pub data Ticket { party: Party, since: Millis }
+
+pub type Queue { pub readonly tickets: Map<PartyId, Ticket> }
+  claim every id, ticket in @tickets { ticket.party.id == id }
+  // No player is in two parties.
+  claim every a, first in @tickets {
+    every b, second in @tickets {
+      a == b or every player in first.party.players { not second.party.has(player.id) }
+    }
+  }
+  // A party's members and its waiting time stay as they were when it joined.
+  claim every method {
+    every id, ticket in old @tickets { not @tickets.has(id) or @tickets.get(id) == ticket }
+  }
+
+pub fn Queue.new() -> Queue { Queue { tickets: Map() } }
+
+pub fn Queue.has_player(self, player: PlayerId) -> Bool {
+  @tickets.any((_, ticket) => ticket.party.has(player))
+}
+
+pub fn Queue.add(edit self, party: Party, since: Millis) {
+  proved require not @tickets.has(party.id)
+  proved require every player in party.players { not @has_player(player.id) }
+
+  @tickets[party.id] = Ticket { party, since }
+}
+
+pub fn Queue.remove(edit self, party: PartyId) {
+  // A swap would be faster, but the order of joining breaks ties between equal waits.
+  @tickets.retain((id, _) => id != party)
+}
