@@ -1,0 +1,72 @@
+import random
+import ./party { any_role }
+import ./samples { damage, healer, tank }
+import ./seating { RoleChoice, assign_roles }
+
+// Packs two teams, and returns each party's team. The first `required` parties have to be in.
+fn teams_of(seats: [u8], parties: [List<RoleSet>], required: Int = 0) -> List<Int?>? {
+  var entrants = List<Entrant>()
+  for id, roles in parties { entrants.push(Entrant { id, roles }) }
+
+  var teams = List<Int?>.filled(parties.size, none)
+  for placement in try pack(2, seats, entrants[..required], entrants[required..]) {
+    expect teams[placement.id] is none
+    teams[placement.id] = placement.team
+  }
+
+  teams
+}
+
+fn sized(sizes: [Int]) -> List<List<RoleSet>> { sizes.map(size => List.filled(size, any_role)) }
+
+test "ten players aren't a match if a party would have to be split" {
+  expect teams_of([5], sized([2, 2, 2, 2, 2])) is none
+  expect teams_of([5], sized([4, 3, 3])) is none
+}
+
+test "a party that doesn't fit is passed over, unless it's required" {
+  expect teams_of([5], sized([4, 3, 3, 2, 2])) == [none, 0, 1, 0, 1]
+  expect teams_of([5], sized([4, 3, 3, 2, 2]), required: 1) is none
+}
+
+test "two healers in one party can't serve both teams" {
+  var parties: List<List<RoleSet>> = [[healer, healer | damage], [tank], [tank], [damage], [damage]]
+  expect teams_of([1, 1, 1], parties) is none
+  parties.push([healer])
+  expect teams_of([1, 1, 1], parties) == [0, 0, 1, 1, none, 1]
+}
+
+fn fills_both(seats: [u8], parties: [List<RoleSet>], teams: [Int?]) -> Bool {
+  [0, 1].all(team => {
+    var roles = List<RoleSet>()
+    for at, party in parties {
+      if teams[at] == team { roles.extend(party) }
+    }
+
+    choices = roles.map(wanted => RoleChoice { wanted, is_flexible: false })
+    roles.size == seats.sum() and assign_roles(seats, choices) is not none
+  })
+}
+
+test "it finds a packing exactly when trying everything does" (seed: u64) {
+  var rng = random.new(seed)
+  seats: [u8; 3] = [1, 1, 2]
+  parties = List.filled_by(7, _ => List.filled_by(1 + rng.below(3), _ => u64(1 + rng.below(6))))
+  required = rng.below(4)
+
+  var exists = false
+  for code in 0..3.pow(parties.size) {
+    teams = List<Int?>.filled_by(parties.size, at => {
+      team = code / 3.pow(at) % 3
+      if team == 2 { none } else { team }
+    })
+
+    if not teams[..required].has(none) and fills_both(seats, parties, teams) { exists = true }
+  }
+
+  found = teams_of(seats, parties, required)
+  expect (found is not none) == exists
+  if found is some(teams) {
+    expect not teams[..required].has(none) and fills_both(seats, parties, teams)
+  }
+}
