@@ -1,0 +1,100 @@
+// Evens out the teams of a match, by trading whole parties between two teams at a time.
+
+import ./rules { Rules }
+import ./seating { RoleChoice, off_role_count, role_choices }
+import ./selection { Pick }
+
+// Every trade among this many parties from each of two teams is tried, so the work is exponential
+// in it. A team with more parties offers them a hand at a time.
+const hand_size = 6
+
+// Trades until no trade helps. Roles come before ratings: a trade helps if it puts fewer players
+// off role, or else the same number with closer teams.
+pub fn balance(rules: Rules, edit picks: List<Pick>) {
+  loop {
+    var did_trade = false
+    for first in 0..Int(rules.team_count) {
+      for second in first + 1..Int(rules.team_count) {
+        if trade_once(rules, edit picks, Pair { first, second }) { did_trade = true }
+      }
+    }
+
+    if not did_trade { return }
+  }
+}
+
+data Pair { first: Int, second: Int }
+
+fn Pair.other(self, team: Int) -> Int {
+  if team == @first { @second } else { @first }
+}
+
+fn trade_once(rules: Rules, edit picks: List<Pick>, pair: Pair) -> Bool {
+  firsts = members(picks, pair.first)
+  seconds = members(picks, pair.second)
+  for first_hand in firsts.chunks(hand_size) {
+    for second_hand in seconds.chunks(hand_size) {
+      movers = best_trade(rules, picks, pair, first_hand + second_hand)
+      for at in movers { picks[at].team = pair.other(picks[at].team) }
+      if not movers.is_empty() { return true }
+    }
+  }
+
+  false
+}
+
+// Returns which of the `offered` positions in `picks` should change sides. That may be none.
+fn best_trade(rules: Rules, picks: [Pick], pair: Pair, offered: [Int]) -> List<Int> {
+  lead = total_rating(picks, pair.first) - total_rating(picks, pair.second)
+  var best = List<Int>(), best_difference = lead.abs()
+  var best_off_role = off_role_after(rules, picks, pair, []) else panic("the teams fit already")
+
+  var movers = List<Int>()
+  for subset in 1..(1 << offered.size) {
+    movers.clear()
+    var players_moved = 0, rating_moved = 0  // From the first team to the second, net.
+    for bit, at in offered {
+      if ((subset >> bit) & 1) == 0 { continue }
+      direction = if picks[at].team == pair.first { 1 } else { -1 }
+      players_moved += direction * picks[at].party.players.size
+      rating_moved += direction * picks[at].party.total_rating()
+      movers.push(at)
+    }
+
+    difference = (lead - 2 * rating_moved).abs()
+    if players_moved != 0 or (best_off_role == 0 and difference >= best_difference) { continue }
+    off_role = off_role_after(rules, picks, pair, movers) else continue
+    if (off_role, difference) < (best_off_role, best_difference) {
+      (best, best_off_role, best_difference) = (movers, off_role, difference)
+    }
+  }
+
+  best
+}
+
+// Counts the two teams' off-role players once `movers` change sides, or returns none if a team
+// couldn't fill its roles.
+fn off_role_after(rules: Rules, picks: [Pick], pair: Pair, movers: [Int]) -> Int? {
+  var count = 0
+  for team in [pair.first, pair.second] {
+    var choices = List<RoleChoice>()
+    for at, pick in picks {
+      new_team = if movers.has(at) { pair.other(pick.team) } else { pick.team }
+      if new_team == team {
+        choices.append(role_choices(pick.party.players, pick.is_flexible))
+      }
+    }
+
+    count += try off_role_count(rules.seats_per_role, choices)
+  }
+
+  count
+}
+
+fn members(picks: [Pick], team: Int) -> List<Int> {
+  List.filled_by(picks.size, at => at).filter(at => picks[at].team == team)
+}
+
+fn total_rating(picks: [Pick], team: Int) -> Int {
+  picks.sum(pick => if pick.team == team { pick.party.total_rating() } else { 0 })
+}
