@@ -2,9 +2,17 @@
 // is, and carries out the instructions that it gets back.
 
 import ./core/party { Party, PartyId, PlayerId }
-import ./core/queue { Queue }
+import ./core/queue { Queue, Ticket }
+import ./core/ready_checks { Invite, MatchId, ReadyChecks }
 import ./core/rules { BadRules, Millis, Rules, max_roles }
 import ./core/seating { assign_roles, role_choices }
+import ./core/selection { find_matches }
+
+// What the lobby has to do. Carry out a call's instructions in order.
+pub type Instruction = invite(Invite) | requeue(Requeue)
+
+// The party's match fell through, and its invite is void. It's already waiting again.
+pub data Requeue { match_id: MatchId, party: PartyId, waiting_since: Millis }
 
 // Why a call was refused. A refused call changes nothing.
 pub type Refusal =
@@ -21,15 +29,16 @@ pub type Refusal =
   | player_already_queued
   | unknown_party
 
-pub data Status { waiting_since: Millis }
+pub data Status { waiting_since: Millis, pending_match: MatchId? }
 
 // The queue of one game mode.
-pub type Assembler { rules: Rules, queue: Queue }
+pub type Assembler { rules: Rules, queue: Queue, checks: ReadyChecks }
   claim @rules.problem() is none
+  claim every party, _ in @checks.invitations { @queue.tickets.has(party) }
 
 export fn Assembler.new(rules: Rules) -> Assembler fails BadRules {
   if rules.problem() is some(problem) { fail problem }
-  Assembler { rules, queue: Queue.new() }
+  Assembler { rules, queue: Queue.new(), checks: ReadyChecks.new() }
 }
 
 // Puts a party in the queue.
@@ -61,14 +70,55 @@ fn party_problem(rules: Rules, party: Party) -> Refusal? {
   if assign_roles(rules.seats_per_role, choices) is none { :roles_clash } else { none }
 }
 
-// Takes a party out of the queue.
-export fn Assembler.leave(edit self, party: PartyId) fails Refusal {
-  if not @queue.tickets.has(party) { fail :unknown_party }
+// Takes a party out of the queue, and out of its pending match if it has one.
+export fn Assembler.leave(edit self, party: PartyId) -> List<Instruction> fails Refusal {
+  claim if fails { identical(self, old self) }
+
+  status = @status(party) else fail :unknown_party
+  @remove(party)
+  if status.pending_match is some(match_id) { @requeue(match_id) } else { [] }
+}
+
+// Forms every match that's possible now. Call it regularly, such as once a second.
+export fn Assembler.tick(edit self, now: Millis) -> List<Instruction> {
+  var instructions = List<Instruction>()
+  for picks in find_matches(@rules, @waiting(), now) {
+    match_id = @checks.new_match()
+    for pick in picks {
+      instructions.push(:invite(@checks.invite(match_id, pick, now)))
+    }
+  }
+
+  instructions
+}
+
+// Returns none if the party is neither waiting nor in a pending match.
+export fn Assembler.status(self, party: PartyId) -> Status? {
+  ticket = try @queue.tickets.get(party)
+  Status { waiting_since: ticket.since, pending_match: @checks.match_of(party) }
+}
+
+// Gives up on a match.
+fn Assembler.requeue(edit self, match_id: MatchId) -> List<Instruction> {
+  var instructions = List<Instruction>()
+  for ticket in @members(match_id) {
+    party = ticket.party.id
+    @checks.withdraw(party)
+    instructions.push(:requeue(Requeue { match_id, party, waiting_since: ticket.since }))
+  }
+
+  instructions
+}
+
+fn Assembler.remove(edit self, party: PartyId) {
+  @checks.withdraw(party)
   @queue.remove(party)
 }
 
-// Returns none if the party isn't in the queue.
-export fn Assembler.status(self, party: PartyId) -> Status? {
-  ticket = try @queue.tickets.get(party)
-  Status { waiting_since: ticket.since }
+fn Assembler.waiting(self) -> List<Ticket> {
+  @queue.tickets.values().filter(ticket => @checks.match_of(ticket.party.id) is none)
+}
+
+fn Assembler.members(self, match_id: MatchId) -> List<Ticket> {
+  @queue.tickets.values().filter(ticket => @checks.match_of(ticket.party.id) == match_id)
 }

@@ -1,0 +1,67 @@
+// Who has been invited to which match, and who has accepted. A pending match is just the
+// invitations that share its id. A party has at most one, so it can't be in two matches.
+
+import ./party { PartyId, PlayerId }
+import ./rules { Millis }
+import ./selection { Pick }
+
+pub type MatchId = distinct u64
+
+// Never used twice, so a reply that was delayed can't be taken as the answer to a later invite.
+pub type InviteId = distinct u64
+
+// Asks each of a party's players whether they're ready.
+pub data Invite { id: InviteId, match_id: MatchId, party: PartyId, players: List<PlayerId> }
+
+// A party's place in a pending match.
+pub data Invitation {
+  id: InviteId,
+  match_id: MatchId,
+  sent_at: Millis,
+  accepted: List<PlayerId>,
+  // These two are from the party's latest Pick. Teams aren't final until the launch.
+  team: Int,
+  is_flexible: Bool,
+}
+
+pub type ReadyChecks {
+  pub readonly invitations: Map<PartyId, Invitation>,
+  last_match: u64 = 0,
+  last_invite: u64 = 0,
+}
+  // An invitation is never overwritten by one to another match.
+  claim every method {
+    every party, earlier in old @invitations {
+      if @invitations.get(party) is some(later) { later.match_id == earlier.match_id }
+    }
+  }
+
+pub fn ReadyChecks.new() -> ReadyChecks { ReadyChecks { invitations: Map() } }
+
+pub fn ReadyChecks.match_of(self, party: PartyId) -> MatchId? { @invitations.get(party)?.match_id }
+
+pub fn ReadyChecks.new_match(edit self) -> MatchId {
+  @last_match += 1
+  MatchId(@last_match)
+}
+
+pub fn ReadyChecks.invite(edit self, match_id: MatchId, pick: Pick, now: Millis) -> Invite {
+  require not @invitations.has(pick.party.id)
+
+  @last_invite += 1
+  id = InviteId(@last_invite)
+  @invitations[pick.party.id] = Invitation {
+    id,
+    match_id,
+    sent_at: now,
+    accepted: [],
+    team: pick.team,
+    is_flexible: pick.is_flexible,
+  }
+
+  Invite { id, match_id, party: pick.party.id, players: pick.party.player_ids() }
+}
+
+pub fn ReadyChecks.withdraw(edit self, party: PartyId) {
+  @invitations.retain((id, _) => id != party)
+}

@@ -1,0 +1,28 @@
+import /core/party { PartyId, PlayerId }
+import /core/ready_checks { MatchId }
+import /core/samples { party_of, rules_for }
+import ./helpers { lobby_of, told }
+
+test "a tick invites each party of a match, with all of its players" {
+  var lobby = lobby_of(rules_for(2, [2]), [[0, 0], [0], [0], [0]])
+  instructions = lobby.tick(10)
+  expect told(instructions) == "invite 1 to 1, invite 2 to 1, invite 3 to 1"
+  expect instructions[0] is :invite(invite) and invite.players == [PlayerId(100), PlayerId(101)]
+  expect lobby.status(PartyId(3)) is some(invited) and invited.pending_match == MatchId(1)
+  expect lobby.status(PartyId(4)) is some(waiting) and waiting.pending_match is none
+}
+
+test "an invited party isn't offered a second match" {
+  var lobby = lobby_of(rules_for(2, [1]), [[0], [0], [0]])
+  _ = lobby.tick(10)
+  expect lobby.tick(11) == []
+  expect lobby.join(party_of(1, 1000, [0]), 12) fails :party_already_queued
+  lobby.join(party_of(4, 1000, [0]), 12)
+  expect told(lobby.tick(13)) == "invite 3 to 2, invite 4 to 2"
+}
+
+test "when a party leaves its match, the rest wait on from when they joined" {
+  var lobby = lobby_of(rules_for(3, [1]), [[0], [0], [0]])
+  _ = lobby.tick(10)
+  expect told(lobby.leave(PartyId(2))) == "requeue 1 since 1, requeue 3 since 3"
+}
