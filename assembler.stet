@@ -1,15 +1,16 @@
 // Forms balanced matches from a thin queue. The lobby reports what its players do and what time it
 // is, and carries out the instructions that it gets back.
 
+import ./core/lineup { Launch, line_up }
 import ./core/party { Party, PartyId, PlayerId }
 import ./core/queue { Queue, Ticket }
-import ./core/ready_checks { Invite, MatchId, ReadyChecks }
+import ./core/ready_checks { Invite, InviteId, MatchId, ReadyChecks }
 import ./core/rules { BadRules, Millis, Rules, max_roles }
 import ./core/seating { assign_roles, role_choices }
-import ./core/selection { find_matches }
+import ./core/selection { Pick, find_matches }
 
 // What the lobby has to do. Carry out a call's instructions in order.
-pub type Instruction = invite(Invite) | requeue(Requeue)
+pub type Instruction = invite(Invite) | launch(Launch) | requeue(Requeue)
 
 // The party's match fell through, and its invite is void. It's already waiting again.
 pub data Requeue { match_id: MatchId, party: PartyId, waiting_since: Millis }
@@ -28,6 +29,10 @@ pub type Refusal =
   | party_already_queued
   | player_already_queued
   | unknown_party
+  // The invite was never sent, or is over. A reply that was delayed may well get this.
+  | invite_closed
+  // The invite is for a party that the player isn't in.
+  | not_invited
 
 pub data Status { waiting_since: Millis, pending_match: MatchId? }
 
@@ -77,6 +82,32 @@ export fn Assembler.leave(edit self, party: PartyId) -> List<Instruction> fails 
   status = @status(party) else fail :unknown_party
   @remove(party)
   if status.pending_match is some(match_id) { @requeue(match_id) } else { [] }
+}
+
+// Records that a player is ready, and launches their match if they were the last one.
+export fn Assembler.accept(edit self, invite: InviteId, player: PlayerId) -> List<Instruction>
+    fails Refusal {
+  claim if fails { identical(self, old self) }
+
+  party = @replying_party(invite, player)
+  match_id = @checks.invitations[party].match_id
+  @checks.accept(party, player)
+
+  picks = @members(match_id).map(ticket => {
+    invitation = @checks.invitations[ticket.party.id]
+    Pick { party: ticket.party, team: invitation.team, is_flexible: invitation.is_flexible }
+  })
+
+  if not picks.all(pick => @checks.is_ready(pick.party)) { return [] }
+  launch = line_up(@rules, match_id, picks)
+  for pick in picks { @remove(pick.party.id) }
+  [:launch(launch)]
+}
+
+fn Assembler.replying_party(self, invite: InviteId, player: PlayerId) -> PartyId fails Refusal {
+  party = @checks.party_of(invite) else fail :invite_closed
+  if not @queue.tickets[party].party.has(player) { fail :not_invited }
+  party
 }
 
 // Forms every match that's possible now. Call it regularly, such as once a second.

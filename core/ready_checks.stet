@@ -1,7 +1,7 @@
 // Who has been invited to which match, and who has accepted. A pending match is just the
 // invitations that share its id. A party has at most one, so it can't be in two matches.
 
-import ./party { PartyId, PlayerId }
+import ./party { Party, PartyId, PlayerId }
 import ./rules { Millis }
 import ./selection { Pick }
 
@@ -40,6 +40,22 @@ pub fn ReadyChecks.new() -> ReadyChecks { ReadyChecks { invitations: Map() } }
 
 pub fn ReadyChecks.match_of(self, party: PartyId) -> MatchId? { @invitations.get(party)?.match_id }
 
+pub fn ReadyChecks.party_of(self, invite: InviteId) -> PartyId? {
+  for party, invitation in @invitations {
+    if invitation.id == invite { return party }
+  }
+
+  none
+}
+
+pub fn ReadyChecks.has_accepted(self, party: PartyId, player: PlayerId) -> Bool {
+  @invitations.get(party) is some(invitation) and invitation.accepted.has(player)
+}
+
+pub fn ReadyChecks.is_ready(self, party: Party) -> Bool {
+  party.players.all(player => @has_accepted(party.id, player.id))
+}
+
 pub fn ReadyChecks.new_match(edit self) -> MatchId {
   @last_match += 1
   MatchId(@last_match)
@@ -60,6 +76,10 @@ pub fn ReadyChecks.invite(edit self, match_id: MatchId, pick: Pick, now: Millis)
   }
 
   Invite { id, match_id, party: pick.party.id, players: pick.party.player_ids() }
+}
+
+pub fn ReadyChecks.accept(edit self, party: PartyId, player: PlayerId) {
+  @invitations[party].accepted.push_unique(player)
 }
 
 pub fn ReadyChecks.withdraw(edit self, party: PartyId) {

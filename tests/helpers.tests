@@ -1,5 +1,6 @@
 import /assembler { Assembler, Instruction }
 import /core/party { RoleSet }
+import /core/ready_checks { Invite }
 import /core/rules { Rules }
 import /core/samples { party_of }
 
@@ -13,8 +14,23 @@ pub fn lobby_of(rules: Rules, parties: [List<RoleSet>]) -> Assembler {
 pub fn told(instructions: [Instruction]) -> Text {
   lines = instructions.map(instruction => match instruction {
     :invite(invite) => "invite {u64(invite.party)} to {u64(invite.match_id)}"
+    :launch(launch) => "launch {launch.seats.map(seat => u64(seat.player)).sorted()}"
     :requeue(requeue) => "requeue {u64(requeue.party)} since {requeue.waiting_since}"
   })
 
   lines.join(", ")
+}
+
+pub fn invites_in(instructions: [Instruction]) -> List<Invite> {
+  instructions.filter_map(instruction => if instruction is :invite(invite) { invite } else { none })
+}
+
+// Has all of these invites' players accept.
+pub fn accept_all(edit lobby: Assembler, invites: [Invite]) -> List<Instruction> {
+  var instructions = List<Instruction>()
+  for invite in invites {
+    for player in invite.players { instructions.append(lobby.accept(invite.id, player)) }
+  }
+
+  instructions
 }

@@ -1,0 +1,70 @@
+// Turns the parties of a match into its final seats.
+
+import ./balance { balance }
+import ./party { Build, Party, PartyId, PlayerId }
+import ./ready_checks { MatchId }
+import ./rules { Role, Rules }
+import ./seating { assign_roles, role_choices }
+import ./selection { Pick }
+
+// Teams are numbered from 0.
+pub data Seat { player: PlayerId, party: PartyId, team: Int, role: Role }
+
+// Everyone has accepted, so start a server. The seats are in order of team, and then of role.
+pub data Launch { match_id: MatchId, build: Build, seats: List<Seat> }
+
+pub fn Launch.has_required_roles(self, rules: Rules) -> Bool {
+  @seats.all(seat => 0 <= seat.team < rules.team_count and seat.role < rules.seats_per_role.size)
+    and every team in 0..Int(rules.team_count) {
+      every role, needed in rules.seats_per_role {
+        @seats.count(seat => seat.team == team and seat.role == role) == needed
+      }
+    }
+}
+
+// Returns whether each of the party's players has exactly one seat, and those are all on one team.
+pub fn Launch.keeps_whole(self, party: Party) -> Bool {
+  party.players.all(player => @seats.count(seat => seat.player == player.id) == 1)
+    and @seats.all(a => {
+      not party.has(a.player) or @seats.all(b => not party.has(b.player) or a.team == b.team)
+    })
+}
+
+pub fn line_up(rules: Rules, match_id: MatchId, picks: [Pick]) -> Launch {
+  claim is_sound(result, rules, picks)
+
+  var balanced = copy picks
+  balance(rules, edit balanced)
+
+  var launch = Launch { match_id, build: picks[0].party.build, seats: [] }
+  for team in 0..Int(rules.team_count) {
+    launch.seats.append(seat_team(rules, balanced.filter(pick => pick.team == team)))
+  }
+
+  // The search and the balancing aren't proved, so nothing leaves without this check.
+  if not is_sound(launch, rules, picks) { panic("a lineup breaks the rules of a match") }
+  launch
+}
+
+fn is_sound(launch: Launch, rules: Rules, picks: [Pick]) -> Bool {
+  launch.has_required_roles(rules)
+    and picks.all(pick => pick.party.build == launch.build and launch.keeps_whole(pick.party))
+    and launch.seats.all(seat => {
+      picks.any(pick => pick.party.id == seat.party and pick.party.has(seat.player))
+    })
+}
+
+fn seat_team(rules: Rules, team: [Pick]) -> List<Seat> {
+  choices = team.flat_map(pick => role_choices(pick.party.players, pick.is_flexible))
+  roles = assign_roles(rules.seats_per_role, choices) else panic("a team fits its roles")
+
+  var seats = List<Seat>()
+  for pick in team {
+    for player in pick.party.players {
+      role = roles[seats.size]
+      seats.push(Seat { player: player.id, party: pick.party.id, team: pick.team, role })
+    }
+  }
+
+  seats.sorted_by(seat => seat.role)
+}

@@ -1,0 +1,47 @@
+import /assembler { Assembler }
+import /core/party { Build, PartyId, PlayerId }
+import /core/rules { Rules }
+import /core/samples { party_of, rules_for, tank }
+import ./helpers { accept_all, invites_in, lobby_of, told }
+
+test "the last player to accept launches the match, and its parties are free to queue again" {
+  var lobby = lobby_of(rules_for(2, [2]), [[0], [0], [0, 0]])
+  invites = invites_in(lobby.tick(10))
+  expect accept_all(edit lobby, invites[..2]) == []
+  expect lobby.accept(invites[2].id, PlayerId(300)) == []
+  expect told(lobby.accept(invites[2].id, PlayerId(301))) == "launch [100, 200, 300, 301]"
+  expect lobby.status(PartyId(3)) is none
+  lobby.join(party_of(3, 1000, [0, 0]), 30)
+  expect lobby.accept(invites[2].id, PlayerId(301)) fails :invite_closed
+}
+
+test "accepting twice doesn't stand in for someone else" {
+  var lobby = lobby_of(rules_for(1, [2]), [[0, 0]])
+  invite = invites_in(lobby.tick(10))[0].id
+  for _ in 0..2 { expect lobby.accept(invite, PlayerId(100)) == [] }
+}
+
+test "nobody can answer another party's invite" {
+  var lobby = lobby_of(rules_for(2, [1]), [[0], [0]])
+  invites = invites_in(lobby.tick(10))
+  expect lobby.accept(invites[0].id, PlayerId(200)) fails :not_invited
+}
+
+test "the teams that launch are balanced" {
+  var lobby = Assembler.new(rules_for(2, [2]))
+  for id in 1..=4 { lobby.join(party_of(id, 1000 + 10 * id, [0]), 0) }
+  invites = invites_in(lobby.tick(10))
+  [:launch(launch)] = accept_all(edit lobby, invites) else panic("no launch")
+  expect launch.build == Build(1) and launch.match_id == invites[0].match_id
+
+  teams = launch.seats.sorted_by(seat => u64(seat.party)).map(seat => seat.team)
+  expect teams[0] == teams[3] and teams[1] == teams[2] and teams[0] != teams[1]
+}
+
+test "a party that has waited long enough launches off role" {
+  var lobby = lobby_of(Rules { ..rules_for(1, [1, 1]), off_role_after_ms: 9 }, [[tank], [tank]])
+  expect lobby.tick(9) == []
+  invites = invites_in(lobby.tick(10))
+  [:launch(launch)] = accept_all(edit lobby, invites) else panic("no launch")
+  expect launch.seats.map(seat => seat.player) == [PlayerId(200), PlayerId(100)]
+}
