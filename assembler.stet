@@ -7,13 +7,16 @@ import ./core/queue { Queue, Ticket }
 import ./core/ready_checks { Invite, InviteId, MatchId, ReadyChecks }
 import ./core/rules { BadRules, Millis, Rules, max_roles }
 import ./core/seating { assign_roles, role_choices }
-import ./core/selection { Pick, find_matches }
+import ./core/selection { Pick, find_matches, find_replacements }
 
 // What the lobby has to do. Carry out a call's instructions in order.
-pub type Instruction = invite(Invite) | launch(Launch) | requeue(Requeue)
+pub type Instruction = invite(Invite) | launch(Launch) | requeue(Requeue) | dismiss(Dismiss)
 
 // The party's match fell through, and its invite is void. It's already waiting again.
 pub data Requeue { match_id: MatchId, party: PartyId, waiting_since: Millis }
+
+// The party failed its ready check, and is out of the queue.
+pub data Dismiss { match_id: MatchId, party: PartyId, at_fault: List<PlayerId> }
 
 // Why a call was refused. A refused call changes nothing.
 pub type Refusal =
@@ -76,12 +79,13 @@ fn party_problem(rules: Rules, party: Party) -> Refusal? {
 }
 
 // Takes a party out of the queue, and out of its pending match if it has one.
-export fn Assembler.leave(edit self, party: PartyId) -> List<Instruction> fails Refusal {
+export fn Assembler.leave(edit self, party: PartyId, now: Millis) -> List<Instruction>
+    fails Refusal {
   claim if fails { identical(self, old self) }
 
   status = @status(party) else fail :unknown_party
   @remove(party)
-  if status.pending_match is some(match_id) { @requeue(match_id) } else { [] }
+  if status.pending_match is some(match_id) { @repair(match_id, now) } else { [] }
 }
 
 // Records that a player is ready, and launches their match if they were the last one.
@@ -102,6 +106,22 @@ export fn Assembler.accept(edit self, invite: InviteId, player: PlayerId) -> Lis
   launch = line_up(@rules, match_id, picks)
   for pick in picks { @remove(pick.party.id) }
   [:launch(launch)]
+}
+
+// Dismisses the player's party, and looks for a replacement. A player who has accepted can still
+// decline, until the match launches.
+export fn Assembler.decline(
+  edit self,
+  invite: InviteId,
+  player: PlayerId,
+  now: Millis,
+) -> List<Instruction> fails Refusal {
+  claim if fails { identical(self, old self) }
+
+  party = @replying_party(invite, player)
+  match_id = @checks.invitations[party].match_id
+  @remove(party)
+  [Instruction.dismiss(Dismiss { match_id, party, at_fault: [player] })] + @repair(match_id, now)
 }
 
 fn Assembler.replying_party(self, invite: InviteId, player: PlayerId) -> PartyId fails Refusal {
@@ -127,6 +147,25 @@ export fn Assembler.tick(edit self, now: Millis) -> List<Instruction> {
 export fn Assembler.status(self, party: PartyId) -> Status? {
   ticket = try @queue.tickets.get(party)
   Status { waiting_since: ticket.since, pending_match: @checks.match_of(party) }
+}
+
+// Fills a match that has lost a party. If the queue can't do that now, the rest are requeued, since
+// holding them would keep them from other matches.
+fn Assembler.repair(edit self, match_id: MatchId, now: Millis) -> List<Instruction> {
+  held = @members(match_id)
+  if held.is_empty() { return [] }
+  picks = find_replacements(@rules, held, @waiting(), now) else return @requeue(match_id)
+
+  var instructions = List<Instruction>()
+  for pick in picks {
+    if @checks.match_of(pick.party.id) == match_id {
+      @checks.reseat(pick)
+    } else {
+      instructions.push(:invite(@checks.invite(match_id, pick, now)))
+    }
+  }
+
+  instructions
 }
 
 // Gives up on a match.

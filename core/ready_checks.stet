@@ -78,6 +78,13 @@ pub fn ReadyChecks.invite(edit self, match_id: MatchId, pick: Pick, now: Millis)
   Invite { id, match_id, party: pick.party.id, players: pick.party.player_ids() }
 }
 
+// Moves a party within its match. Its invite, and any replies to it, still stand.
+pub fn ReadyChecks.reseat(edit self, pick: Pick) {
+  edit invitation = @invitations[pick.party.id]
+  invitation.team = pick.team
+  invitation.is_flexible = pick.is_flexible
+}
+
 pub fn ReadyChecks.accept(edit self, party: PartyId, player: PlayerId) {
   @invitations[party].accepted.push_unique(player)
 }

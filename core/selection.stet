@@ -30,6 +30,20 @@ pub fn find_matches(rules: Rules, waiting: [Ticket], now: Millis) -> List<List<P
   matches
 }
 
+// Completes a match around the parties that are `held` in it. The result is the whole match, and
+// has to meet the same standards as a new one.
+pub fn find_replacements(
+  rules: Rules,
+  held: [Ticket],
+  waiting: [Ticket],
+  now: Millis,
+) -> List<Pick>? {
+  tickets = held + waiting
+  selector = Selector.new(rules, tickets, now)
+  order = selector.longest_wait_first(from: held.size)
+  selector.picks(try selector.choose(List.filled_by(held.size, id => id), order))
+}
+
 // A ticket, with what the search needs to know of it at this moment.
 type Candidate {
   party: read Party,

@@ -15,6 +15,7 @@ pub fn told(instructions: [Instruction]) -> Text {
   lines = instructions.map(instruction => match instruction {
     :invite(invite) => "invite {u64(invite.party)} to {u64(invite.match_id)}"
     :launch(launch) => "launch {launch.seats.map(seat => u64(seat.player)).sorted()}"
+    :dismiss(dismiss) => "dismiss {u64(dismiss.party)} for {dismiss.at_fault.map(id => u64(id))}"
     :requeue(requeue) => "requeue {u64(requeue.party)} since {requeue.waiting_since}"
   })
 

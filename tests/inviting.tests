@@ -24,5 +24,5 @@ test "an invited party isn't offered a second match" {
 test "when a party leaves its match, the rest wait on from when they joined" {
   var lobby = lobby_of(rules_for(3, [1]), [[0], [0], [0]])
   _ = lobby.tick(10)
-  expect told(lobby.leave(PartyId(2))) == "requeue 1 since 1, requeue 3 since 3"
+  expect told(lobby.leave(PartyId(2), 20)) == "requeue 1 since 1, requeue 3 since 3"
 }

@@ -9,9 +9,9 @@ test "a party waits from when it joins until it leaves" {
   var lobby = Assembler.new(rules_for(2, [1, 1]))
   lobby.join(party_of(1, 1000, [tank, healer]), 5)
   expect lobby.status(PartyId(1))?.waiting_since == 5
-  expect lobby.leave(PartyId(1)) == []
+  expect lobby.leave(PartyId(1), 8) == []
   expect lobby.status(PartyId(1)) is none
-  expect lobby.leave(PartyId(1)) fails :unknown_party
+  expect lobby.leave(PartyId(1), 8) fails :unknown_party
   lobby.join(party_of(1, 1000, [tank, healer]), 9)
   expect lobby.status(PartyId(1))?.waiting_since == 9
 }

@@ -1,0 +1,71 @@
+import /assembler { Assembler }
+import /core/party { PartyId, PlayerId }
+import /core/samples { healer, party_of, rules_for, tank }
+import ./helpers { accept_all, invites_in, lobby_of, told }
+
+test "only the replacement has to accept after a decline" {
+  var lobby = lobby_of(rules_for(2, [1]), [[0], [0], [0]])
+  invites = invites_in(lobby.tick(10))
+  _ = accept_all(edit lobby, invites[..1])
+  repair = lobby.decline(invites[1].id, PlayerId(200), 20)
+  expect told(repair) == "dismiss 2 for [200], invite 3 to 1"
+  expect told(accept_all(edit lobby, invites_in(repair))) == "launch [100, 300]"
+}
+
+test "with no replacement, those who accepted go back ahead of later arrivals" {
+  var lobby = lobby_of(rules_for(1, [1, 1]), [[tank], [healer], [tank]])
+  invites = invites_in(lobby.tick(10))
+  _ = accept_all(edit lobby, invites[..1])
+  expect told(lobby.decline(invites[1].id, PlayerId(200), 20))
+    == "dismiss 2 for [200], requeue 1 since 1"
+
+  expect lobby.status(PartyId(2)) is none
+  lobby.join(party_of(4, 1000, [healer]), 30)
+  expect told(lobby.tick(30)) == "invite 1 to 2, invite 4 to 2"
+}
+
+test "two solos can replace a duo" {
+  var lobby = lobby_of(rules_for(2, [2]), [[0, 0], [0, 0], [0], [0]])
+  invites = invites_in(lobby.tick(10))
+  expect told(lobby.decline(invites[0].id, PlayerId(101), 20))
+    == "dismiss 1 for [101], invite 3 to 1, invite 4 to 1"
+}
+
+test "the others change roles to make room for a replacement" {
+  var lobby = lobby_of(rules_for(1, [1, 1]), [[tank | healer], [healer], [tank]])
+  invites = invites_in(lobby.tick(10))
+  repair = lobby.leave(PartyId(2), 20)
+  [:launch(launch)] =
+    accept_all(edit lobby, invites[..1] + invites_in(repair)) else panic("no launch")
+  expect launch.seats.map(seat => seat.player) == [PlayerId(300), PlayerId(100)]
+}
+
+test "a wide gap goes with the long wait that earned it" {
+  var lobby = Assembler.new(rules_for(3, [1]))
+  lobby.join(party_of(1, 1000, [0]), 0)
+  for (id, rating) in [(2, 1000), (3, 1400), (4, 1000)] {
+    lobby.join(party_of(id, rating, [0]), 90_000)
+  }
+
+  invites = invites_in(lobby.tick(90_000))
+  expect told(lobby.decline(invites[0].id, PlayerId(100), 90_001))
+    == "dismiss 1 for [100], requeue 2 since 90000, requeue 3 since 90000"
+}
+
+test "a player who accepted can change their mind" {
+  var lobby = lobby_of(rules_for(2, [1]), [[0], [0]])
+  invites = invites_in(lobby.tick(10))
+  _ = accept_all(edit lobby, invites[..1])
+  expect told(lobby.decline(invites[0].id, PlayerId(100), 20))
+    == "dismiss 1 for [100], requeue 2 since 2"
+}
+
+test "a delayed reply doesn't answer a later invite, even to the same match" {
+  var lobby = lobby_of(rules_for(2, [1]), [[0], [0], [0]])
+  first = invites_in(lobby.tick(10))[1]
+  _ = lobby.decline(first.id, PlayerId(200), 20)
+  lobby.join(party_of(2, 1000, [0]), 20)
+  expect told(lobby.leave(PartyId(3), 20)) == "invite 2 to 1"
+  expect accept_all(edit lobby, [first]) fails :invite_closed
+  expect lobby.decline(first.id, PlayerId(200), 20) fails :invite_closed
+}
