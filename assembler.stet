@@ -5,7 +5,7 @@ import ./core/lineup { Launch, line_up }
 import ./core/party { Party, PartyId, PlayerId }
 import ./core/queue { Queue, Ticket }
 import ./core/ready_checks { Invite, InviteId, MatchId, ReadyChecks }
-import ./core/rules { BadRules, Millis, Rules, max_roles }
+import ./core/rules { BadRules, Millis, Rules, elapsed, max_roles }
 import ./core/seating { assign_roles, role_choices }
 import ./core/selection { Pick, find_matches, find_replacements }
 
@@ -16,7 +16,14 @@ pub type Instruction = invite(Invite) | launch(Launch) | requeue(Requeue) | dism
 pub data Requeue { match_id: MatchId, party: PartyId, waiting_since: Millis }
 
 // The party failed its ready check, and is out of the queue.
-pub data Dismiss { match_id: MatchId, party: PartyId, at_fault: List<PlayerId> }
+pub data Dismiss {
+  match_id: MatchId,
+  party: PartyId,
+  reason: DismissReason,
+  at_fault: List<PlayerId>,
+}
+
+pub type DismissReason = declined | timed_out
 
 // Why a call was refused. A refused call changes nothing.
 pub type Refusal =
@@ -89,11 +96,15 @@ export fn Assembler.leave(edit self, party: PartyId, now: Millis) -> List<Instru
 }
 
 // Records that a player is ready, and launches their match if they were the last one.
-export fn Assembler.accept(edit self, invite: InviteId, player: PlayerId) -> List<Instruction>
-    fails Refusal {
+export fn Assembler.accept(
+  edit self,
+  invite: InviteId,
+  player: PlayerId,
+  now: Millis,
+) -> List<Instruction> fails Refusal {
   claim if fails { identical(self, old self) }
 
-  party = @replying_party(invite, player)
+  party = @replying_party(invite, player, now)
   match_id = @checks.invitations[party].match_id
   @checks.accept(party, player)
 
@@ -118,21 +129,26 @@ export fn Assembler.decline(
 ) -> List<Instruction> fails Refusal {
   claim if fails { identical(self, old self) }
 
-  party = @replying_party(invite, player)
+  party = @replying_party(invite, player, now)
   match_id = @checks.invitations[party].match_id
-  @remove(party)
-  [Instruction.dismiss(Dismiss { match_id, party, at_fault: [player] })] + @repair(match_id, now)
+  dismissal = @dismiss(Dismiss { match_id, party, reason: :declined, at_fault: [player] })
+  [dismissal] + @repair(match_id, now)
 }
 
-fn Assembler.replying_party(self, invite: InviteId, player: PlayerId) -> PartyId fails Refusal {
+fn Assembler.replying_party(self, invite: InviteId, player: PlayerId, now: Millis) -> PartyId
+    fails Refusal {
   party = @checks.party_of(invite) else fail :invite_closed
+  if @is_overdue(party, now) { fail :invite_closed }
   if not @queue.tickets[party].party.has(player) { fail :not_invited }
   party
 }
 
-// Forms every match that's possible now. Call it regularly, such as once a second.
+// Ends the invites whose time is up, and then forms every match that's possible. Call it regularly,
+// such as once a second.
 export fn Assembler.tick(edit self, now: Millis) -> List<Instruction> {
   var instructions = List<Instruction>()
+  for match_id in @overdue_matches(now) { instructions.append(@repair(match_id, now)) }
+
   for picks in find_matches(@rules, @waiting(), now) {
     match_id = @checks.new_match()
     for pick in picks {
@@ -149,9 +165,23 @@ export fn Assembler.status(self, party: PartyId) -> Status? {
   Status { waiting_since: ticket.since, pending_match: @checks.match_of(party) }
 }
 
+// Overdue parties go first, so that no replacement is invited to a match that's about to break
+// again.
+fn Assembler.repair(edit self, match_id: MatchId, now: Millis) -> List<Instruction> {
+  var instructions = List<Instruction>()
+  for ticket in @members(match_id) {
+    party = ticket.party.id
+    if not @is_overdue(party, now) { continue }
+    at_fault = ticket.party.player_ids().filter(player => not @checks.has_accepted(party, player))
+    instructions.push(@dismiss(Dismiss { match_id, party, reason: :timed_out, at_fault }))
+  }
+
+  instructions + @refill(match_id, now)
+}
+
 // Fills a match that has lost a party. If the queue can't do that now, the rest are requeued, since
 // holding them would keep them from other matches.
-fn Assembler.repair(edit self, match_id: MatchId, now: Millis) -> List<Instruction> {
+fn Assembler.refill(edit self, match_id: MatchId, now: Millis) -> List<Instruction> {
   held = @members(match_id)
   if held.is_empty() { return [] }
   picks = find_replacements(@rules, held, @waiting(), now) else return @requeue(match_id)
@@ -180,9 +210,29 @@ fn Assembler.requeue(edit self, match_id: MatchId) -> List<Instruction> {
   instructions
 }
 
+fn Assembler.dismiss(edit self, dismissal: Dismiss) -> Instruction {
+  @remove(dismissal.party)
+  :dismiss(dismissal)
+}
+
 fn Assembler.remove(edit self, party: PartyId) {
   @checks.withdraw(party)
   @queue.remove(party)
+}
+
+// A party that has accepted never runs out of time, however long its replacements take.
+fn Assembler.is_overdue(self, party: PartyId, now: Millis) -> Bool {
+  elapsed(@checks.invitations[party].sent_at, now) >= @rules.ready_timeout_ms
+    and not @checks.is_ready(@queue.tickets[party].party)
+}
+
+fn Assembler.overdue_matches(self, now: Millis) -> Set<MatchId> {
+  var matches = Set<MatchId>()
+  for party, invitation in @checks.invitations {
+    if @is_overdue(party, now) { matches.add(invitation.match_id) }
+  }
+
+  matches
 }
 
 fn Assembler.waiting(self) -> List<Ticket> {

@@ -1,7 +1,7 @@
 import /assembler { Assembler, Instruction }
 import /core/party { RoleSet }
 import /core/ready_checks { Invite }
-import /core/rules { Rules }
+import /core/rules { Millis, Rules }
 import /core/samples { party_of }
 
 // Party n joins at n milliseconds, counting from 1.
@@ -27,10 +27,10 @@ pub fn invites_in(instructions: [Instruction]) -> List<Invite> {
 }
 
 // Has all of these invites' players accept.
-pub fn accept_all(edit lobby: Assembler, invites: [Invite]) -> List<Instruction> {
+pub fn accept_all(edit lobby: Assembler, invites: [Invite], now: Millis = 20) -> List<Instruction> {
   var instructions = List<Instruction>()
   for invite in invites {
-    for player in invite.players { instructions.append(lobby.accept(invite.id, player)) }
+    for player in invite.players { instructions.append(lobby.accept(invite.id, player, now)) }
   }
 
   instructions

@@ -8,23 +8,23 @@ test "the last player to accept launches the match, and its parties are free to 
   var lobby = lobby_of(rules_for(2, [2]), [[0], [0], [0, 0]])
   invites = invites_in(lobby.tick(10))
   expect accept_all(edit lobby, invites[..2]) == []
-  expect lobby.accept(invites[2].id, PlayerId(300)) == []
-  expect told(lobby.accept(invites[2].id, PlayerId(301))) == "launch [100, 200, 300, 301]"
+  expect lobby.accept(invites[2].id, PlayerId(300), 20) == []
+  expect told(lobby.accept(invites[2].id, PlayerId(301), 20)) == "launch [100, 200, 300, 301]"
   expect lobby.status(PartyId(3)) is none
   lobby.join(party_of(3, 1000, [0, 0]), 30)
-  expect lobby.accept(invites[2].id, PlayerId(301)) fails :invite_closed
+  expect lobby.accept(invites[2].id, PlayerId(301), 20) fails :invite_closed
 }
 
 test "accepting twice doesn't stand in for someone else" {
   var lobby = lobby_of(rules_for(1, [2]), [[0, 0]])
   invite = invites_in(lobby.tick(10))[0].id
-  for _ in 0..2 { expect lobby.accept(invite, PlayerId(100)) == [] }
+  for _ in 0..2 { expect lobby.accept(invite, PlayerId(100), 20) == [] }
 }
 
 test "nobody can answer another party's invite" {
   var lobby = lobby_of(rules_for(2, [1]), [[0], [0]])
   invites = invites_in(lobby.tick(10))
-  expect lobby.accept(invites[0].id, PlayerId(200)) fails :not_invited
+  expect lobby.accept(invites[0].id, PlayerId(200), 20) fails :not_invited
 }
 
 test "the teams that launch are balanced" {

@@ -1,0 +1,50 @@
+import /core/party { PlayerId }
+import /core/samples { rules_for }
+import ./helpers { accept_all, invites_in, lobby_of, told }
+
+test "a party that doesn't answer in time is replaced, and only its silent players are blamed" {
+  var lobby = lobby_of(rules_for(2, [2]), [[0, 0], [0, 0], [0, 0]])
+  invites = invites_in(lobby.tick(10))
+  _ = accept_all(edit lobby, invites[..1])
+  _ = lobby.accept(invites[1].id, PlayerId(200), 15_009)
+  expect lobby.tick(15_009) == []
+  expect lobby.accept(invites[1].id, PlayerId(201), 15_010) fails :invite_closed
+
+  repair = lobby.tick(15_010)
+  expect told(repair) == "dismiss 2 for [201], invite 3 to 1"
+  expect repair[0] is :dismiss(dismissal) and dismissal.reason == :timed_out
+
+  // The replacement gets a whole timeout of its own.
+  expect lobby.tick(30_009) == []
+  expect told(accept_all(edit lobby, invites_in(repair), 30_009)) == "launch [100, 101, 300, 301]"
+}
+
+test "a replacement doesn't give the others more time" {
+  var lobby = lobby_of(rules_for(2, [1]), [[0], [0], [0]])
+  invites = invites_in(lobby.tick(10))
+  _ = lobby.decline(invites[1].id, PlayerId(200), 15_000)
+  expect told(lobby.tick(15_010)) == "dismiss 1 for [100], requeue 3 since 3"
+}
+
+test "nobody is invited to join a party whose time is already up" {
+  var lobby = lobby_of(rules_for(2, [1]), [[0], [0], [0]])
+  invites = invites_in(lobby.tick(10))
+  _ = accept_all(edit lobby, invites[..1])
+  expect told(lobby.decline(invites[0].id, PlayerId(100), 15_010))
+    == "dismiss 1 for [100], dismiss 2 for [200]"
+}
+
+test "what's left of two broken matches makes one" {
+  var lobby = lobby_of(rules_for(2, [1]), [[0], [0], [0], [0]])
+  invites = invites_in(lobby.tick(10))
+  _ = accept_all(edit lobby, [invites[0], invites[2]])
+  expect told(lobby.tick(15_010))
+    == "dismiss 2 for [200], requeue 1 since 1, dismiss 4 for [400], invite 1 to 2"
+}
+
+test "a clock that steps back ends no invite" {
+  var lobby = lobby_of(rules_for(2, [1]), [[0], [0]])
+  invites = invites_in(lobby.tick(u64.max_value()))
+  expect lobby.tick(0) == []
+  expect told(accept_all(edit lobby, invites, 0)) == "launch [100, 200]"
+}
