@@ -1,6 +1,7 @@
 // Forms balanced matches from a thin queue. The lobby reports what its players do and what time it
 // is, and carries out the instructions that it gets back.
 
+import ./core/kept_waits { KeptWaits }
 import ./core/lineup { Launch, line_up }
 import ./core/party { Party, PartyId, PlayerId }
 import ./core/queue { Queue, Ticket }
@@ -15,7 +16,8 @@ pub type Instruction = invite(Invite) | launch(Launch) | requeue(Requeue) | dism
 // The party's match fell through, and its invite is void. It's already waiting again.
 pub data Requeue { match_id: MatchId, party: PartyId, waiting_since: Millis }
 
-// The party failed its ready check, and is out of the queue.
+// The party failed its ready check, and is out of the queue. Its players who aren't at fault
+// keep their waiting time if they join again within `rejoin_window_ms`.
 pub data Dismiss {
   match_id: MatchId,
   party: PartyId,
@@ -47,16 +49,22 @@ pub type Refusal =
 pub data Status { waiting_since: Millis, pending_match: MatchId? }
 
 // The queue of one game mode.
-pub type Assembler { rules: Rules, queue: Queue, checks: ReadyChecks }
+pub type Assembler { rules: Rules, queue: Queue, checks: ReadyChecks, kept_waits: KeptWaits }
   claim @rules.problem() is none
   claim every party, _ in @checks.invitations { @queue.tickets.has(party) }
 
 export fn Assembler.new(rules: Rules) -> Assembler fails BadRules {
   if rules.problem() is some(problem) { fail problem }
-  Assembler { rules, queue: Queue.new(), checks: ReadyChecks.new() }
+  Assembler {
+    rules,
+    queue: Queue.new(),
+    checks: ReadyChecks.new(),
+    kept_waits: KeptWaits.new(rules.rejoin_window_ms),
+  }
 }
 
-// Puts a party in the queue.
+// Puts a party in the queue. If any of its players has a waiting time kept from a dismissal, the
+// party gets the longest of those.
 export fn Assembler.join(edit self, party: Party, now: Millis) fails Refusal {
   claim if fails { identical(self, old self) }
   claim if succeeds { @queue.tickets.get(party.id)?.party == party }
@@ -65,7 +73,7 @@ export fn Assembler.join(edit self, party: Party, now: Millis) fails Refusal {
   if @queue.tickets.has(party.id) { fail :party_already_queued }
   if party.players.any(player => @queue.has_player(player.id)) { fail :player_already_queued }
 
-  @queue.add(party, now)
+  @queue.add(party, @kept_waits.redeem(party.player_ids(), now))
 }
 
 // Returns the reason, if there is one, why a party could never play under these rules.
@@ -131,7 +139,7 @@ export fn Assembler.decline(
 
   party = @replying_party(invite, player, now)
   match_id = @checks.invitations[party].match_id
-  dismissal = @dismiss(Dismiss { match_id, party, reason: :declined, at_fault: [player] })
+  dismissal = @dismiss(Dismiss { match_id, party, reason: :declined, at_fault: [player] }, now)
   [dismissal] + @repair(match_id, now)
 }
 
@@ -146,6 +154,8 @@ fn Assembler.replying_party(self, invite: InviteId, player: PlayerId, now: Milli
 // Ends the invites whose time is up, and then forms every match that's possible. Call it regularly,
 // such as once a second.
 export fn Assembler.tick(edit self, now: Millis) -> List<Instruction> {
+  @kept_waits.forget_expired(now)
+
   var instructions = List<Instruction>()
   for match_id in @overdue_matches(now) { instructions.append(@repair(match_id, now)) }
 
@@ -173,7 +183,7 @@ fn Assembler.repair(edit self, match_id: MatchId, now: Millis) -> List<Instructi
     party = ticket.party.id
     if not @is_overdue(party, now) { continue }
     at_fault = ticket.party.player_ids().filter(player => not @checks.has_accepted(party, player))
-    instructions.push(@dismiss(Dismiss { match_id, party, reason: :timed_out, at_fault }))
+    instructions.push(@dismiss(Dismiss { match_id, party, reason: :timed_out, at_fault }, now))
   }
 
   instructions + @refill(match_id, now)
@@ -210,7 +220,12 @@ fn Assembler.requeue(edit self, match_id: MatchId) -> List<Instruction> {
   instructions
 }
 
-fn Assembler.dismiss(edit self, dismissal: Dismiss) -> Instruction {
+fn Assembler.dismiss(edit self, dismissal: Dismiss, now: Millis) -> Instruction {
+  ticket = @queue.tickets[dismissal.party]
+  for player in ticket.party.players {
+    if not dismissal.at_fault.has(player.id) { @kept_waits.keep(player.id, ticket.since, now) }
+  }
+
   @remove(dismissal.party)
   :dismiss(dismissal)
 }
