@@ -1,0 +1,250 @@
+// Plays random sessions. The model knows only what a lobby would, and judges each instruction.
+
+import random
+import /assembler { Assembler, Dismiss, Instruction }
+import /core/lineup { Launch }
+import /core/party { Build, Party, PartyId, Player, PlayerId }
+import /core/ready_checks { Invite, MatchId }
+import /core/rules { Rules }
+import /core/samples { rules_for }
+import ./oracle { Waiter, best_completion, may_play }
+
+const population = 14
+
+data Entry {
+  party: Party,
+  since: Int,
+  invite: Invite? = none,
+  invited_at: Int = 0,
+  accepted: List<PlayerId> = [],
+}
+
+fn Entry.silent(self) -> List<PlayerId> {
+  @party.players.map(player => player.id).filter(id => not @accepted.has(id))
+}
+
+type Session {
+  rules: Rules,
+  lobby: Assembler,
+  rng: random.Rng,
+  // Where ratings are close, replacements are common. Where they're far apart, the gap matters.
+  rating_step: Int,
+  now: Int = 0,
+  entries: Map<PartyId, Entry> = Map(),
+  // When each blameless player's wait began, and when their party was dismissed.
+  kept: Map<PlayerId, (Int, Int)> = Map(),
+  launches: Int = 0,
+  replacements: Int = 0,
+  requeues: Int = 0,
+}
+
+fn Session.members(self, match_id: MatchId?) -> List<Entry> {
+  @entries.values().filter(entry => entry.invite?.match_id == match_id)
+}
+
+fn Session.waiters(self, match_id: MatchId?) -> List<Waiter> {
+  @members(match_id).map(entry => Waiter { party: entry.party, waited: @now - entry.since })
+}
+
+fn Session.is_late(self, entry: Entry) -> Bool {
+  entry.invite is not none
+    and not entry.silent().is_empty()
+    and @now >= entry.invited_at + Int(@rules.ready_timeout_ms)
+}
+
+fn Session.join(edit self) {
+  first = @rng.below(population)
+  size = if @rng.below(2) == 0 { 1 } else { 1 + @rng.below(@rules.seats_per_role.sum()) }
+  var players = List<Player>()
+  for nth in 0..size {
+    players.push(Player {
+      id: PlayerId(u64((first + nth) % population)),
+      rating: i32((@rng.below(25) - 12) * @rating_step),
+      preferred_roles: u64(@rng.below(1 << @rules.seats_per_role.size)),
+    })
+  }
+
+  party = Party { id: PartyId(u64(first)), build: Build(u64(@rng.below(8) / 7)), players }
+  is_queued = @entries.any((_, entry) => {
+    entry.party.players.any(queued => players.any(player => player.id == queued.id))
+  })
+
+  @lobby.join(party, u64(@now)) catch refusal {
+    expect is_queued or (refusal == :roles_clash and @rules.off_role_after_ms is none)
+    return
+  }
+
+  expect not is_queued
+  var since = @now
+  for player in players {
+    (began, dismissed_at) = @kept.swap_remove(player.id) else continue
+    if @now < dismissed_at + Int(@rules.rejoin_window_ms) { since = min(since, began) }
+  }
+
+  @entries[party.id] = Entry { party, since }
+}
+
+fn Session.leave(edit self) {
+  id = PartyId(u64(@rng.below(population)))
+  if @entries.has(id) {
+    @entries.retain((other, _) => other != id)
+    @follow(@lobby.leave(id, u64(@now)))
+  } else {
+    expect @lobby.leave(id, u64(@now)) fails :unknown_party
+  }
+}
+
+fn Session.reply(edit self, is_accept: Bool) {
+  invited = @entries.values().filter(entry => {
+    entry.invite is not none and not (is_accept and entry.silent().is_empty())
+  })
+
+  entry = @rng.choice(invited) else return
+  invite = entry.invite else panic("it was invited")
+  player = invite.players[@rng.below(invite.players.size)]
+  if @is_late(entry) {
+    expect @lobby.accept(invite.id, player, u64(@now)) fails :invite_closed
+  } else if is_accept {
+    @entries[invite.party].accepted.push(player)
+    @follow(@lobby.accept(invite.id, player, u64(@now)))
+  } else {
+    @follow(@lobby.decline(invite.id, player, u64(@now)), decliner: player)
+    expect not @entries.has(invite.party)
+  }
+}
+
+fn Session.tick(edit self) {
+  @follow(@lobby.tick(u64(@now)))
+  expect not @entries.any((_, entry) => @is_late(entry))
+  expect best_completion(@rules, [], @waiters(none)) is none
+}
+
+fn Session.follow(edit self, instructions: [Instruction], decliner: PlayerId? = none) {
+  var due = Set<PartyId>()  // Those still to be invited to the match that's being filled.
+  var broken = Set<MatchId>()
+  for instruction in instructions {
+    match instruction {
+      :invite(invite) => {
+        if due.is_empty() {
+          held = @waiters(invite.match_id)
+          due = best_completion(@rules, held, @waiters(none)) else panic("no match is allowed")
+          if not held.is_empty() { @replacements += 1 }
+        }
+
+        expect due.swap_remove(invite.party)
+        @entries[invite.party] = Entry { ..@entries[invite.party], invite, invited_at: @now }
+      }
+      :requeue(requeue) => {
+        if broken.add(requeue.match_id) {
+          expect best_completion(@rules, @waiters(requeue.match_id), @waiters(none)) is none
+        }
+
+        entry = @entries[requeue.party]
+        expect entry.invite?.match_id == requeue.match_id and requeue.waiting_since == entry.since
+        @entries[requeue.party] = Entry { party: entry.party, since: entry.since }
+        @requeues += 1
+      }
+      :dismiss(dismissal) => @dismiss(dismissal, decliner)
+      :launch(launch) => @launch(launch)
+    }
+  }
+
+  expect due.is_empty()
+}
+
+fn Session.dismiss(edit self, dismissal: Dismiss, decliner: PlayerId?) {
+  entry = @entries[dismissal.party]
+  match dismissal.reason {
+    :declined => expect decliner is some(player) and dismissal.at_fault == [player]
+    :timed_out => expect @is_late(entry) and dismissal.at_fault == entry.silent()
+  }
+
+  for player in entry.party.players {
+    if not dismissal.at_fault.has(player.id) { @kept[player.id] = (entry.since, @now) }
+  }
+
+  @entries.retain((id, _) => id != dismissal.party)
+}
+
+fn Session.launch(edit self, launch: Launch) {
+  var filled = List.filled(@rules.team_count, List.filled(@rules.seats_per_role.size, u8(0)))
+  for entry in @members(launch.match_id) {
+    expect entry.silent().is_empty() and entry.party.build == launch.build
+    var teams = Set<Int>()
+    for player in entry.party.players {
+      seat = launch.seats.first_where(held => held.player == player.id) else panic("left out")
+      expect may_play(@rules, player, @now - entry.since, seat.role)
+      filled[seat.team][seat.role] += 1
+      teams.add(seat.team)
+    }
+
+    expect teams.size == 1
+  }
+
+  expect filled.all(team => team == @rules.seats_per_role) and launch.seats.size == @match_size()
+  @entries.retain((_, entry) => entry.invite?.match_id != launch.match_id)
+  @launches += 1
+}
+
+fn Session.match_size(self) -> Int { Int(@rules.team_count) * @rules.seats_per_role.sum() }
+
+fn Session.compare_state(self) {
+  for n in 0..population {
+    id = PartyId(u64(n))
+    entry = @entries.get(id) else {
+      expect @lobby.status(id) is none
+      continue
+    }
+
+    status = @lobby.status(id) else panic("a party was lost")
+    expect status.waiting_since == entry.since and status.pending_match == entry.invite?.match_id
+    if status.pending_match is none { continue }
+
+    members = @members(status.pending_match)
+    expect members.sum(member => member.party.players.size) == @match_size()
+    expect members.any(member => not member.silent().is_empty())
+  }
+}
+
+const modes: List<(u8, List<u8>)> = [
+  (2, [1]),
+  (2, [3]),
+  (2, [1, 1, 1]),
+  (3, [1, 1]),
+  (1, [1, 1, 2]),
+]
+
+fn play(seed: u64) -> Session {
+  var rng = random.new(seed)
+  (teams, seats) = modes[rng.below(modes.size)]
+  off_role_after_ms: u64? = if rng.below(2) == 0 { none } else { 30_000 }
+  rules = Rules { ..rules_for(teams, seats), off_role_after_ms, rejoin_window_ms: 10_000 }
+
+  rating_step = [5, 10, 25][rng.below(3)]
+  var session = Session { rules, lobby: Assembler.new(rules), rng, rating_step }
+  for _ in 0..800 {
+    match session.rng.below(32) {
+      0 => session.leave()
+      1 => session.reply(is_accept: false)
+      2..=3 => session.now += session.rng.below(4) * 2500
+      4..=7 => session.tick()
+      8..=17 => session.join()
+      else => session.reply(is_accept: true)
+    }
+
+    session.compare_state()
+  }
+
+  session
+}
+
+test "every instruction of a random session is the one that the rules call for" (seed: u64) {
+  _ = play(seed)
+}
+
+test "the random sessions reach launches, replacements and requeues" {
+  sessions = List.filled_by(30, seed => play(u64(seed)))
+  expect sessions.sum(session => session.launches) > 100
+  expect sessions.sum(session => session.replacements) > 100
+  expect sessions.sum(session => session.requeues) > 100
+}
