@@ -1,0 +1,131 @@
+// Checks that each call, instruction and refusal crosses between C++ and the library intact.
+
+#undef NDEBUG
+#include <cassert>
+#include <cstdio>
+#include <limits>
+
+#include "playtest.hpp"
+
+using namespace playtest;
+
+namespace {
+
+constexpr std::uint64_t tank = 1, healer = 2;
+
+Rules duel() {
+  Rules rules;
+  rules.seats_per_role = {1};
+  return rules;
+}
+
+// Party 3's player is 30.
+Party solo(PartyId id, std::int32_t rating = 1000) { return {id, 77, {{id * 10, rating, 0}}}; }
+
+void launches_a_party_together_in_its_roles() {
+  Rules rules;
+  rules.seats_per_role = {1, 1};
+  rules.off_role_after_ms = 500;
+  Assembler queue(rules);
+  assert(!queue.join({1, 77, {{10, 1000, healer}, {11, 1000, tank}}}, 0));
+  assert(!queue.join({2, 77, {{20, 1000, tank}}}, 0));
+  assert(!queue.join({3, 78, {{30, 1000, healer}}}, 0));
+  assert(!queue.join({4, 77, {{40, 1000, tank}}}, 1));
+  assert(queue.tick(499).empty());
+
+  std::vector<Instruction> last;
+  for (const auto& instruction : queue.tick(500)) {
+    const auto& invite = std::get<Invite>(instruction);
+    assert(queue.status(invite.party)->pending_match == invite.match);
+    for (PlayerId player : invite.players) {
+      assert(last.empty());
+      last = queue.accept(invite.id, player, 600).instructions;
+    }
+  }
+
+  const auto& launch = std::get<Launch>(last.at(0));
+  assert(launch.match == 1 && launch.build == 77 && launch.seats.size() == 4);
+  const Seat expected[] = {{11, 1, 0, 0}, {10, 1, 0, 1}, {40, 4, 1, 0}, {20, 2, 1, 1}};
+  for (int i = 0; i < 4; i++) {
+    const Seat& seat = launch.seats[i];
+    assert(seat.player == expected[i].player && seat.party == expected[i].party);
+    assert(seat.team == expected[i].team && seat.role == expected[i].role);
+  }
+  assert(!queue.status(1) && queue.status(3));
+}
+
+void replaces_a_decline_and_requeues_after_a_timeout() {
+  Assembler queue(duel());
+  for (PartyId id : {1, 2, 3}) assert(!queue.join(solo(id), 100 + id));
+  auto invites = queue.tick(1000);
+  auto first = std::get<Invite>(invites.at(0)), second = std::get<Invite>(invites.at(1));
+  assert(!queue.accept(first.id, 10, 1500).refusal);
+
+  auto repair = queue.decline(second.id, 20, 2000).instructions;
+  auto declined = std::get<Dismiss>(repair.at(0));
+  assert(declined.match == first.match && declined.party == 2);
+  assert(declined.reason == DismissReason::declined);
+  assert(declined.at_fault == std::vector<PlayerId>{20});
+  auto replacement = std::get<Invite>(repair.at(1));
+  assert(replacement.party == 3 && replacement.match == first.match);
+
+  assert(queue.tick(16'999).empty());
+  auto ending = queue.tick(17'000);
+  assert(std::get<Dismiss>(ending.at(0)).reason == DismissReason::timed_out);
+  auto requeue = std::get<Requeue>(ending.at(1));
+  assert(requeue.match == first.match && requeue.party == 1 && requeue.waiting_since == 101);
+  assert(queue.status(1)->waiting_since == 101 && !queue.status(1)->pending_match);
+}
+
+void widens_the_gap() {
+  Assembler queue(duel());
+  assert(!queue.join(solo(1, -100), 0) && !queue.join(solo(2, 100), 0));
+  assert(queue.tick(19'999).empty());
+  assert(queue.tick(20'000).size() == 2);
+}
+
+void refuses_bad_calls() {
+  Assembler queue(duel());
+  assert(queue.join({1, 77, {}}, 0) == Refusal::empty_party);
+  assert(!queue.join(solo(1), 0));
+  assert(queue.join(solo(1), 0) == Refusal::party_already_queued);
+  assert(queue.accept(5, 10, 0).refusal == Refusal::invite_closed);
+  assert(queue.decline(5, 10, 0).refusal == Refusal::invite_closed);
+  assert(!queue.leave(1, 0).refusal);
+  assert(queue.leave(1, 0).refusal == Refusal::unknown_party);
+}
+
+void throws_for_bad_rules() {
+  try {
+    Assembler queue{Rules{}};
+    assert(false);
+  } catch (const std::invalid_argument&) {
+  }
+}
+
+void takes_the_most_extreme_numbers() {
+  constexpr auto most = std::numeric_limits<std::uint64_t>::max();
+  Rules rules = duel();
+  rules.gap_step = rules.max_gap = std::numeric_limits<std::uint32_t>::max();
+  rules.gap_interval_ms = 1;
+  rules.ready_timeout_ms = rules.rejoin_window_ms = most;
+  Assembler queue(rules);
+  assert(!queue.join({most, most, {{most, std::numeric_limits<std::int32_t>::max(), 0}}}, 0));
+  assert(!queue.join({0, most, {{0, std::numeric_limits<std::int32_t>::min(), 0}}}, most));
+
+  auto invites = queue.tick(most);
+  assert(!queue.accept(std::get<Invite>(invites.at(0)).id, most, most).refusal);
+  assert(queue.accept(std::get<Invite>(invites.at(1)).id, 0, 0).instructions.size() == 1);
+}
+
+}  // namespace
+
+int main() {
+  launches_a_party_together_in_its_roles();
+  replaces_a_decline_and_requeues_after_a_timeout();
+  widens_the_gap();
+  refuses_bad_calls();
+  throws_for_bad_rules();
+  takes_the_most_extreme_numbers();
+  std::puts("The C++ tests passed.");
+}

@@ -1,0 +1,7 @@
+#!/bin/sh
+# Builds the library for C++, and runs the programs that call it.
+set -e
+
+stet build --lib c assembler.stet -o dist/c
+make -s -j4 -C hosts/cpp
+dist/tests
