@@ -4,7 +4,7 @@
 // It branches only on groups, which are parties of two or more. A solo player can go to any team,
 // so one matching settles all of those at once.
 
-import ./party { RoleSet, has_role }
+import ./party { RoleSet, any_role, has_role }
 import ./seating { Seating }
 
 pub data Entrant {
@@ -20,25 +20,67 @@ pub data Placement { id: Int, team: Int }
 type OpenSeats = List<Int>
 
 // Places all of `required`, and as many of `optional` as it takes to fill each team exactly.
-// Returns none if that can't be done.
+// Returns none if that can't be done. No party may be larger than a team.
 pub fn pack(
   team_count: u8,
   seats_per_role: [u8],
   required: [Entrant],
   optional: [Entrant],
 ) -> List<Placement>? {
-  var optional_groups = optional.filter(is_group)
-  optional_groups.sort_by(group => (-group.roles.size, group.roles))
+  seats = seats_per_role.map(count => Int(count))
+  room = Int(team_count) * seats.sum() - required.sum(entrant => entrant.roles.size)
+  small_enough = optional.filter(entrant => entrant.roles.size <= room)
 
+  // It's failing that takes long, and one of two far smaller searches usually fails too.
+  if not fits_ignoring_roles(team_count, seats, required, small_enough) { return none }
+  if not fits_ignoring_teams(team_count, seats, required, small_enough) { return none }
+  search(List.filled(team_count, seats), required, small_enough)
+}
+
+fn fits_ignoring_teams(
+  team_count: u8,
+  seats: OpenSeats,
+  required: [Entrant],
+  optional: [Entrant],
+) -> Bool {
+  // With only one team, a required group is no different from that many solos.
+  var solos = List<Entrant>()
+  for entrant in required {
+    for roles in entrant.roles.chunks(1) { solos.push(Entrant { id: entrant.id, roles }) }
+  }
+
+  search([seats.map(count => count * team_count)], solos, optional) is not none
+}
+
+fn fits_ignoring_roles(
+  team_count: u8,
+  seats: OpenSeats,
+  required: [Entrant],
+  optional: [Entrant],
+) -> Bool {
+  anyone = List.filled(seats.sum(), any_role)
+  teams = List<OpenSeats>.filled(team_count, [anyone.size])
+  search(teams, with_roles(required, anyone), with_roles(optional, anyone)) is not none
+}
+
+fn with_roles(entrants: [Entrant], roles: [RoleSet]) -> List<Entrant> {
+  entrants.map(entrant => Entrant { id: entrant.id, roles: roles[..entrant.roles.size] })
+}
+
+fn search(teams: [OpenSeats], required: [Entrant], optional: [Entrant]) -> List<Placement>? {
   pool = Pool {
-    groups: required.filter(is_group) + optional_groups,
+    groups: largest_groups_first(required) + largest_groups_first(optional),
     required_groups: required.count(is_group),
     required_solos: required.filter(entrant => not is_group(entrant)),
     optional_solos: optional.filter(entrant => not is_group(entrant)),
   }
 
   var dead_ends = DeadEnds()
-  pool.fill(List.filled(team_count, seats_per_role.map(seats => Int(seats))), 0, edit dead_ends)
+  pool.fill(teams, 0, edit dead_ends)
+}
+
+fn largest_groups_first(entrants: [Entrant]) -> List<Entrant> {
+  entrants.filter(is_group).sorted_by(group => (-group.roles.size, group.roles))
 }
 
 fn is_group(entrant: Entrant) -> Bool { entrant.roles.size > 1 }

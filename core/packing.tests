@@ -1,5 +1,4 @@
 import random
-import ./party { any_role }
 import ./samples { damage, healer, tank }
 import ./seating { RoleChoice, assign_roles }
 

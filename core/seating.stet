@@ -19,6 +19,7 @@ pub fn Seating.new(take open: List<Int>) -> Seating { Seating { open } }
 // Seats one more player in one of `allowed`, or returns false if no shuffle would make room.
 // Earlier players may change roles, but never lose their seats.
 pub fn Seating.add(edit self, allowed: RoleSet) -> Bool {
+  if (allowed & ~@stuck) == 0 { return false }
   role = @take_seat(allowed) else return false
   @holders.push(Holder { allowed, role })
   @stuck = 0

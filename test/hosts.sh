@@ -5,3 +5,4 @@ set -e
 stet build --lib c assembler.stet -o dist/c
 make -s -j4 -C hosts/cpp
 dist/tests
+dist/load

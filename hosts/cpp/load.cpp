@@ -1,0 +1,118 @@
+// Times queues that are far larger, or more awkward, than a test server's, and checks that every
+// match that they form launches.
+
+#undef NDEBUG
+#include <algorithm>
+#include <cassert>
+#include <chrono>
+#include <cstdio>
+#include <random>
+#include <string>
+
+#include "playtest.hpp"
+
+using namespace playtest;
+
+namespace {
+
+struct Scenario {
+  const char* name;
+  std::uint8_t teams;
+  std::vector<std::uint8_t> seats_per_role;
+  int parties;
+  std::vector<int> party_sizes;
+  int popular_roles;  // Each player prefers one or two of the first this many roles.
+  bool has_matches;
+};
+
+const std::vector<std::uint8_t> five_lanes = {1, 1, 1, 1, 1};
+const std::vector<int> mixed = {1, 1, 1, 1, 2, 2, 3, 4};
+
+const Scenario scenarios[] = {
+    {"5v5, thin", 2, five_lanes, 50, mixed, 5, true},
+    {"5v5, a rush", 2, five_lanes, 2000, mixed, 5, true},
+    {"5v5, one role unplayed", 2, five_lanes, 2000, mixed, 4, false},
+    {"5v5, only duos", 2, five_lanes, 1000, {2}, 5, false},
+    {"5v5, no solos", 2, five_lanes, 500, {2, 3, 4}, 5, true},
+    {"6v6, three roles", 2, {1, 2, 3}, 1000, mixed, 3, true},
+    {"25 squads of 4", 25, {4}, 500, mixed, 1, true},
+    {"12v12, four roles", 2, {2, 2, 4, 4}, 200, mixed, 4, true},
+    {"12v12, no solos", 2, {2, 2, 4, 4}, 200, {2, 3, 4, 5}, 4, true},
+    {"32v32, four roles", 2, {8, 8, 8, 8}, 300, mixed, 4, true},
+    {"32v32, no solos", 2, {8, 8, 8, 8}, 100, {2, 3, 4}, 4, true},
+    {"32v32, only trios", 2, {8, 8, 8, 8}, 100, {3}, 4, false},
+    {"20 trios with roles", 20, {1, 1, 1}, 300, {1, 1, 2, 3}, 3, true},
+    {"16 squads with roles", 16, {1, 1, 2}, 300, mixed, 3, true},
+};
+
+// Remembers the slowest call that it has timed.
+struct Stopwatch {
+  double worst_ms = 0;
+
+  template <typename Call>
+  auto time(Call call) {
+    auto start = std::chrono::steady_clock::now();
+    auto result = call();
+    std::chrono::duration<double, std::milli> spent = std::chrono::steady_clock::now() - start;
+    worst_ms = std::max(worst_ms, spent.count());
+    return result;
+  }
+};
+
+Party random_party(const Scenario& scenario, PartyId id, std::mt19937& random) {
+  Party party{id, 1, {}};
+  int size = scenario.party_sizes[random() % scenario.party_sizes.size()];
+  for (int nth = 0; nth < size; nth++) {
+    std::uint64_t roles = 1u << random() % scenario.popular_roles;
+    roles |= 1u << random() % scenario.popular_roles;
+    party.players.push_back({id * 10 + nth, std::int32_t(1000 + random() % 1500), roles});
+  }
+  return party;
+}
+
+void run(const Scenario& scenario) {
+  Rules rules;
+  rules.team_count = scenario.teams;
+  rules.seats_per_role = scenario.seats_per_role;
+  Assembler queue(rules);
+
+  std::mt19937 random(1);
+  for (int joined = 0; joined < scenario.parties;) {
+    auto refusal = queue.join(random_party(scenario, joined, random), joined);
+    assert(!refusal || refusal == Refusal::roles_clash);
+    if (!refusal) joined++;
+  }
+
+  // This is long enough for the gap to reach its limit.
+  Stopwatch ticks, replies;
+  int launches = 0;
+  for (Millis now = 5'000; now < 200'000; now += 20'000) {
+    std::size_t invited = 0, seated = 0;
+    for (const auto& instruction : ticks.time([&] { return queue.tick(now); })) {
+      const auto& invite = std::get<Invite>(instruction);
+      for (PlayerId player : invite.players) {
+        invited++;
+        auto outcome = replies.time([&] { return queue.accept(invite.id, player, now); });
+        for (const auto& launch : outcome.instructions) {
+          seated += std::get<Launch>(launch).seats.size();
+          launches++;
+        }
+      }
+    }
+    assert(seated == invited);
+  }
+
+  std::printf("%-24s %5d parties, %4d launches, worst tick %7.1f ms, worst reply %5.1f ms\n",
+              scenario.name, scenario.parties, launches, ticks.worst_ms, replies.worst_ms);
+  std::fflush(stdout);
+  assert((launches > 0) == scenario.has_matches);
+}
+
+}  // namespace
+
+// Runs every scenario, or just the one whose position is given.
+int main(int argc, char** argv) {
+  for (int i = 0; i < int(std::size(scenarios)); i++) {
+    if (argc < 2 || std::stoi(argv[1]) == i) run(scenarios[i]);
+  }
+}
