@@ -18,4 +18,5 @@
 4. If I accepted and someone else declined, I keep my original waiting time.
 5. No match launches with me in it unless I accepted.
 6. The skill gap in my match is no wider than its longest wait allows, and waiting never narrows it.
-7. If a match can be made, it is, and whoever has waited longest gets it first.
+7. If a match can be made, it is, and whoever has waited longest gets it first. The one exception is a
+   search that reaches the lobby's `search_limit`, and the lobby can see when that has happened.

@@ -49,7 +49,13 @@ pub type Refusal =
 pub data Status { waiting_since: Millis, pending_match: MatchId? }
 
 // The queue of one game mode.
-pub type Assembler { rules: Rules, queue: Queue, checks: ReadyChecks, kept_waits: KeptWaits }
+pub type Assembler {
+  rules: Rules,
+  queue: Queue,
+  checks: ReadyChecks,
+  kept_waits: KeptWaits,
+  abandoned: u64 = 0,
+}
   claim @rules.problem() is none
   claim every party, _ in @checks.invitations { @queue.tickets.has(party) }
 
@@ -159,7 +165,7 @@ export fn Assembler.tick(edit self, now: Millis) -> List<Instruction> {
   var instructions = List<Instruction>()
   for match_id in @overdue_matches(now) { instructions.append(@repair(match_id, now)) }
 
-  for picks in find_matches(@rules, @waiting(), now) {
+  for picks in find_matches(@rules, @waiting(), now, edit @abandoned) {
     match_id = @checks.new_match()
     for pick in picks {
       instructions.push(:invite(@checks.invite(match_id, pick, now)))
@@ -174,6 +180,9 @@ export fn Assembler.status(self, party: PartyId) -> Status? {
   ticket = try @queue.tickets.get(party)
   Status { waiting_since: ticket.since, pending_match: @checks.match_of(party) }
 }
+
+// Counts the searches that have reached `search_limit`. While it's 0, no match has been missed.
+export fn Assembler.abandoned_searches(self) -> u64 { @abandoned }
 
 // Overdue parties go first, so that no replacement is invited to a match that's about to break
 // again.
@@ -194,7 +203,8 @@ fn Assembler.repair(edit self, match_id: MatchId, now: Millis) -> List<Instructi
 fn Assembler.refill(edit self, match_id: MatchId, now: Millis) -> List<Instruction> {
   held = @members(match_id)
   if held.is_empty() { return [] }
-  picks = find_replacements(@rules, held, @waiting(), now) else return @requeue(match_id)
+  picks =
+    find_replacements(@rules, held, @waiting(), now, edit @abandoned) else return @requeue(match_id)
 
   var instructions = List<Instruction>()
   for pick in picks {

@@ -1,5 +1,5 @@
-// Fills every seat of a match with whole parties. The search is exhaustive, because a thin queue
-// may hold only one possible match.
+// Fills every seat of a match with whole parties. Up to its limit the search is exhaustive, because
+// a thin queue may hold only one possible match.
 //
 // It branches only on groups, which are parties of two or more. A solo player can go to any team,
 // so one matching settles all of those at once.
@@ -16,25 +16,30 @@ pub data Entrant {
 
 pub data Placement { id: Int, team: Int }
 
+// A search tried `limit` states of the teams, and still didn't know.
+pub data LimitReached {}
+
 // How many seats of each role one team has left.
 type OpenSeats = List<Int>
 
 // Places all of `required`, and as many of `optional` as it takes to fill each team exactly.
-// Returns none if that can't be done. No party may be larger than a team.
+// Returns none if that can't be done.
 pub fn pack(
   team_count: u8,
   seats_per_role: [u8],
   required: [Entrant],
   optional: [Entrant],
+  limit: Int,
 ) -> List<Placement>? {
   seats = seats_per_role.map(count => Int(count))
+  if required.any(entrant => entrant.roles.size > seats.sum()) { return none }
   room = Int(team_count) * seats.sum() - required.sum(entrant => entrant.roles.size)
-  small_enough = optional.filter(entrant => entrant.roles.size <= room)
+  small_enough = optional.filter(entrant => entrant.roles.size <= min(room, seats.sum()))
 
   // It's failing that takes long, and one of two far smaller searches usually fails too.
-  if not fits_ignoring_roles(team_count, seats, required, small_enough) { return none }
-  if not fits_ignoring_teams(team_count, seats, required, small_enough) { return none }
-  search(List.filled(team_count, seats), required, small_enough)
+  if not fits_ignoring_roles(team_count, seats, required, small_enough, limit) { return none }
+  if not fits_ignoring_teams(team_count, seats, required, small_enough, limit) { return none }
+  search(List.filled(team_count, seats), required, small_enough, limit)
 }
 
 fn fits_ignoring_teams(
@@ -42,6 +47,7 @@ fn fits_ignoring_teams(
   seats: OpenSeats,
   required: [Entrant],
   optional: [Entrant],
+  limit: Int,
 ) -> Bool {
   // With only one team, a required group is no different from that many solos.
   var solos = List<Entrant>()
@@ -49,7 +55,7 @@ fn fits_ignoring_teams(
     for roles in entrant.roles.chunks(1) { solos.push(Entrant { id: entrant.id, roles }) }
   }
 
-  search([seats.map(count => count * team_count)], solos, optional) is not none
+  search([seats.map(count => count * team_count)], solos, optional, limit) is not none
 }
 
 fn fits_ignoring_roles(
@@ -57,18 +63,25 @@ fn fits_ignoring_roles(
   seats: OpenSeats,
   required: [Entrant],
   optional: [Entrant],
+  limit: Int,
 ) -> Bool {
   anyone = List.filled(seats.sum(), any_role)
   teams = List<OpenSeats>.filled(team_count, [anyone.size])
-  search(teams, with_roles(required, anyone), with_roles(optional, anyone)) is not none
+  search(teams, with_roles(required, anyone), with_roles(optional, anyone), limit) is not none
 }
 
 fn with_roles(entrants: [Entrant], roles: [RoleSet]) -> List<Entrant> {
   entrants.map(entrant => Entrant { id: entrant.id, roles: roles[..entrant.roles.size] })
 }
 
-fn search(teams: [OpenSeats], required: [Entrant], optional: [Entrant]) -> List<Placement>? {
+fn search(
+  teams: [OpenSeats],
+  required: [Entrant],
+  optional: [Entrant],
+  limit: Int,
+) -> List<Placement>? {
   pool = Pool {
+    limit,
     groups: largest_groups_first(required) + largest_groups_first(optional),
     required_groups: required.count(is_group),
     required_solos: required.filter(entrant => not is_group(entrant)),
@@ -86,6 +99,7 @@ fn largest_groups_first(entrants: [Entrant]) -> List<Entrant> {
 fn is_group(entrant: Entrant) -> Bool { entrant.roles.size > 1 }
 
 type Pool {
+  limit: Int,
   // The required groups come first. Of the rest, those with the same roles are next to each other.
   groups: List<Entrant>,
   required_groups: Int,
@@ -102,9 +116,12 @@ fn Pool.fill(self, teams: [OpenSeats], from: Int, edit dead_ends: DeadEnds) -> L
   tried_from = dead_ends.get(state) else Int.max_value()
   if from >= tried_from { return none }
   dead_ends[state] = from  // If this call succeeds, the search is over.
+  if dead_ends.size > @limit { fail LimitReached {} }
+
+  if not @has_enough_solos(teams, from) { return none }
 
   // Seat everyone as if teams didn't matter. That's exact for solos, and hopeful for groups.
-  var seating = Seating.new(List.filled_by(teams[0].size, role => teams.sum(team => team[role])))
+  var seating = pooled_seating(teams)
   first_optional = max(from, @required_groups)
   if not seat_all(edit seating, @required_solos) { return none }
   if not seat_all(edit seating, @groups[from..first_optional]) { return none }
@@ -129,6 +146,22 @@ fn Pool.fill(self, teams: [OpenSeats], from: Int, edit dead_ends: DeadEnds) -> L
   none
 }
 
+// A team that has no room for any of `groups[from..]` depends on the solos.
+fn Pool.has_enough_solos(self, teams: [OpenSeats], from: Int) -> Bool {
+  smallest = @groups[from..].min_by(group => group.roles.size) else return true
+  cramped = teams.filter(open => 0 < open.sum() < smallest.roles.size)
+  if cramped.is_empty() { return true }
+
+  var seating = pooled_seating(cramped)
+  _ = seat_all(edit seating, @required_solos)
+  _ = seat_all(edit seating, @optional_solos)
+  seating.is_full()
+}
+
+fn pooled_seating(teams: [OpenSeats]) -> Seating {
+  Seating.new(List.filled_by(teams[0].size, role => teams.sum(team => team[role])))
+}
+
 // Tries `groups[at]` in each team, and fills the rest from those after it.
 fn Pool.fill_with_group(
   self,
@@ -136,18 +169,43 @@ fn Pool.fill_with_group(
   at: Int,
   edit dead_ends: DeadEnds,
 ) -> List<Placement>? {
-  group = @groups[at]
   var next = copy teams
   for team, open in teams {
     if teams[..team].has(open) { continue }
-    for left in ways_to_seat(group.roles, open) {
-      next[team] = left
-      var placements = @fill(next, at + 1, edit dead_ends) else continue
-      placements.push(Placement { id: group.id, team })
-      return placements
-    }
+    var alone = Seating.new(open)
+    if not seat_all(edit alone, @groups[at..at + 1]) { continue }
 
-    next[team] = open
+    var trial = Trial { group: at, team }
+    var placements =
+      @seat_players(edit trial, @groups[at].roles, edit next, edit dead_ends) else continue
+    placements.push(Placement { id: @groups[at].id, team })
+    return placements
+  }
+
+  none
+}
+
+// One group that's being tried in one team, and each state that it has put that team in so far.
+data Trial { group: Int, team: Int, seen: Set<OpenSeats> = Set() }
+
+// Tries each role for each of the group's remaining `players`, and then fills the other seats.
+fn Pool.seat_players(
+  self,
+  edit trial: Trial,
+  players: [RoleSet],
+  edit teams: List<OpenSeats>,
+  edit dead_ends: DeadEnds,
+) -> List<Placement>? {
+  team = trial.team
+  if not trial.seen.add(teams[team]) { return none }
+  allowed = players.first() else return @fill(teams, trial.group + 1, edit dead_ends)
+
+  for role in 0..teams[team].size {
+    if teams[team][role] == 0 or not has_role(allowed, role) { continue }
+    teams[team][role] -= 1
+    found = @seat_players(edit trial, players[1..], edit teams, edit dead_ends)
+    teams[team][role] += 1
+    if found is not none { return found }
   }
 
   none
@@ -175,24 +233,4 @@ fn place_solos(solos: [Entrant], seating: Seating, take teams: List<OpenSeats>) 
   }
 
   placements
-}
-
-// Lists each distinct set of seats that could be left once a group has joined a team.
-fn ways_to_seat(group: [RoleSet], open: OpenSeats) -> Set<OpenSeats> {
-  var ways = Set.of([open])
-  for allowed in group {
-    var next = Set<OpenSeats>()
-    for way in ways {
-      for role, seats in way {
-        if seats == 0 or not has_role(allowed, role) { continue }
-        var left = copy way
-        left[role] -= 1
-        next.add(left)
-      }
-    }
-
-    ways = next
-  }
-
-  ways
 }

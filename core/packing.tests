@@ -8,7 +8,7 @@ fn teams_of(seats: [u8], parties: [List<RoleSet>], required: Int = 0) -> List<In
   for id, roles in parties { entrants.push(Entrant { id, roles }) }
 
   var teams = List<Int?>.filled(parties.size, none)
-  for placement in try pack(2, seats, entrants[..required], entrants[required..]) {
+  for placement in try pack(2, seats, entrants[..required], entrants[required..], limit: 1000) {
     expect teams[placement.id] is none
     teams[placement.id] = placement.team
   }
@@ -21,6 +21,7 @@ fn sized(sizes: [Int]) -> List<List<RoleSet>> { sizes.map(size => List.filled(si
 test "ten players aren't a match if a party would have to be split" {
   expect teams_of([5], sized([2, 2, 2, 2, 2])) is none
   expect teams_of([5], sized([4, 3, 3])) is none
+  expect teams_of([5], sized([6, 4]), required: each(0, 1)) is none
 }
 
 test "a party that doesn't fit is passed over, unless it's required" {

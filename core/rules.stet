@@ -25,9 +25,18 @@ pub data Rules {
   ready_timeout_ms: Millis,
   // How long a player's waiting time is kept after a party mate has cost them their place.
   rejoin_window_ms: Millis,
+  // The most partial lineups that one search may try. Packing parties into teams is NP-hard, so
+  // without this a mode with dozens of seats could freeze the lobby.
+  search_limit: u32,
 }
 
-pub type BadRules = no_seats | too_many_roles | max_gap_below_initial | zero_interval | zero_timeout
+pub type BadRules =
+  | no_seats
+  | too_many_roles
+  | max_gap_below_initial
+  | zero_interval
+  | zero_timeout
+  | zero_search_limit
 
 pub fn Rules.problem(self) -> BadRules? {
   if @seats_per_role.size > max_roles { return :too_many_roles }
@@ -35,6 +44,7 @@ pub fn Rules.problem(self) -> BadRules? {
   if @max_gap < @initial_gap { return :max_gap_below_initial }
   if @gap_interval_ms == 0 { return :zero_interval }
   if @ready_timeout_ms == 0 { return :zero_timeout }
+  if @search_limit == 0 { return :zero_search_limit }
   none
 }
 

@@ -22,6 +22,7 @@ test "rules that can't work are named" {
   expect Rules { ..good, max_gap: 99 }.problem() == :max_gap_below_initial
   expect Rules { ..good, gap_interval_ms: 0 }.problem() == :zero_interval
   expect Rules { ..good, ready_timeout_ms: 0 }.problem() == :zero_timeout
+  expect Rules { ..good, search_limit: 0 }.problem() == :zero_search_limit
 }
 
 test "a clock that steps back gives no waiting time" {

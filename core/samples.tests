@@ -19,6 +19,7 @@ pub fn rules_for(team_count: u8, seats_per_role: [u8]) -> Rules {
     off_role_after_ms: none,
     ready_timeout_ms: 15_000,
     rejoin_window_ms: 60_000,
+    search_limit: 5_000,
   }
 }
 

@@ -1,7 +1,7 @@
 // Chooses who plays. Of all the matches that the rules allow, it takes the one with the longest
 // wait, and among those the one with the next longest, and so on.
 
-import ./packing { Entrant, Placement, pack }
+import ./packing { Entrant, LimitReached, Placement, pack }
 import ./party { Party, RoleSet }
 import ./queue { Ticket }
 import ./rules { Millis, Rules, elapsed }
@@ -16,8 +16,14 @@ pub data Pick {
 }
 
 // Forms matches until no other is possible. Equal waits are taken in the order given.
-pub fn find_matches(rules: Rules, waiting: [Ticket], now: Millis) -> List<List<Pick>> {
-  selector = Selector.new(rules, waiting, now)
+// A search that reaches its limit is treated as finding nothing, and is counted in `abandoned`.
+pub fn find_matches(
+  rules: Rules,
+  waiting: [Ticket],
+  now: Millis,
+  edit abandoned: u64,
+) -> List<List<Pick>> {
+  var selector = Selector.new(rules, waiting, now)
   var matches = List<List<Pick>>(), order = selector.longest_wait_first(from: 0)
   while selector.choose([], order) is some(placements) {
     matches.push(selector.picks(placements))
@@ -27,6 +33,7 @@ pub fn find_matches(rules: Rules, waiting: [Ticket], now: Millis) -> List<List<P
     order = order[first..].filter(id => not is_placed(placements, id))
   }
 
+  abandoned += selector.abandoned
   matches
 }
 
@@ -37,11 +44,14 @@ pub fn find_replacements(
   held: [Ticket],
   waiting: [Ticket],
   now: Millis,
+  edit abandoned: u64,
 ) -> List<Pick>? {
   tickets = held + waiting
-  selector = Selector.new(rules, tickets, now)
+  var selector = Selector.new(rules, tickets, now)
   order = selector.longest_wait_first(from: held.size)
-  selector.picks(try selector.choose(List.filled_by(held.size, id => id), order))
+  placements = selector.choose(List.filled_by(held.size, id => id), order)
+  abandoned += selector.abandoned
+  selector.picks(try placements)
 }
 
 // A ticket, with what the search needs to know of it at this moment.
@@ -54,7 +64,7 @@ type Candidate {
 }
 
 // An id here is a position in `candidates`.
-type Selector { rules: read Rules, candidates: List<Candidate> }
+type Selector { rules: read Rules, candidates: List<Candidate>, abandoned: u64 = 0 }
 
 fn Selector.new(rules: Rules, tickets: [Ticket], now: Millis) -> Selector {
   var candidates = List<Candidate>()
@@ -77,7 +87,7 @@ fn Selector.longest_wait_first(self, from: Int) -> List<Int> {
 
 // Goes down `order`, and adds each party to `chosen` if the later ones could still complete a
 // match.
-fn Selector.choose(self, take chosen: List<Int>, order: [Int]) -> List<Placement>? {
+fn Selector.choose(edit self, take chosen: List<Int>, order: [Int]) -> List<Placement>? {
   var plan = List<Placement>()
   for at, id in order {
     chosen.push(id)
@@ -96,7 +106,7 @@ fn Selector.choose(self, take chosen: List<Int>, order: [Int]) -> List<Placement
 
 // Finds any match that has all of `required`, and takes the rest from `others`. The gap is the one
 // that the longest wait in `required` allows, so nobody in `others` should have waited longer.
-fn Selector.complete(self, required: [Int], others: [Int]) -> List<Placement>? {
+fn Selector.complete(edit self, required: [Int], others: [Int]) -> List<Placement>? {
   longest = required.max_by(id => @candidates[id].waited) else panic("somebody is required")
   build = @candidates[longest].party.build
   gap = @rules.allowed_gap(@candidates[longest].waited)
@@ -112,7 +122,7 @@ fn Selector.complete(self, required: [Int], others: [Int]) -> List<Placement>? {
 // A match's ratings all lie in `floor..=floor + gap`, for some floor in `low..=high`. This first
 // tries all of those floors at once, and only splits them up if that gives too wide a match.
 fn Selector.pack_within_gap(
-  self,
+  edit self,
   required: [Int],
   others: [Int],
   gap: Int,
@@ -120,15 +130,32 @@ fn Selector.pack_within_gap(
   high: Int,
 ) -> List<Placement>? {
   near = others.filter(id => low <= @candidates[id].rating <= high + gap)
-  placements =
-    try pack(@rules.team_count, @rules.seats_per_role, @entrants(required), @entrants(near))
+  found = pack(
+    @rules.team_count,
+    @rules.seats_per_role,
+    @entrants(required),
+    @entrants(near),
+    @search_limit(),
+  ) catch LimitReached(_) {
+    @abandoned += 1
+    return none
+  }
 
+  placements = try found
   (weakest, strongest) = @rating_range(placements.map(placement => placement.id))
   if strongest - weakest <= gap { return placements }
 
   middle = (low + high).floor_div(2)
   @pack_within_gap(required, near, gap, low, middle)
     else @pack_within_gap(required, near, gap, middle + 1, high)
+}
+
+// One hard search means that there are more to come, so each halves the limit for the rest of the
+// call. A state for each seat is still enough for a search that takes few wrong turns.
+fn Selector.search_limit(self) -> Int {
+  full = Int(@rules.search_limit)
+  least = min(Int(@rules.team_count) * @rules.team_size(), full)
+  max(full >> min(@abandoned, 32), least)
 }
 
 fn Selector.rating_range(self, ids: [Int]) -> (Int, Int) {

@@ -8,7 +8,10 @@ fn ticket(id: Int, rating: Int = 1000, roles: [RoleSet] = [0], since: Millis = 0
 fn ids(picks: [Pick]) -> List<Int> { picks.map(pick => Int(u64(pick.party.id))).sorted() }
 
 fn matched(rules: Rules, waiting: [Ticket], now: Millis = 100) -> List<List<Int>> {
-  find_matches(rules, waiting, now).map(picks => ids(picks))
+  var abandoned: u64 = 0
+  matches = find_matches(rules, waiting, now, edit abandoned)
+  expect abandoned == 0
+  matches.map(picks => ids(picks))
 }
 
 test "the longest waits play first, and ties go by the order of joining" {

@@ -1,5 +1,6 @@
 import /core/party { PartyId, PlayerId }
 import /core/ready_checks { MatchId }
+import /core/rules { Rules }
 import /core/samples { party_of, rules_for }
 import ./helpers { lobby_of, told }
 
@@ -25,4 +26,11 @@ test "when a party leaves its match, the rest wait on from when they joined" {
   var lobby = lobby_of(rules_for(3, [1]), [[0], [0], [0]])
   _ = lobby.tick(10)
   expect told(lobby.leave(PartyId(2), 20)) == "requeue 1 since 1, requeue 3 since 3"
+}
+
+test "a search that reaches its limit is counted, and easier matches still form" {
+  rules = Rules { ..rules_for(2, [2]), search_limit: 1 }
+  var lobby = lobby_of(rules, [[0, 0], [0], [0], [0], [0]])
+  expect told(lobby.tick(10)) == "invite 2 to 1, invite 3 to 1, invite 4 to 1, invite 5 to 1"
+  expect lobby.abandoned_searches() == 1
 }

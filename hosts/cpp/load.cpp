@@ -5,7 +5,9 @@
 #include <algorithm>
 #include <cassert>
 #include <chrono>
+#include <cinttypes>
 #include <cstdio>
+#include <numeric>
 #include <random>
 #include <string>
 
@@ -21,7 +23,7 @@ struct Scenario {
   std::vector<std::uint8_t> seats_per_role;
   int parties;
   std::vector<int> party_sizes;
-  int popular_roles;  // Each player prefers one or two of the first this many roles.
+  int popular_roles;  // Each player prefers one or two of the first this many, or any if it's 0.
   bool has_matches;
 };
 
@@ -43,6 +45,9 @@ const Scenario scenarios[] = {
     {"32v32, only trios", 2, {8, 8, 8, 8}, 100, {3}, 4, false},
     {"20 trios with roles", 20, {1, 1, 1}, 300, {1, 1, 2, 3}, 3, true},
     {"16 squads with roles", 16, {1, 1, 2}, 300, mixed, 3, true},
+    {"16 squads, few solos", 16, {1, 1, 2}, 100, {1, 2, 2, 2, 3, 3, 3}, 3, true},
+    {"255v255", 2, {255}, 400, mixed, 1, true},
+    {"64 roles", 1, std::vector<std::uint8_t>(64, 1), 100, mixed, 0, true},
 };
 
 // Remembers the slowest call that it has timed.
@@ -63,8 +68,10 @@ Party random_party(const Scenario& scenario, PartyId id, std::mt19937& random) {
   Party party{id, 1, {}};
   int size = scenario.party_sizes[random() % scenario.party_sizes.size()];
   for (int nth = 0; nth < size; nth++) {
-    std::uint64_t roles = 1u << random() % scenario.popular_roles;
-    roles |= 1u << random() % scenario.popular_roles;
+    std::uint64_t roles = 0;
+    for (int i = 0; i < 2 && scenario.popular_roles > 0; i++) {
+      roles |= 1u << random() % scenario.popular_roles;
+    }
     party.players.push_back({id * 10 + nth, std::int32_t(1000 + random() % 1500), roles});
   }
   return party;
@@ -102,10 +109,15 @@ void run(const Scenario& scenario) {
     assert(seated == invited);
   }
 
-  std::printf("%-24s %5d parties, %4d launches, worst tick %7.1f ms, worst reply %5.1f ms\n",
-              scenario.name, scenario.parties, launches, ticks.worst_ms, replies.worst_ms);
+  std::printf("%-24s %5d parties, %4d launches, worst tick %7.1f ms, worst reply %5.1f ms, "
+              "%" PRIu64 " searches abandoned\n",
+              scenario.name, scenario.parties, launches, ticks.worst_ms, replies.worst_ms,
+              queue.abandoned_searches());
   std::fflush(stdout);
   assert((launches > 0) == scenario.has_matches);
+
+  int seats = rules.team_count * std::reduce(rules.seats_per_role.begin(), rules.seats_per_role.end());
+  assert(seats > 12 || queue.abandoned_searches() == 0);
 }
 
 }  // namespace

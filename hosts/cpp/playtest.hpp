@@ -33,6 +33,7 @@ struct Rules {
   std::optional<Millis> off_role_after_ms;  // If it's empty, nobody is ever put off role.
   Millis ready_timeout_ms = 15'000;
   Millis rejoin_window_ms = 300'000;
+  std::uint32_t search_limit = 5'000;  // The most partial lineups that one search may try.
 };
 
 using Player = assembler_Player;  // {id, rating, preferred_roles}, where bit n is role n.
@@ -123,6 +124,7 @@ class Assembler {
     if (rules.off_role_after_ms) raw.off_role_after_ms = {true, *rules.off_role_after_ms};
     raw.ready_timeout_ms = rules.ready_timeout_ms;
     raw.rejoin_window_ms = rules.rejoin_window_ms;
+    raw.search_limit = rules.search_limit;
 
     assembler_AssemblerOrBadRules result;
     check(assembler_try_Assembler_new(&heap_, &raw, &result));
@@ -181,6 +183,13 @@ class Assembler {
     return found;
   }
 
+  // While this is 0, no match has been missed on account of `search_limit`.
+  std::uint64_t abandoned_searches() const {
+    std::uint64_t result;
+    check(assembler_try_Assembler_abandoned_searches(&heap_, &handle_, &result));
+    return result;
+  }
+
  private:
   // This holds all of the handle's memory, so freeing it frees the handle too.
   struct Heap : assembler_Heap {
@@ -199,6 +208,7 @@ class Assembler {
       case assembler_BadRules_max_gap_below_initial: return "max_gap is less than initial_gap";
       case assembler_BadRules_zero_interval: return "gap_interval_ms is zero";
       case assembler_BadRules_zero_timeout: return "ready_timeout_ms is zero";
+      case assembler_BadRules_zero_search_limit: return "search_limit is zero";
     }
     throw std::logic_error("playtest.hpp is older than the library");
   }
