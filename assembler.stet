@@ -58,6 +58,24 @@ pub type Assembler {
 }
   claim @rules.problem() is none
   claim every party, _ in @checks.invitations { @queue.tickets.has(party) }
+  // No call changes the members or the waiting time of a party that stays in the queue.
+  claim every method { @queue.keeps_tickets_of(old @queue) }
+
+// A party is in good standing if it's only waiting, or has accepted, or still has time to.
+spec fn Assembler.is_in_good_standing(self, party: Party, now: Millis) -> Bool {
+  invitation = @checks.invitations.get(party.id) else return true
+  now < invitation.sent_at + @rules.ready_timeout_ms
+    or every player in party.players { invitation.accepted.has(player.id) }
+}
+
+// Each party that was in good standing still is, and still has its ticket.
+spec fn Assembler.spares_good_standing(self, earlier: Assembler, now: Millis) -> Bool {
+  every id, ticket in earlier.queue.tickets {
+    if earlier.is_in_good_standing(ticket.party, now) {
+      @queue.tickets.get(id) == ticket and @is_in_good_standing(ticket.party, now)
+    }
+  }
+}
 
 export fn Assembler.new(rules: Rules) -> Assembler fails BadRules {
   if rules.problem() is some(problem) { fail problem }
@@ -103,6 +121,11 @@ fn party_problem(rules: Rules, party: Party) -> Refusal? {
 export fn Assembler.leave(edit self, party: PartyId, now: Millis) -> List<Instruction>
     fails Refusal {
   claim if fails { identical(self, old self) }
+  claim every id, ticket in old @queue.tickets {
+    if id != party and (old self).is_in_good_standing(ticket.party, now) {
+      @queue.tickets.get(id) == ticket
+    }
+  }
 
   status = @status(party) else fail :unknown_party
   @remove(party)
@@ -117,6 +140,25 @@ export fn Assembler.accept(
   now: Millis,
 ) -> List<Instruction> fails Refusal {
   claim if fails { identical(self, old self) }
+  claim if succeeds and not result.is_empty() {
+    result.size == 1
+      and result[0] is :launch(launched)
+      and launched.has_required_roles(@rules)
+      and every seat in launched.seats {
+        (old @queue.tickets).get(seat.party) is some(ticket)
+          and ticket.party.has(seat.player)
+          and ticket.party.build == launched.build
+          and launched.keeps_whole(ticket.party)
+      }
+  }
+
+  // Nobody is sent to a match that they didn't accept, or stays queued for another once they are.
+  claim if succeeds and result.first() is some(:launch(launched)) {
+    every seat in launched.seats {
+      (seat.player == player or (old @checks).has_accepted(seat.party, seat.player))
+        and not @queue.tickets.has(seat.party)
+    }
+  }
 
   party = @replying_party(invite, player, now)
   match_id = @checks.invitations[party].match_id
@@ -129,7 +171,18 @@ export fn Assembler.accept(
 
   if not picks.all(pick => @checks.is_ready(pick.party)) { return [] }
   launch = line_up(@rules, match_id, picks)
-  for pick in picks { @remove(pick.party.id) }
+  prove every seat in launch.seats { @checks.has_accepted(seat.party, seat.player) }
+  prove every seat in launch.seats {
+    seat.player == player or (old @checks).has_accepted(seat.party, seat.player)
+  }
+
+  for at, pick in picks {
+    invariant @queue.is_part_of(old @queue)
+    invariant every done in picks[..at] { not @queue.tickets.has(done.party.id) }
+
+    @remove(pick.party.id)
+  }
+
   [:launch(launch)]
 }
 
@@ -142,6 +195,13 @@ export fn Assembler.decline(
   now: Millis,
 ) -> List<Instruction> fails Refusal {
   claim if fails { identical(self, old self) }
+
+  // Someone else's decline never costs a party its place in the queue, or its waiting time.
+  claim every id, ticket in old @queue.tickets {
+    if not ticket.party.has(player) and (old self).is_in_good_standing(ticket.party, now) {
+      @queue.tickets.get(id) == ticket
+    }
+  }
 
   party = @replying_party(invite, player, now)
   match_id = @checks.invitations[party].match_id
@@ -160,16 +220,22 @@ fn Assembler.replying_party(self, invite: InviteId, player: PlayerId, now: Milli
 // Ends the invites whose time is up, and then forms every match that's possible. Call it regularly,
 // such as once a second.
 export fn Assembler.tick(edit self, now: Millis) -> List<Instruction> {
+  claim @spares_good_standing(old self, now)
+
   @kept_waits.forget_expired(now)
 
   var instructions = List<Instruction>()
-  for match_id in @overdue_matches(now) { instructions.append(@repair(match_id, now)) }
+  for match_id in @overdue_matches(now) {
+    invariant @queue.is_part_of(old @queue) and @spares_good_standing(old self, now)
+
+    instructions.append(@repair(match_id, now))
+  }
 
   for picks in find_matches(@rules, @waiting(), now, edit @abandoned) {
+    invariant @queue.is_part_of(old @queue) and @spares_good_standing(old self, now)
+
     match_id = @checks.new_match()
-    for pick in picks {
-      instructions.push(:invite(@checks.invite(match_id, pick, now)))
-    }
+    instructions.append(@invite(match_id, picks, now))
   }
 
   instructions
@@ -187,8 +253,12 @@ export fn Assembler.abandoned_searches(self) -> u64 { @abandoned }
 // Overdue parties go first, so that no replacement is invited to a match that's about to break
 // again.
 fn Assembler.repair(edit self, match_id: MatchId, now: Millis) -> List<Instruction> {
+  claim @spares_good_standing(old self, now) and @queue.is_part_of(old @queue)
+
   var instructions = List<Instruction>()
   for ticket in @members(match_id) {
+    invariant @queue.is_part_of(old @queue) and @spares_good_standing(old self, now)
+
     party = ticket.party.id
     if not @is_overdue(party, now) { continue }
     at_fault = ticket.party.player_ids().filter(player => not @checks.has_accepted(party, player))
@@ -206,8 +276,18 @@ fn Assembler.refill(edit self, match_id: MatchId, now: Millis) -> List<Instructi
   picks =
     find_replacements(@rules, held, @waiting(), now, edit @abandoned) else return @requeue(match_id)
 
+  @invite(match_id, picks, now)
+}
+
+// Invites those of `picks` that aren't in the match yet.
+fn Assembler.invite(edit self, match_id: MatchId, picks: [Pick], now: Millis) -> List<Instruction> {
+  require picks.all(pick => @queue.tickets.has(pick.party.id))
+  claim identical(@queue, old @queue) and @spares_good_standing(old self, now)
+
   var instructions = List<Instruction>()
   for pick in picks {
+    invariant identical(@queue, old @queue) and @spares_good_standing(old self, now)
+
     if @checks.match_of(pick.party.id) == match_id {
       @checks.reseat(pick)
     } else {
@@ -231,6 +311,8 @@ fn Assembler.requeue(edit self, match_id: MatchId) -> List<Instruction> {
 }
 
 fn Assembler.dismiss(edit self, dismissal: Dismiss, now: Millis) -> Instruction {
+  claim @lacks_only(dismissal.party, old self)
+
   ticket = @queue.tickets[dismissal.party]
   for player in ticket.party.players {
     if not dismissal.at_fault.has(player.id) { @kept_waits.keep(player.id, ticket.since, now) }
@@ -240,7 +322,18 @@ fn Assembler.dismiss(edit self, dismissal: Dismiss, now: Millis) -> Instruction 
   :dismiss(dismissal)
 }
 
+spec fn Assembler.lacks_only(self, party: PartyId, earlier: Assembler) -> Bool {
+  @rules == earlier.rules and not @queue.tickets.has(party) and every other: PartyId {
+    if other != party {
+      @queue.tickets.get(other) == earlier.queue.tickets.get(other)
+        and @checks.invitations.get(other) == earlier.checks.invitations.get(other)
+    }
+  }
+}
+
 fn Assembler.remove(edit self, party: PartyId) {
+  claim @lacks_only(party, old self)
+
   @checks.withdraw(party)
   @queue.remove(party)
 }

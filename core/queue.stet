@@ -14,10 +14,17 @@ pub type Queue { pub readonly tickets: Map<PartyId, Ticket> }
       a == b or every player in first.party.players { not second.party.has(player.id) }
     }
   }
-  // A party's members and its waiting time stay as they were when it joined.
-  claim every method {
-    every id, ticket in old @tickets { not @tickets.has(id) or @tickets.get(id) == ticket }
-  }
+  claim every method { @keeps_tickets_of(old self) }
+
+// Each party that's in both queues has the same members and the same waiting time.
+pub spec fn Queue.keeps_tickets_of(self, earlier: Queue) -> Bool {
+  every id, ticket in earlier.tickets { not @tickets.has(id) or @tickets.get(id) == ticket }
+}
+
+// Parties may have left since `earlier`, but none has joined or changed.
+pub spec fn Queue.is_part_of(self, earlier: Queue) -> Bool {
+  every id, ticket in @tickets { earlier.tickets.get(id) == ticket }
+}
 
 pub fn Queue.new() -> Queue { Queue { tickets: Map() } }
 
@@ -33,6 +40,11 @@ pub fn Queue.add(edit self, party: Party, since: Millis) {
 }
 
 pub fn Queue.remove(edit self, party: PartyId) {
+  claim not @tickets.has(party)
+  claim every other: PartyId {
+    other == party or @tickets.get(other) == (old @tickets).get(other)
+  }
+
   // A swap would be faster, but the order of joining breaks ties between equal waits.
   @tickets.retain((id, _) => id != party)
 }

@@ -90,5 +90,10 @@ pub fn ReadyChecks.accept(edit self, party: PartyId, player: PlayerId) {
 }
 
 pub fn ReadyChecks.withdraw(edit self, party: PartyId) {
+  claim not @invitations.has(party)
+  claim every other: PartyId {
+    other == party or @invitations.get(other) == (old @invitations).get(other)
+  }
+
   @invitations.retain((id, _) => id != party)
 }
