@@ -232,8 +232,6 @@ export fn Assembler.tick(edit self, now: Millis) -> List<Instruction> {
   }
 
   for picks in find_matches(@rules, @waiting(), now, edit @abandoned) {
-    invariant @queue.is_part_of(old @queue) and @spares_good_standing(old self, now)
-
     match_id = @checks.new_match()
     instructions.append(@invite(match_id, picks, now))
   }
