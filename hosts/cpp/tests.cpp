@@ -3,6 +3,7 @@
 #undef NDEBUG
 #include <cassert>
 #include <cstdio>
+#include <cstdlib>
 #include <limits>
 
 #include "playtest.hpp"
@@ -21,6 +22,16 @@ Rules duel() {
 
 // Party 3's player is 30.
 Party solo(PartyId id, std::int32_t rating = 1000) { return {id, 77, {{id * 10, rating, 0}}}; }
+
+template <typename Error, typename Call>
+bool throws(Call call) {
+  try {
+    call();
+  } catch (const Error&) {
+    return true;
+  }
+  return false;
+}
 
 void launches_a_party_together_in_its_roles() {
   Rules rules;
@@ -96,11 +107,7 @@ void refuses_bad_calls() {
 }
 
 void throws_for_bad_rules() {
-  try {
-    Assembler queue{Rules{}};
-    assert(false);
-  } catch (const std::invalid_argument&) {
-  }
+  assert(throws<std::invalid_argument>([] { Assembler queue{Rules{}}; }));
 }
 
 void takes_the_most_extreme_numbers() {
@@ -118,14 +125,39 @@ void takes_the_most_extreme_numbers() {
   assert(queue.accept(std::get<Invite>(invites.at(1)).id, 0, 0).instructions.size() == 1);
 }
 
+bool has_memory = true;
+
+const assembler_Allocator allocator = {
+    [](std::size_t size) { return has_memory ? std::malloc(size) : nullptr; },
+    [](std::size_t size) { return has_memory ? std::calloc(1, size) : nullptr; },
+    [](void* block, std::size_t size) { return has_memory ? std::realloc(block, size) : nullptr; },
+    std::free,
+};
+
+void loses_only_the_queue_that_runs_out_of_memory() {
+  Assembler starved(duel()), healthy(duel());
+  assert(!healthy.join(solo(1), 0));
+
+  has_memory = false;
+  assert(throws<std::runtime_error>([&] {
+    for (PartyId id = 0; id < 10'000; id++) assert(!starved.join(solo(id), 0));
+  }));
+  has_memory = true;
+
+  assert(throws<std::runtime_error>([&] { return starved.tick(0); }));
+  assert(!healthy.join(solo(2), 0) && healthy.tick(0).size() == 2);
+}
+
 }  // namespace
 
 int main() {
+  assembler_use_allocator(&allocator);
   launches_a_party_together_in_its_roles();
   replaces_a_decline_and_requeues_after_a_timeout();
   widens_the_gap();
   refuses_bad_calls();
   throws_for_bad_rules();
   takes_the_most_extreme_numbers();
+  loses_only_the_queue_that_runs_out_of_memory();
   std::puts("The C++ tests passed.");
 }
