@@ -20,3 +20,16 @@
 6. The skill gap in my match is no wider than its longest wait allows, and waiting never narrows it.
 7. If a match can be made, it is, and whoever has waited longest gets it first. The one exception is a
    search that reaches the lobby's `search_limit`, and the lobby can see when that has happened.
+
+## Other rules
+- Of two parties with equal waits, the one that joined first goes first.
+- A longer wait beats a better balance. Teams are evened only among the parties that were chosen.
+- A match that has lost a party gets its pick of the queue before any new match does.
+- A repaired match has to fit the gap of the longest wait that's now in it, so it can fall through
+  when its oldest party is the one that left.
+- A replacement gets a whole timeout to answer. The others keep their own deadlines.
+- A player who has accepted can still decline until the launch. Accepting twice does nothing.
+- A party mate who hadn't answered yet when another declined keeps their waiting time too.
+- A kept waiting time is used up by the next join. The new party gets the longest that any member has.
+- A requeued party has to accept again in its next match.
+- If the lobby's clock steps back, waits and timeouts go by the new reading, and are never negative.
