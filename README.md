@@ -50,6 +50,7 @@ int main() {
 [playtest.hpp](hosts/cpp/playtest.hpp) has the whole interface, and the defaults. Times are
 milliseconds on the lobby's own clock. An Assembler is the queue of one game mode, for one thread at
 a time. It doesn't know of other Assemblers, so a lobby with several has to keep each player in one.
+Leave each call a little over 1 MiB of stack.
 
 | Call | When |
 |-|-|

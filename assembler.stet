@@ -57,6 +57,7 @@ pub type Assembler {
   abandoned: u64 = 0,
 }
   claim @rules.problem() is none
+  claim every method { @rules == old @rules }
   claim every party, _ in @checks.invitations { @queue.tickets.has(party) }
   // No call changes the members or the waiting time of a party that stays in the queue.
   claim every method { @queue.keeps_tickets_of(old @queue) }
