@@ -270,6 +270,8 @@ fn Assembler.repair(edit self, match_id: MatchId, now: Millis) -> List<Instructi
 // Fills a match that has lost a party. If the queue can't do that now, the rest are requeued, since
 // holding them would keep them from other matches.
 fn Assembler.refill(edit self, match_id: MatchId, now: Millis) -> List<Instruction> {
+  claim identical(@queue, old @queue) and @spares_good_standing(old self, now)
+
   held = @members(match_id)
   if held.is_empty() { return [] }
   picks =
