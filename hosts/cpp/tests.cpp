@@ -95,6 +95,85 @@ void widens_the_gap() {
   assert(queue.tick(20'000).size() == 2);
 }
 
+// None of these numbers is a default, and no two are equal, so each has to reach its own field.
+void follows_the_lobbys_own_gap() {
+  Rules rules = duel();
+  rules.initial_gap = 7;
+  rules.gap_step = 20;
+  rules.gap_interval_ms = 300;
+  rules.max_gap = 55;
+  auto are_matched = [&](std::int32_t distance, Millis now) {
+    Assembler queue(rules);
+    assert(!queue.join(solo(1, 0), 0) && !queue.join(solo(2, distance), 0));
+    return !queue.tick(now).empty();
+  };
+
+  assert(are_matched(7, 0) && !are_matched(8, 299));
+  assert(are_matched(27, 300) && !are_matched(28, 599));
+  assert(are_matched(55, 900) && !are_matched(56, 1'000'000));
+}
+
+void keeps_a_party_mates_wait_for_the_rejoin_window() {
+  Rules rules;
+  rules.team_count = 1;
+  rules.seats_per_role = {2};
+  auto waiting_since_on_rejoining = [&](Millis now) {
+    Assembler queue(rules);
+    assert(!queue.join({1, 77, {{10, 1000, 0}, {11, 1000, 0}}}, 5));
+    auto invite = std::get<Invite>(queue.tick(900).at(0));
+    assert(!queue.accept(invite.id, 10, 950).refusal);
+    assert(!queue.decline(invite.id, 11, 1000).refusal);
+    assert(!queue.join(solo(1), now));
+    return queue.status(1)->waiting_since;
+  };
+
+  assert(waiting_since_on_rejoining(300'999) == 5);
+  assert(waiting_since_on_rejoining(301'000) == 301'000);
+  rules.rejoin_window_ms = 700;
+  assert(waiting_since_on_rejoining(1699) == 5);
+  assert(waiting_since_on_rejoining(1700) == 1700);
+}
+
+void repairs_the_match_of_a_party_that_leaves() {
+  Assembler queue(duel());
+  for (PartyId id : {4, 5, 6}) assert(!queue.join(solo(id), 100 + id));
+  auto first = std::get<Invite>(queue.tick(1000).at(0));
+  assert(!queue.accept(first.id, 40, 1000).refusal);
+
+  auto repair = queue.leave(5, 2000).instructions;
+  auto replacement = std::get<Invite>(repair.at(0));
+  assert(repair.size() == 1 && replacement.party == 6 && replacement.match == first.match);
+  assert(queue.tick(16'999).empty());
+
+  auto ending = queue.leave(6, 16'999).instructions;
+  auto requeue = std::get<Requeue>(ending.at(0));
+  assert(ending.size() == 1 && requeue.match == first.match);
+  assert(requeue.party == 4 && requeue.waiting_since == 104);
+}
+
+void closes_an_invite_at_the_lobbys_own_timeout() {
+  Rules rules = duel();
+  rules.ready_timeout_ms = 400;
+  Assembler queue(rules);
+  assert(!queue.join(solo(1), 0) && !queue.join(solo(2), 0));
+  auto invite = std::get<Invite>(queue.tick(1000).at(0));
+  assert(queue.tick(1399).empty());
+  assert(queue.accept(invite.id, 10, 1400).refusal == Refusal::invite_closed);
+  assert(queue.decline(invite.id, 10, 1400).refusal == Refusal::invite_closed);
+  assert(queue.tick(1400).size() == 2);
+}
+
+void counts_a_search_that_reaches_the_lobbys_own_limit() {
+  Rules rules;
+  rules.seats_per_role = {2};
+  rules.search_limit = 1;
+  Assembler queue(rules);
+  assert(!queue.join({1, 77, {{10, 1000, 0}, {11, 1000, 0}}}, 0));
+  assert(!queue.join(solo(2), 0) && !queue.join(solo(3), 0));
+  assert(queue.abandoned_searches() == 0);
+  assert(queue.tick(0).empty() && queue.abandoned_searches() == 1);
+}
+
 void refuses_bad_calls() {
   Assembler queue(duel());
   assert(queue.join({1, 77, {}}, 0) == Refusal::empty_party);
@@ -104,6 +183,25 @@ void refuses_bad_calls() {
   assert(queue.decline(5, 10, 0).refusal == Refusal::invite_closed);
   assert(!queue.leave(1, 0).refusal);
   assert(queue.leave(1, 0).refusal == Refusal::unknown_party);
+}
+
+void says_which_players_it_refuses() {
+  Rules rules;
+  rules.team_count = 1;
+  rules.seats_per_role = {1, 1};
+  Assembler queue(rules);
+  auto join = [&](PartyId id, std::vector<Player> players) {
+    return queue.join({id, 77, players}, 0);
+  };
+
+  assert(join(1, {{10, 0, 0}, {11, 0, 0}, {12, 0, 0}}) == Refusal::party_too_large);
+  assert(join(1, {{10, 0, 0}, {10, 0, 0}}) == Refusal::repeated_player);
+  assert(join(1, {{10, 0, 4}}) == Refusal::unknown_role);
+  assert(join(1, {{10, 0, tank}, {11, 0, tank}}) == Refusal::roles_clash);
+  assert(!join(1, {{10, 0, tank}, {11, 0, healer}}));
+  assert(join(2, {{11, 0, 0}}) == Refusal::player_already_queued);
+  auto invite = std::get<Invite>(queue.tick(0).at(0));
+  assert(queue.accept(invite.id, 12, 0).refusal == Refusal::not_invited);
 }
 
 void throws_for_bad_rules() {
@@ -155,7 +253,13 @@ int main() {
   launches_a_party_together_in_its_roles();
   replaces_a_decline_and_requeues_after_a_timeout();
   widens_the_gap();
+  follows_the_lobbys_own_gap();
+  keeps_a_party_mates_wait_for_the_rejoin_window();
+  repairs_the_match_of_a_party_that_leaves();
+  closes_an_invite_at_the_lobbys_own_timeout();
+  counts_a_search_that_reaches_the_lobbys_own_limit();
   refuses_bad_calls();
+  says_which_players_it_refuses();
   throws_for_bad_rules();
   takes_the_most_extreme_numbers();
   loses_only_the_queue_that_runs_out_of_memory();
