@@ -28,6 +28,7 @@ struct Scenario {
 };
 
 const std::vector<std::uint8_t> five_lanes = {1, 1, 1, 1, 1};
+const std::vector<std::uint8_t> six_lanes = {1, 1, 1, 1, 1, 1};
 const std::vector<int> mixed = {1, 1, 1, 1, 2, 2, 3, 4};
 
 const Scenario scenarios[] = {
@@ -37,6 +38,8 @@ const Scenario scenarios[] = {
     {"5v5, only duos", 2, five_lanes, 1000, {2}, 5, false},
     {"5v5, no solos", 2, five_lanes, 500, {2, 3, 4}, 5, true},
     {"6v6, three roles", 2, {1, 2, 3}, 1000, mixed, 3, true},
+    {"6v6, six roles", 2, six_lanes, 200, mixed, 6, true},
+    {"6v6, six roles, no solos", 2, six_lanes, 200, {2, 3, 4}, 6, true},
     {"25 squads of 4", 25, {4}, 500, mixed, 1, true},
     {"12v12, four roles", 2, {2, 2, 4, 4}, 200, mixed, 4, true},
     {"12v12, no solos", 2, {2, 2, 4, 4}, 200, {2, 3, 4, 5}, 4, true},
@@ -49,6 +52,12 @@ const Scenario scenarios[] = {
     {"255v255", 2, {255}, 400, mixed, 1, true},
     {"64 roles", 1, std::vector<std::uint8_t>(64, 1), 100, mixed, 0, true},
 };
+
+// README.md promises an exhaustive search for two teams of up to six, whatever the queue holds. The
+// limit counts the states of the teams' open seats, without regard to which team is which. One team
+// has the most states when each of its six seats is a role of its own.
+constexpr std::uint32_t states_of_a_team = 1 << 6;
+constexpr std::uint32_t states_of_two_teams = states_of_a_team * (states_of_a_team + 1) / 2;
 
 // Remembers the slowest call that it has timed.
 struct Stopwatch {
@@ -124,6 +133,7 @@ void run(const Scenario& scenario) {
 
 // Runs every scenario, or just the one whose position is given.
 int main(int argc, char** argv) {
+  assert(Rules{}.search_limit >= states_of_two_teams);
   for (int i = 0; i < int(std::size(scenarios)); i++) {
     if (argc < 2 || std::stoi(argv[1]) == i) run(scenarios[i]);
   }
