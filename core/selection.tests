@@ -56,3 +56,16 @@ test "only a party's own wait can put it off role" {
   expect matched(rules, waiting, 1001) == []
   expect matched(rules, waiting, 1002) == [[1, 2, 3]]
 }
+
+test "a search for a replacement is counted if it's abandoned, and not otherwise" {
+  held = [ticket(1, roles: [0, 0]), ticket(2)]
+  rules = rules_for(2, [2])
+  var abandoned: u64 = 7
+  expect find_replacements(rules, held, [ticket(3)], 100, edit abandoned) is not none
+  expect find_replacements(rules, held, [ticket(3, 3000)], 100, edit abandoned) is none
+  expect abandoned == 7
+
+  hasty = Rules { ..rules, search_limit: 1 }
+  expect find_replacements(hasty, held, [ticket(3)], 100, edit abandoned) is none
+  expect abandoned == 8
+}

@@ -1,5 +1,6 @@
 import /assembler { Assembler }
 import /core/party { PartyId, PlayerId }
+import /core/rules { Rules }
 import /core/samples { healer, party_of, rules_for, tank }
 import ./helpers { accept_all, invites_in, lobby_of, told }
 
@@ -68,4 +69,20 @@ test "a delayed reply doesn't answer a later invite, even to the same match" {
   expect told(lobby.leave(PartyId(3), 20)) == "invite 2 to 1"
   expect accept_all(edit lobby, [first]) fails :invite_closed
   expect lobby.decline(first.id, PlayerId(200), 20) fails :invite_closed
+}
+
+test "a replacement that's missed at the search limit is counted" {
+  rules = Rules { ..rules_for(1, [3]), search_limit: 1 }
+  var lobby = lobby_of(rules, [[0], [0], [0]])
+  invites = invites_in(lobby.tick(10))
+  _ = accept_all(edit lobby, invites[..1])
+  lobby.join(party_of(4, 1000, [0, 0]), 20)
+  expect lobby.abandoned_searches() == 0
+
+  // The duo could replace the two who time out. It's missed then, and again for a new match.
+  expect told(lobby.tick(15_010)) == "dismiss 2 for [200], dismiss 3 for [300], requeue 1 since 1"
+  with_the_repair = lobby.abandoned_searches()
+  expect lobby.tick(15_010) == []
+  without_it = lobby.abandoned_searches() - with_the_repair
+  expect with_the_repair == without_it + 1
 }
