@@ -58,6 +58,7 @@ pub type Assembler {
 }
   claim @rules.problem() is none
   claim every method { @rules == old @rules }
+  claim @kept_waits.window == @rules.rejoin_window_ms
   claim every party, _ in @checks.invitations { @queue.tickets.has(party) }
   // No call changes the members or the waiting time of a party that stays in the queue.
   claim every method { @queue.keeps_tickets_of(old @queue) }
@@ -79,6 +80,8 @@ spec fn Assembler.spares_good_standing(self, earlier: Assembler, now: Millis) ->
 }
 
 export fn Assembler.new(rules: Rules) -> Assembler fails BadRules {
+  claim if succeeds { result.rules == rules and result.queue.tickets.is_empty() }
+
   if rules.problem() is some(problem) { fail problem }
   Assembler {
     rules,
@@ -93,6 +96,23 @@ export fn Assembler.new(rules: Rules) -> Assembler fails BadRules {
 export fn Assembler.join(edit self, party: Party, now: Millis) fails Refusal {
   claim if fails { identical(self, old self) }
   claim if succeeds { @queue.tickets.get(party.id)?.party == party }
+
+  // The party's wait is the longest that any of its players is owed, and theirs are used up.
+  claim if succeeds {
+    @status(party.id) is some(status)
+      and status.pending_match is none
+      and every player in party.players {
+        status.waiting_since <= (old @kept_waits).owed_since(player.id, now)
+          and not @kept_waits.waits.has(player.id)
+      }
+      and any player in party.players {
+        status.waiting_since == (old @kept_waits).owed_since(player.id, now)
+      }
+  }
+
+  claim every player: PlayerId {
+    party.has(player) or @kept_waits.waits.get(player) == (old @kept_waits).waits.get(player)
+  }
 
   if party_problem(@rules, party) is some(problem) { fail problem }
   if @queue.tickets.has(party.id) { fail :party_already_queued }

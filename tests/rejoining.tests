@@ -42,3 +42,18 @@ test "a kept wait is used once" {
   _ = lobby.leave(PartyId(9), 16_000)
   expect rejoin(edit lobby, [0], 17_000) == 17_000
 }
+
+test "a new party gets the longest of its members' kept waits" {
+  var lobby = lobby_of(rules_for(1, [2]), [[0, 0], [0, 0]])
+  for invite in invites_in(lobby.tick(10)) { _ = lobby.decline(invite.id, invite.players[1], 20) }
+
+  order = each([1, 2], [2, 1])
+  players = order.map(id => party_of(id, 1000, [0]).players[0])
+  lobby.join(Party { ..party_of(9, 1000, []), players }, 30)
+  expect lobby.status(PartyId(9))?.waiting_since == 1
+}
+
+test "a kept wait doesn't start in the future when the clock has stepped back" {
+  var lobby = after_dismissal()
+  expect rejoin(edit lobby, [0], 0) == 0
+}
