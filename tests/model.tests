@@ -1,15 +1,15 @@
 // Plays random sessions. The model knows only what a lobby would, and judges each instruction.
 
 import random
-import /assembler { Assembler, Dismiss, Instruction }
+import /assembler { Assembler, Dismiss, Instruction, Refusal }
 import /core/lineup { Launch }
 import /core/party { Build, Party, PartyId, Player, PlayerId }
 import /core/ready_checks { Invite, MatchId }
 import /core/rules { Rules }
 import /core/samples { rules_for }
-import ./oracle { Waiter, best_completion, may_play }
-
-const population = 14
+import ./oracle {
+  Waiter, best_balance, best_completion, have_roles, may_go_off_role, prefers, total_rating,
+}
 
 data Entry {
   party: Party,
@@ -17,6 +17,8 @@ data Entry {
   invite: Invite? = none,
   invited_at: Int = 0,
   accepted: List<PlayerId> = [],
+  // How long it had waited when its match was formed, or last repaired.
+  waited_when_picked: Int = 0,
 }
 
 fn Entry.silent(self) -> List<PlayerId> {
@@ -29,10 +31,12 @@ type Session {
   rng: random.Rng,
   // Where ratings are close, replacements are common. Where they're far apart, the gap matters.
   rating_step: Int,
-  now: Int = 0,
+  now: Int = 60_000,
   entries: Map<PartyId, Entry> = Map(),
   // When each blameless player's wait began, and when their party was dismissed.
   kept: Map<PlayerId, (Int, Int)> = Map(),
+  // Every invite so far, open or not.
+  sent: List<Invite> = [],
   launches: Int = 0,
   replacements: Int = 0,
   requeues: Int = 0,
@@ -43,7 +47,7 @@ fn Session.members(self, match_id: MatchId?) -> List<Entry> {
 }
 
 fn Session.waiters(self, match_id: MatchId?) -> List<Waiter> {
-  @members(match_id).map(entry => Waiter { party: entry.party, waited: @now - entry.since })
+  @members(match_id).map(entry => Waiter { party: entry.party, waited: max(@now - entry.since, 0) })
 }
 
 fn Session.is_late(self, entry: Entry) -> Bool {
@@ -53,28 +57,26 @@ fn Session.is_late(self, entry: Entry) -> Bool {
 }
 
 fn Session.join(edit self) {
-  first = @rng.below(population)
+  first = @rng.below(@population())
   size = if @rng.below(2) == 0 { 1 } else { 1 + @rng.below(@rules.seats_per_role.sum()) }
   var players = List<Player>()
   for nth in 0..size {
     players.push(Player {
-      id: PlayerId(u64((first + nth) % population)),
+      id: PlayerId(u64((first + nth) % @population())),
       rating: i32((@rng.below(25) - 12) * @rating_step),
       preferred_roles: u64(@rng.below(1 << @rules.seats_per_role.size)),
     })
   }
 
-  party = Party { id: PartyId(u64(first)), build: Build(u64(@rng.below(8) / 7)), players }
-  is_queued = @entries.any((_, entry) => {
-    entry.party.players.any(queued => players.any(player => player.id == queued.id))
-  })
-
+  id = PartyId(u64(if @rng.below(16) == 0 { @rng.below(@population()) } else { first }))
+  party = Party { id, build: Build(u64(@rng.below(8) / 7)), players }
+  reason = @reason_to_refuse(party)
   @lobby.join(party, u64(@now)) catch refusal {
-    expect is_queued or (refusal == :roles_clash and @rules.off_role_after_ms is none)
+    expect reason == refusal
     return
   }
 
-  expect not is_queued
+  expect reason is none
   var since = @now
   for player in players {
     (began, dismissed_at) = @kept.swap_remove(player.id) else continue
@@ -84,8 +86,19 @@ fn Session.join(edit self) {
   @entries[party.id] = Entry { party, since }
 }
 
+fn Session.reason_to_refuse(self, party: Party) -> Refusal? {
+  if not have_roles(@rules, [Waiter { party, waited: Int.max_value() }]) { return :roles_clash }
+
+  if @entries.has(party.id) { return :party_already_queued }
+  is_queued = @entries.any((_, entry) => {
+    entry.party.players.any(queued => party.players.any(player => player.id == queued.id))
+  })
+
+  if is_queued { :player_already_queued } else { none }
+}
+
 fn Session.leave(edit self) {
-  id = PartyId(u64(@rng.below(population)))
+  id = PartyId(u64(@rng.below(@population())))
   if @entries.has(id) {
     @entries.retain((other, _) => other != id)
     @follow(@lobby.leave(id, u64(@now)))
@@ -104,6 +117,7 @@ fn Session.reply(edit self, is_accept: Bool) {
   player = invite.players[@rng.below(invite.players.size)]
   if @is_late(entry) {
     expect @lobby.accept(invite.id, player, u64(@now)) fails :invite_closed
+    expect @lobby.decline(invite.id, player, u64(@now)) fails :invite_closed
   } else if is_accept {
     @entries[invite.party].accepted.push(player)
     @follow(@lobby.accept(invite.id, player, u64(@now)))
@@ -113,7 +127,31 @@ fn Session.reply(edit self, is_accept: Bool) {
   }
 }
 
+// Replies to a recent invite if it has been withdrawn, and otherwise has a stranger reply to it.
+fn Session.reply_wrongly(edit self) {
+  invite = @rng.choice(copy @sent.last_items(24)) else return
+  var player = invite.players[@rng.below(invite.players.size)], reason = Refusal.invite_closed
+  if @entries.get(invite.party) is some(entry) and entry.invite == invite {
+    player = PlayerId(u64(@rng.below(@population())))
+    if invite.players.has(player) { return }
+    if not @is_late(entry) { reason = :not_invited }
+  }
+
+  expect @lobby.accept(invite.id, player, u64(@now)) fails refusal and refusal == reason
+  expect @lobby.decline(invite.id, player, u64(@now)) fails refusal and refusal == reason
+}
+
+fn Session.move_clock(edit self, may_step_back: Bool) {
+  if may_step_back and @rng.below(8) == 0 {
+    @now = max(@now - @rng.below(12) * 2500, 0)
+  } else {
+    @now += @rng.below(4) * 2500
+  }
+}
+
 fn Session.tick(edit self) {
+  opened_after = @now - Int(@rules.rejoin_window_ms)
+  @kept.retain((_, (_, dismissed_at)) => dismissed_at > opened_after)
   @follow(@lobby.tick(u64(@now)))
   expect not @entries.any((_, entry) => @is_late(entry))
   expect best_completion(@rules, [], @waiters(none)) is none
@@ -129,10 +167,15 @@ fn Session.follow(edit self, instructions: [Instruction], decliner: PlayerId? = 
           held = @waiters(invite.match_id)
           due = best_completion(@rules, held, @waiters(none)) else panic("no match is allowed")
           if not held.is_empty() { @replacements += 1 }
+          expect held.is_empty() == @sent.all(earlier => earlier.match_id != invite.match_id)
         }
 
         expect due.swap_remove(invite.party)
+        expect invite.players == @entries[invite.party].silent()
+        expect @sent.all(earlier => earlier.id != invite.id)
+        @sent.push(invite)
         @entries[invite.party] = Entry { ..@entries[invite.party], invite, invited_at: @now }
+        @note_waits(invite.match_id)
       }
       :requeue(requeue) => {
         if broken.add(requeue.match_id) {
@@ -152,8 +195,13 @@ fn Session.follow(edit self, instructions: [Instruction], decliner: PlayerId? = 
   expect due.is_empty()
 }
 
+fn Session.note_waits(edit self, match_id: MatchId) {
+  for waiter in @waiters(match_id) { @entries[waiter.party.id].waited_when_picked = waiter.waited }
+}
+
 fn Session.dismiss(edit self, dismissal: Dismiss, decliner: PlayerId?) {
   entry = @entries[dismissal.party]
+  expect entry.invite?.match_id == dismissal.match_id
   match dismissal.reason {
     :declined => expect decliner is some(player) and dismissal.at_fault == [player]
     :timed_out => expect @is_late(entry) and dismissal.at_fault == entry.silent()
@@ -168,28 +216,53 @@ fn Session.dismiss(edit self, dismissal: Dismiss, decliner: PlayerId?) {
 
 fn Session.launch(edit self, launch: Launch) {
   var filled = List.filled(@rules.team_count, List.filled(@rules.seats_per_role.size, u8(0)))
+  var lineups = List.filled(@rules.team_count, Team {})
   for entry in @members(launch.match_id) {
     expect entry.silent().is_empty() and entry.party.build == launch.build
     var teams = Set<Int>()
     for player in entry.party.players {
       seat = launch.seats.first_where(held => held.player == player.id) else panic("left out")
-      expect may_play(@rules, player, @now - entry.since, seat.role)
+      expect seat.party == entry.party.id
+      if not prefers(player, seat.role) {
+        expect may_go_off_role(@rules, entry.waited_when_picked)
+        lineups[seat.team].off_role += 1
+      }
+
       filled[seat.team][seat.role] += 1
       teams.add(seat.team)
     }
 
     expect teams.size == 1
+    waiter = Waiter { party: entry.party, waited: entry.waited_when_picked }
+    for team in teams { lineups[team].parties.push(waiter) }
   }
 
+  expect_balanced(@rules, lineups)
   expect filled.all(team => team == @rules.seats_per_role) and launch.seats.size == @match_size()
   @entries.retain((_, entry) => entry.invite?.match_id != launch.match_id)
   @launches += 1
 }
 
+data Team { parties: List<Waiter> = [], off_role: Int = 0 }
+
+// No two of the teams could have shared their parties out better.
+fn expect_balanced(rules: Rules, teams: [Team]) {
+  for at, first in teams {
+    for second in teams[..at] {
+      difference = (total_rating(first.parties) - total_rating(second.parties)).abs()
+      expect best_balance(rules, first.parties + second.parties)
+        == (first.off_role + second.off_role, difference)
+    }
+  }
+}
+
 fn Session.match_size(self) -> Int { Int(@rules.team_count) * @rules.seats_per_role.sum() }
 
+// There are few enough players that joins collide, and that every match can be tried.
+fn Session.population(self) -> Int { max(@match_size() + 8, 14) }
+
 fn Session.compare_state(self) {
-  for n in 0..population {
+  for n in 0..@population() {
     id = PartyId(u64(n))
     entry = @entries.get(id) else {
       expect @lobby.status(id) is none
@@ -206,30 +279,40 @@ fn Session.compare_state(self) {
   }
 }
 
-const modes: List<(u8, List<u8>)> = [
-  (2, [1]),
-  (2, [3]),
-  (2, [1, 1, 1]),
-  (3, [1, 1]),
-  (1, [1, 1, 2]),
+// A number of teams, and the seats that each has of each role.
+type Mode = (u8, List<u8>)
+
+const small_modes: List<Mode> = [(2, [1]), (2, [3]), (2, [1, 1, 1]), (3, [1, 1]), (1, [1, 1, 2])]
+
+const large_modes: List<Mode> = [
+  (4, [1, 1]),
+  (3, [1, 0, 2]),  // One role has no seats.
+  (2, [1, 1, 1, 1, 1]),
+  (2, [1, 2, 3]),
+  (2, [1, 1, 1, 1, 1, 1]),
 ]
 
-fn play(seed: u64) -> Session {
+fn play(modes: [Mode], seed: u64) -> Session {
   var rng = random.new(seed)
   (teams, seats) = modes[rng.below(modes.size)]
   off_role_after_ms: u64? = if rng.below(2) == 0 { none } else { 30_000 }
   rules = Rules { ..rules_for(teams, seats), off_role_after_ms, rejoin_window_ms: 10_000 }
 
   rating_step = [5, 10, 25][rng.below(3)]
+  may_step_back = rng.below(2) == 0
   var session = Session { rules, lobby: Assembler.new(rules), rng, rating_step }
-  for _ in 0..800 {
-    match session.rng.below(32) {
+
+  // A large match needs more joins and more answers, or it would nearly always fall through.
+  pace = session.match_size().ceil_div(6)
+  for _ in 0..1000 {
+    match session.rng.below(34) {
       0 => session.leave()
       1 => session.reply(is_accept: false)
-      2..=3 => session.now += session.rng.below(4) * 2500
+      2..=3 => session.move_clock(may_step_back)
       4..=7 => session.tick()
-      8..=17 => session.join()
-      else => session.reply(is_accept: true)
+      8..=17 => for _ in 0..pace { session.join() }
+      18..=19 => session.reply_wrongly()
+      else => for _ in 0..pace { session.reply(is_accept: true) }
     }
 
     session.compare_state()
@@ -239,12 +322,22 @@ fn play(seed: u64) -> Session {
 }
 
 test "every instruction of a random session is the one that the rules call for" (seed: u64) {
-  _ = play(seed)
+  _ = play(small_modes, seed)
 }
 
+test "the same holds in sessions of up to twelve seats" (seed: u64) { _ = play(large_modes, seed) }
+
 test "the random sessions reach launches, replacements and requeues" {
-  sessions = List.filled_by(30, seed => play(u64(seed)))
+  sessions = List.filled_by(30, seed => play(small_modes, u64(seed)))
   expect sessions.sum(session => session.launches) > 100
   expect sessions.sum(session => session.replacements) > 100
   expect sessions.sum(session => session.requeues) > 100
+}
+
+test "they reach those in each of the large modes too" {
+  mode = each(large_modes)
+  sessions = List.filled_by(8, seed => play([mode], u64(seed)))
+  expect sessions.sum(session => session.launches) > 20
+  expect sessions.sum(session => session.replacements) > 10
+  expect sessions.sum(session => session.requeues) > 20
 }

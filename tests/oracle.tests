@@ -15,61 +15,114 @@ pub fn best_completion(rules: Rules, held: [Waiter], waiting: [Waiter]) -> Set<P
 fn first_match(rules: Rules, chosen: [Waiter], rest: [Waiter]) -> List<Waiter>? {
   seats = Int(rules.team_count) * rules.seats_per_role.sum(count => Int(count))
   players = chosen.sum(waiter => waiter.party.players.size)
-  if players == seats {
-    return if is_match(rules, chosen) { copy chosen } else { none }
+  if players > seats or players + rest.sum(waiter => waiter.party.players.size) < seats {
+    return none
   }
 
-  if players > seats or rest.is_empty() { return none }
+  if players == seats {
+    is_match = are_close(rules, chosen, chosen) and can_split(rules, chosen)
+    return if is_match { copy chosen } else { none }
+  }
+
+  // This only saves time. More parties can't mend a gap or a role that's already too full.
+  if not are_close(rules, chosen, chosen + rest) or not fit_one_big_team(rules, chosen) {
+    return none
+  }
+
   first_match(rules, chosen + rest[..1], rest[1..]) else first_match(rules, chosen, rest[1..])
 }
 
-fn is_match(rules: Rules, parties: [Waiter]) -> Bool {
-  longest = parties.map(waiter => waiter.waited).max() else 0
+// Returns whether the parties are on one build, and within the gap of the longest of `waits`.
+fn are_close(rules: Rules, parties: [Waiter], waits: [Waiter]) -> Bool {
+  longest = waits.map(waiter => waiter.waited).max() else 0
   steps = longest / Int(rules.gap_interval_ms)
   gap = min(Int(rules.initial_gap) + steps * Int(rules.gap_step), Int(rules.max_gap))
-  for a in parties {
-    for b in parties {
-      if a.party.build != b.party.build or mean(a.party) - mean(b.party) > gap { return false }
-    }
-  }
+  ratings = parties.map(waiter => mean(waiter.party))
+  parties.all(waiter => waiter.party.build == parties[0].party.build)
+    and ratings.all(a => ratings.all(b => a - b <= gap))
+}
 
-  var open = List.filled(rules.team_count, rules.seats_per_role)
-  can_seat(rules, parties, 0, 0, edit open)
+fn fit_one_big_team(rules: Rules, parties: [Waiter]) -> Bool {
+  seats_per_role = rules.seats_per_role.map(seats => seats * rules.team_count)
+  have_roles(Rules { ..rules, seats_per_role }, parties)
 }
 
 fn mean(party: Party) -> Int {
   party.players.sum(player => Int(player.rating)).floor_div(party.players.size)
 }
 
-pub fn may_play(rules: Rules, player: Player, waited: Int, role: Int) -> Bool {
-  player.preferred_roles == 0
-    or ((player.preferred_roles >> role) & 1) == 1
-    or (rules.off_role_after_ms is some(after) and waited >= Int(after))
+pub fn prefers(player: Player, role: Int) -> Bool {
+  player.preferred_roles == 0 or ((player.preferred_roles >> role) & 1) == 1
 }
 
-// Seats the first party's players from `nth` on in `team`, and the other parties in any team.
-fn can_seat(
-  rules: Rules,
-  parties: [Waiter],
-  nth: Int,
-  team: Int,
-  edit open: List<List<u8>>,
-) -> Bool {
-  waiter = parties.first() else return true
-  player = waiter.party.players.get(nth) else {
-    for next in 0..open.size {
-      if can_seat(rules, parties[1..], 0, next, edit open) { return true }
+pub fn may_go_off_role(rules: Rules, waited: Int) -> Bool {
+  rules.off_role_after_ms is some(after) and waited >= Int(after)
+}
+
+// Returns the fewest players off role that two teams of these parties could have, and then the
+// least difference between their total ratings.
+pub fn best_balance(rules: Rules, parties: [Waiter]) -> (Int, Int)? {
+  scores = splits(rules, parties).filter_map(split => {
+    off_role = (try fewest_off_role(rules, split.team)) + (try fewest_off_role(rules, split.rest))
+    (off_role, (total_rating(split.team) - total_rating(split.rest)).abs())
+  })
+
+  scores.min()
+}
+
+pub fn total_rating(team: [Waiter]) -> Int {
+  team.sum(waiter => waiter.party.players.sum(player => Int(player.rating)))
+}
+
+// Returns whether these parties divide into full teams that each fill their roles.
+fn can_split(rules: Rules, parties: [Waiter]) -> Bool {
+  parties.is_empty() or splits(rules, parties).any(split => {
+    have_roles(rules, split.team) and can_split(rules, split.rest)
+  })
+}
+
+data Split { team: List<Waiter> = [], rest: List<Waiter> = [] }
+
+// Lists every full team that has the first of these parties.
+fn splits(rules: Rules, parties: [Waiter]) -> List<Split> {
+  var found = List<Split>()
+  for subset in 1..(1 << parties.size) by 2 {
+    var players = 0
+    for at, waiter in parties { players += ((subset >> at) & 1) * waiter.party.players.size }
+    if players != rules.seats_per_role.sum() { continue }
+
+    var split = Split {}
+    for at, waiter in parties {
+      if ((subset >> at) & 1) == 1 { split.team.push(waiter) } else { split.rest.push(waiter) }
     }
 
-    return false
+    found.push(split)
   }
 
-  for role in 0..rules.seats_per_role.size {
-    if open[team][role] == 0 or not may_play(rules, player, waiter.waited, role) { continue }
-    open[team][role] -= 1
-    if can_seat(rules, parties, nth + 1, team, edit open) { return true }
-    open[team][role] += 1
+  found
+}
+
+// Returns how many of these teammates have to go without a role that they prefer, or none if that
+// includes someone who hasn't waited long enough.
+pub fn fewest_off_role(rules: Rules, team: [Waiter]) -> Int? {
+  if have_roles(rules, team) { left_over(rules, team) } else { none }
+}
+
+// Returns whether each of these teammates who may not go off role can have one that they prefer.
+pub fn have_roles(rules: Rules, team: [Waiter]) -> Bool {
+  left_over(rules, team.filter(waiter => not may_go_off_role(rules, waiter.waited))) == 0
+}
+
+// Counts the players who can't have a role that they prefer. By Hall's theorem, that's the most by
+// which those who are confined to some set of roles outnumber its seats.
+fn left_over(rules: Rules, team: [Waiter]) -> Int {
+  wishes = team.flat_map(waiter => waiter.party.players.map(player => Int(player.preferred_roles)))
+  var most = 0
+  for roles in 1..(1 << rules.seats_per_role.size) {
+    var excess = wishes.count(wish => wish != 0 and (wish | roles) == roles)
+    for role, seats in rules.seats_per_role { excess -= ((roles >> role) & 1) * seats }
+    most = max(most, excess)
   }
 
-  false
+  most
 }
