@@ -12,9 +12,13 @@ pub data Entrant {
   id: Int,
   // The roles that each of its players may take.
   roles: [RoleSet],
-}
+} where not roles.is_empty()
 
 pub data Placement { id: Int, team: Int }
+
+pub spec fn places(placements: [Placement], id: Int) -> Bool {
+  any placement in placements { placement.id == id }
+}
 
 // A search tried `limit` states of the teams, and still didn't know.
 pub data LimitReached {}
@@ -31,6 +35,10 @@ pub fn pack(
   optional: [Entrant],
   limit: Int,
 ) -> List<Placement>? {
+  claim if succeeds and result is some(found) {
+    every entrant in required { places(found, entrant.id) }
+  }
+
   seats = seats_per_role.map(count => Int(count))
   if required.any(entrant => entrant.roles.size > seats.sum()) { return none }
   room = Int(team_count) * seats.sum() - required.sum(entrant => entrant.roles.size)
@@ -80,6 +88,10 @@ fn search(
   optional: [Entrant],
   limit: Int,
 ) -> List<Placement>? {
+  claim if succeeds and result is some(found) {
+    every entrant in required { places(found, entrant.id) }
+  }
+
   pool = Pool {
     limit,
     groups: largest_groups_first(required) + largest_groups_first(optional),
@@ -106,12 +118,22 @@ type Pool {
   required_solos: List<Entrant>,
   optional_solos: List<Entrant>,
 }
+  claim 0 <= @required_groups <= @groups.size
+
+// These place the required solos, and the required groups in `groups[from..]`.
+spec fn Pool.is_met_by(self, placements: [Placement], from: Int) -> Bool {
+  every solo in @required_solos { places(placements, solo.id) } and every at, group in @groups {
+    if from <= at < @required_groups { places(placements, group.id) }
+  }
+}
 
 // For each state of the teams, the earliest group from which the search has failed to fill them.
 type DeadEnds = Map<List<OpenSeats>, Int>
 
 // Fills the teams' open seats from the solos and `groups[from..]`.
 fn Pool.fill(self, teams: [OpenSeats], from: Int, edit dead_ends: DeadEnds) -> List<Placement>? {
+  claim if succeeds and result is some(found) { @is_met_by(found, from) }
+
   state = teams.sorted()
   tried_from = dead_ends.get(state) else Int.max_value()
   if from >= tried_from { return none }
@@ -169,6 +191,8 @@ fn Pool.fill_with_group(
   at: Int,
   edit dead_ends: DeadEnds,
 ) -> List<Placement>? {
+  claim if succeeds and result is some(found) { @is_met_by(found, at) }
+
   var next = copy teams
   for team, open in teams {
     if teams[..team].has(open) { continue }
@@ -196,6 +220,9 @@ fn Pool.seat_players(
   edit teams: List<OpenSeats>,
   edit dead_ends: DeadEnds,
 ) -> List<Placement>? {
+  claim trial.group == old trial.group
+  claim if succeeds and result is some(rest) { @is_met_by(rest, trial.group + 1) }
+
   team = trial.team
   if not trial.seen.add(teams[team]) { return none }
   allowed = players.first() else return @fill(teams, trial.group + 1, edit dead_ends)
@@ -213,9 +240,16 @@ fn Pool.seat_players(
 
 // Seats as many of these parties' players as fit, and returns whether that was all of them.
 fn seat_all(edit seating: Seating, entrants: [Entrant]) -> Bool {
+  claim seating.size() >= (old seating).size()
+  claim if result { seating.size() >= (old seating).size() + entrants.size }
+
   var did_all_fit = true
-  for entrant in entrants {
-    for allowed in entrant.roles {
+  for at, entrant in entrants {
+    invariant if did_all_fit { seating.size() >= (old seating).size() + at }
+
+    for nth, allowed in entrant.roles {
+      invariant if did_all_fit { seating.size() >= (old seating).size() + at + nth }
+
       if not seating.add(allowed) { did_all_fit = false }
     }
   }
@@ -225,6 +259,10 @@ fn seat_all(edit seating: Seating, entrants: [Entrant]) -> Bool {
 
 // Sends each solo to a team that has an open seat for the role that they got.
 fn place_solos(solos: [Entrant], seating: Seating, take teams: List<OpenSeats>) -> List<Placement> {
+  claim every at, solo in solos {
+    if at < seating.size() { places(result, solo.id) }
+  }
+
   var placements = List<Placement>()
   for at, role in seating.roles() {
     team = teams.find_where(open => open[role] > 0) else panic("the seating has the teams' seats")

@@ -40,6 +40,15 @@ pub fn Party.total_rating(self) -> Int { @players.sum(player => Int(player.ratin
 // Returns the mean of the players' ratings, rounded down.
 pub fn Party.rating(self) -> Int {
   require not @players.is_empty()
+  claim result == @mean_rating()
 
   @total_rating().floor_div(@players.size)
+}
+
+pub spec fn Party.mean_rating(self) -> Int {
+  if @players.is_empty() {
+    0
+  } else {
+    @players.sum(player => Int(player.rating)).floor_div(@players.size)
+  }
 }

@@ -60,6 +60,12 @@ pub fn Rules.allowed_gap(self, waited: Millis) -> Int {
   Int(min(widened, i128(@max_gap)))
 }
 
+// The gap that a party has earned by `now`, if its wait began at `since`.
+pub spec fn Rules.earned_gap(self, since: Millis, now: Millis) -> Int {
+  steps = max(now - since, 0) / max(@gap_interval_ms, 1)
+  min(@initial_gap + @gap_step * steps, @max_gap)
+}
+
 pub proof fn waiting_never_narrows_the_gap(rules: Rules, shorter: Millis, longer: Millis) {
   require rules.problem() is none and shorter <= longer
   claim rules.allowed_gap(shorter) <= rules.allowed_gap(longer)
@@ -67,6 +73,10 @@ pub proof fn waiting_never_narrows_the_gap(rules: Rules, shorter: Millis, longer
 
 pub fn Rules.allows_off_role(self, waited: Millis) -> Bool {
   @off_role_after_ms is some(threshold) and waited >= threshold
+}
+
+pub spec fn Rules.may_put_off_role(self, since: Millis, now: Millis) -> Bool {
+  @off_role_after_ms is some(threshold) and max(now - since, 0) >= threshold
 }
 
 // If the lobby's clock has stepped back to before `since`, no time has passed yet.

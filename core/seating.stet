@@ -16,9 +16,13 @@ pub type Seating {
 // Starts with `open[role]` empty seats for each role.
 pub fn Seating.new(take open: List<Int>) -> Seating { Seating { open } }
 
+pub spec fn Seating.size(self) -> Int { @holders.size }
+
 // Seats one more player in one of `allowed`, or returns false if no shuffle would make room.
 // Earlier players may change roles, but never lose their seats.
 pub fn Seating.add(edit self, allowed: RoleSet) -> Bool {
+  claim @size() == (old self).size() + if result { 1 } else { 0 }
+
   if (allowed & ~@stuck) == 0 { return false }
   role = @take_seat(allowed) else return false
   @holders.push(Holder { allowed, role })
@@ -27,6 +31,8 @@ pub fn Seating.add(edit self, allowed: RoleSet) -> Bool {
 }
 
 fn Seating.take_seat(edit self, allowed: RoleSet) -> Role? {
+  claim @size() == (old self).size()
+
   for role in 0..@open.size {
     if has_role(allowed, role) and @open[role] > 0 {
       @open[role] -= 1

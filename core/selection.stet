@@ -1,7 +1,7 @@
 // Chooses who plays. Of all the matches that the rules allow, it takes the one with the longest
 // wait, and among those the one with the next longest, and so on.
 
-import ./packing { Entrant, LimitReached, Placement, pack }
+import ./packing { Entrant, LimitReached, Placement, pack, places }
 import ./party { Party, RoleSet }
 import ./queue { Ticket }
 import ./rules { Millis, Rules, elapsed }
@@ -15,6 +15,27 @@ pub data Pick {
   is_flexible: Bool,
 }
 
+// Each pick is a party of `tickets`, and is flexible only if its own wait has earned that. No two
+// are further apart than the gap that one of them has earned.
+pub spec fn is_fair(picks: [Pick], rules: Rules, tickets: [Ticket], now: Millis) -> Bool {
+  every pick in picks {
+    any ticket in tickets {
+      ticket.party == pick.party and pick.is_flexible == rules.may_put_off_role(ticket.since, now)
+    }
+  }
+    and any ticket in tickets {
+      is_picked(picks, ticket) and every a in picks {
+        every b in picks {
+          a.party.mean_rating() - b.party.mean_rating() <= rules.earned_gap(ticket.since, now)
+        }
+      }
+    }
+}
+
+pub spec fn is_picked(picks: [Pick], ticket: Ticket) -> Bool {
+  any pick in picks { pick.party == ticket.party }
+}
+
 // Forms matches until no other is possible. Equal waits are taken in the order given.
 // A search that reaches its limit is treated as finding nothing, and is counted in `abandoned`.
 pub fn find_matches(
@@ -23,9 +44,14 @@ pub fn find_matches(
   now: Millis,
   edit abandoned: u64,
 ) -> List<List<Pick>> {
+  claim every picks in result { is_fair(picks, rules, waiting, now) }
+
   var selector = Selector.new(rules, waiting, now)
   var matches = List<List<Pick>>(), order = selector.longest_wait_first(from: 0)
   while selector.choose([], order) is some(placements) {
+    invariant selector.describes(rules, waiting, now)
+    invariant every picks in matches { is_fair(picks, rules, waiting, now) }
+
     matches.push(selector.picks(placements))
 
     // Those who were passed over fit in no match, and fewer parties won't change that.
@@ -46,6 +72,10 @@ pub fn find_replacements(
   now: Millis,
   edit abandoned: u64,
 ) -> List<Pick>? {
+  claim if result is some(picks) {
+    is_fair(picks, rules, held + waiting, now) and every ticket in held { is_picked(picks, ticket) }
+  }
+
   tickets = held + waiting
   var selector = Selector.new(rules, tickets, now)
   order = selector.longest_wait_first(from: held.size)
@@ -65,8 +95,39 @@ type Candidate {
 
 // An id here is a position in `candidates`.
 type Selector { rules: read Rules, candidates: List<Candidate>, abandoned: u64 = 0 }
+  claim every method {
+    identical(@rules, old @rules) and identical(@candidates, old @candidates)
+  }
+
+spec fn Selector.describes(self, rules: Rules, tickets: [Ticket], now: Millis) -> Bool {
+  @rules == rules and @candidates.size == tickets.size and every id, candidate in @candidates {
+    candidate.party == tickets[id].party
+      and candidate.waited == max(now - tickets[id].since, 0)
+      and candidate.rating == tickets[id].party.mean_rating()
+      and candidate.is_flexible == rules.may_put_off_role(tickets[id].since, now)
+  }
+}
+
+spec fn Selector.is_within(self, placements: [Placement], gap: Int) -> Bool {
+  every a in placements {
+    every b in placements {
+      @candidates.get(a.id) is some(first)
+        and @candidates.get(b.id) is some(second)
+        and first.rating - second.rating <= gap
+    }
+  }
+}
+
+spec fn Selector.keeps_gap(self, placements: [Placement]) -> Bool {
+  any placement in placements {
+    @candidates.get(placement.id) is some(candidate)
+      and @is_within(placements, @rules.earned_gap(0, candidate.waited))
+  }
+}
 
 fn Selector.new(rules: Rules, tickets: [Ticket], now: Millis) -> Selector {
+  claim result.describes(rules, tickets, now)
+
   var candidates = List<Candidate>()
   for ticket in tickets {
     party = ticket.party
@@ -88,8 +149,16 @@ fn Selector.longest_wait_first(self, from: Int) -> List<Int> {
 // Goes down `order`, and adds each party to `chosen` if the later ones could still complete a
 // match.
 fn Selector.choose(edit self, take chosen: List<Int>, order: [Int]) -> List<Placement>? {
+  claim if result is some(found) {
+    @keeps_gap(found) and every id in old chosen { places(found, id) }
+  }
+
   var plan = List<Placement>()
   for at, id in order {
+    invariant (old chosen).is_prefix_of(chosen)
+    invariant plan.is_empty()
+      or (@keeps_gap(plan) and every held in old chosen { places(plan, held) })
+
     chosen.push(id)
     if not is_placed(plan, id) {
       plan = @complete(chosen, order[at + 1..]) else {
@@ -107,6 +176,10 @@ fn Selector.choose(edit self, take chosen: List<Int>, order: [Int]) -> List<Plac
 // Finds any match that has all of `required`, and takes the rest from `others`. The gap is the one
 // that the longest wait in `required` allows, so nobody in `others` should have waited longer.
 fn Selector.complete(edit self, required: [Int], others: [Int]) -> List<Placement>? {
+  claim if result is some(found) {
+    @keeps_gap(found) and every id in required { places(found, id) }
+  }
+
   longest = required.max_by(id => @candidates[id].waited) else panic("somebody is required")
   build = @candidates[longest].party.build
   gap = @rules.allowed_gap(@candidates[longest].waited)
@@ -129,6 +202,10 @@ fn Selector.pack_within_gap(
   low: Int,
   high: Int,
 ) -> List<Placement>? {
+  claim if result is some(plan) {
+    @is_within(plan, gap) and every id in required { places(plan, id) }
+  }
+
   near = others.filter(id => low <= @candidates[id].rating <= high + gap)
   found = pack(
     @rules.team_count,
@@ -159,6 +236,10 @@ fn Selector.search_limit(self) -> Int {
 }
 
 fn Selector.rating_range(self, ids: [Int]) -> (Int, Int) {
+  claim every id in ids {
+    @candidates.get(id) is some(candidate) and result.0 <= candidate.rating <= result.1
+  }
+
   var weakest = @candidates[ids[0]].rating, strongest = weakest
   for id in ids {
     weakest = min(weakest, @candidates[id].rating)
@@ -172,7 +253,24 @@ fn Selector.entrants(self, ids: [Int]) -> List<Entrant> {
   ids.map(id => Entrant { id, roles: @candidates[id].roles })
 }
 
+spec fn Selector.is_pick_of(self, pick: Pick, placement: Placement) -> Bool {
+  @candidates.get(placement.id) is some(candidate)
+    and pick.party == candidate.party
+    and pick.is_flexible == candidate.is_flexible
+}
+
+spec fn Selector.are_picks_of(self, picks: [Pick], placements: [Placement]) -> Bool {
+  every pick in picks {
+    any placement in placements { @is_pick_of(pick, placement) }
+  }
+    and every placement in placements {
+      any pick in picks { @is_pick_of(pick, placement) }
+    }
+}
+
 fn Selector.picks(self, placements: [Placement]) -> List<Pick> {
+  claim @are_picks_of(result, placements)
+
   placements.sorted_by(placement => placement.id).map(placement => {
     candidate = @candidates[placement.id]
     Pick { party: candidate.party, team: placement.team, is_flexible: candidate.is_flexible }
