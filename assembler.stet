@@ -1,6 +1,8 @@
 // Forms balanced matches from a thin queue. The lobby reports what its players do and what time it
 // is, and carries out the instructions that it gets back.
 
+part guarantees/instructions
+
 import ./core/kept_waits { KeptWaits }
 import ./core/lineup { Launch, line_up }
 import ./core/party { Party, PartyId, PlayerId }
@@ -62,6 +64,8 @@ pub type Assembler {
   claim every party, _ in @checks.invitations { @queue.tickets.has(party) }
   // No call changes the members or the waiting time of a party that stays in the queue.
   claim every method { @queue.keeps_tickets_of(old @queue) }
+  // No invite's id is used twice, since each call numbers its invites on from this.
+  claim every method { @checks.last_invite >= old @checks.last_invite }
 
 // A party is in good standing if it's only waiting, or has accepted, or still has time to.
 spec fn Assembler.is_in_good_standing(self, party: Party, now: Millis) -> Bool {
@@ -96,6 +100,9 @@ export fn Assembler.new(rules: Rules) -> Assembler fails BadRules {
 export fn Assembler.join(edit self, party: Party, now: Millis) fails Refusal {
   claim if fails { identical(self, old self) }
   claim if succeeds { @queue.tickets.get(party.id)?.party == party }
+  claim every other: PartyId {
+    other == party.id or @standing(other) == (old self).standing(other)
+  }
 
   // The party's wait is the longest that any of its players is owed, and theirs are used up.
   claim if succeeds {
@@ -142,6 +149,7 @@ fn party_problem(rules: Rules, party: Party) -> Refusal? {
 export fn Assembler.leave(edit self, party: PartyId, now: Millis) -> List<Instruction>
     fails Refusal {
   claim if fails { identical(self, old self) }
+  claim if succeeds { @is_told_after_leaving(party, result, old self) }
   claim every id, ticket in old @queue.tickets {
     if id != party and (old self).is_in_good_standing(ticket.party, now) {
       @queue.tickets.get(id) == ticket
@@ -216,6 +224,7 @@ export fn Assembler.decline(
   now: Millis,
 ) -> List<Instruction> fails Refusal {
   claim if fails { identical(self, old self) }
+  claim if succeeds { @is_told_by(result, old self) }
 
   // Someone else's decline never costs a party its place in the queue, or its waiting time.
   claim every id, ticket in old @queue.tickets {
@@ -241,18 +250,22 @@ fn Assembler.replying_party(self, invite: InviteId, player: PlayerId, now: Milli
 // Ends the invites whose time is up, and then forms every match that's possible. Call it regularly,
 // such as once a second.
 export fn Assembler.tick(edit self, now: Millis) -> List<Instruction> {
+  claim @is_told_by(result, old self)
   claim @spares_good_standing(old self, now)
 
   @kept_waits.forget_expired(now)
 
   var instructions = List<Instruction>()
   for match_id in @overdue_matches(now) {
+    invariant @is_told_by(instructions, old self)
     invariant @queue.is_part_of(old @queue) and @spares_good_standing(old self, now)
 
     instructions.append(@repair(match_id, now))
   }
 
   for picks in find_matches(@rules, @waiting(), now, edit @abandoned) {
+    invariant @is_told_by(instructions, old self)
+
     match_id = @checks.new_match()
     instructions.append(@invite(match_id, picks, now))
   }
@@ -272,10 +285,14 @@ export fn Assembler.abandoned_searches(self) -> u64 { @abandoned }
 // Overdue parties go first, so that no replacement is invited to a match that's about to break
 // again.
 fn Assembler.repair(edit self, match_id: MatchId, now: Millis) -> List<Instruction> {
+  claim @is_told_by(result, old self)
   claim @spares_good_standing(old self, now) and @queue.is_part_of(old @queue)
 
   var instructions = List<Instruction>()
-  for ticket in @members(match_id) {
+  members = @members(match_id)
+  for at, ticket in members {
+    invariant @is_told_by(instructions, old self)
+    invariant every member in members[at..] { @checks.match_of(member.party.id) == match_id }
     invariant @queue.is_part_of(old @queue) and @spares_good_standing(old self, now)
 
     party = ticket.party.id
@@ -290,6 +307,7 @@ fn Assembler.repair(edit self, match_id: MatchId, now: Millis) -> List<Instructi
 // Fills a match that has lost a party. If the queue can't do that now, the rest are requeued, since
 // holding them would keep them from other matches.
 fn Assembler.refill(edit self, match_id: MatchId, now: Millis) -> List<Instruction> {
+  claim @is_told_by(result, old self)
   claim identical(@queue, old @queue) and @spares_good_standing(old self, now)
 
   held = @members(match_id)
@@ -303,10 +321,13 @@ fn Assembler.refill(edit self, match_id: MatchId, now: Millis) -> List<Instructi
 // Invites those of `picks` that aren't in the match yet.
 fn Assembler.invite(edit self, match_id: MatchId, picks: [Pick], now: Millis) -> List<Instruction> {
   require picks.all(pick => @queue.tickets.has(pick.party.id))
+  proved require every pick in picks { @queue.tickets.get(pick.party.id)?.party == pick.party }
+  claim @is_told_by(result, old self)
   claim identical(@queue, old @queue) and @spares_good_standing(old self, now)
 
   var instructions = List<Instruction>()
   for pick in picks {
+    invariant @is_told_by(instructions, old self)
     invariant identical(@queue, old @queue) and @spares_good_standing(old self, now)
 
     if @checks.match_of(pick.party.id) == match_id {
@@ -321,8 +342,31 @@ fn Assembler.invite(edit self, match_id: MatchId, picks: [Pick], now: Millis) ->
 
 // Gives up on a match.
 fn Assembler.requeue(edit self, match_id: MatchId) -> List<Instruction> {
+  claim @is_told_by(result, old self)
+  claim identical(@queue, old @queue)
+  claim every party: PartyId {
+    @checks.invitations.get(party)
+      == if (old @checks).match_of(party) == match_id {
+        none
+      } else {
+        (old @checks).invitations.get(party)
+      }
+  }
+
   var instructions = List<Instruction>()
-  for ticket in @members(match_id) {
+  members = @members(match_id)
+  for at, ticket in members {
+    invariant @is_told_by(instructions, old self)
+    invariant every member in members[at..] { @checks.match_of(member.party.id) == match_id }
+    invariant every id: PartyId {
+      @checks.invitations.get(id)
+        == if members[..at].any(done => done.party.id == id) {
+          none
+        } else {
+          (old @checks).invitations.get(id)
+        }
+    }
+
     party = ticket.party.id
     @checks.withdraw(party)
     instructions.push(:requeue(Requeue { match_id, party, waiting_since: ticket.since }))
@@ -333,6 +377,7 @@ fn Assembler.requeue(edit self, match_id: MatchId) -> List<Instruction> {
 
 fn Assembler.dismiss(edit self, dismissal: Dismiss, now: Millis) -> Instruction {
   claim @lacks_only(dismissal.party, old self)
+  claim result == :dismiss(dismissal)
 
   ticket = @queue.tickets[dismissal.party]
   for player in ticket.party.players {
@@ -379,5 +424,17 @@ fn Assembler.waiting(self) -> List<Ticket> {
 }
 
 fn Assembler.members(self, match_id: MatchId) -> List<Ticket> {
+  claim every ticket in result {
+    @queue.tickets.get(ticket.party.id) == ticket and @checks.match_of(ticket.party.id) == match_id
+  }
+
+  claim every id, ticket in @queue.tickets {
+    if @checks.match_of(id) == match_id { result.has(ticket) }
+  }
+
+  claim every at, ticket in result {
+    every earlier in 0..at { result[earlier].party.id != ticket.party.id }
+  }
+
   @queue.tickets.values().filter(ticket => @checks.match_of(ticket.party.id) == match_id)
 }

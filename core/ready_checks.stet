@@ -27,8 +27,12 @@ pub data Invitation {
 pub type ReadyChecks {
   pub readonly invitations: Map<PartyId, Invitation>,
   last_match: u64 = 0,
-  last_invite: u64 = 0,
+  pub readonly last_invite: u64 = 0,
 }
+  claim every _, invitation in @invitations { u64(invitation.id) <= @last_invite }
+  claim every a, first in @invitations {
+    every b, second in @invitations { a == b or first.id != second.id }
+  }
   // An invitation is never overwritten by one to another match.
   claim every method {
     every party, earlier in old @invitations {
