@@ -1,7 +1,7 @@
 // Forms balanced matches from a thin queue. The lobby reports what its players do and what time it
 // is, and carries out the instructions that it gets back.
 
-part guarantees/instructions
+part guarantees/instructions, guarantees/replies
 
 import ./core/kept_waits { KeptWaits }
 import ./core/lineup { Launch, line_up }
@@ -66,6 +66,8 @@ pub type Assembler {
   claim every method { @queue.keeps_tickets_of(old @queue) }
   // No invite's id is used twice, since each call numbers its invites on from this.
   claim every method { @checks.last_invite >= old @checks.last_invite }
+  // No other call accepts for a player, or carries their answer over to a new invite.
+  claim every method except [accept] { @checks.keeps_answers_of(old @checks) }
 
 // A party is in good standing if it's only waiting, or has accepted, or still has time to.
 spec fn Assembler.is_in_good_standing(self, party: Party, now: Millis) -> Bool {
@@ -149,6 +151,7 @@ fn party_problem(rules: Rules, party: Party) -> Refusal? {
 export fn Assembler.leave(edit self, party: PartyId, now: Millis) -> List<Instruction>
     fails Refusal {
   claim if fails { identical(self, old self) }
+  claim succeeds == (old @queue.tickets).has(party)
   claim if succeeds { @is_told_after_leaving(party, result, old self) }
   claim every id, ticket in old @queue.tickets {
     if id != party and (old self).is_in_good_standing(ticket.party, now) {
@@ -169,6 +172,7 @@ export fn Assembler.accept(
   now: Millis,
 ) -> List<Instruction> fails Refusal {
   claim if fails { identical(self, old self) }
+  claim succeeds == (old self).may_reply(invite, player, now)
   claim if succeeds and not result.is_empty() {
     result.size == 1
       and result[0] is :launch(launched)
@@ -189,6 +193,19 @@ export fn Assembler.accept(
     }
   }
 
+  // The last answer launches exactly the pending match, and any other is just recorded.
+  claim every id, invitation in old @checks.invitations {
+    if succeeds and invitation.id == invite {
+      if (old self).awaits_nobody_but(player, invitation.match_id) {
+        result.first() is some(:launch(launched))
+          and launched.match_id == invitation.match_id
+          and @has_launched(launched, old self)
+      } else {
+        result.is_empty() and @has_recorded(id, player, old self)
+      }
+    }
+  }
+
   party = @replying_party(invite, player, now)
   match_id = @checks.invitations[party].match_id
   @checks.accept(party, player)
@@ -198,6 +215,20 @@ export fn Assembler.accept(
     Pick { party: ticket.party, team: invitation.team, is_flexible: invitation.is_flexible }
   })
 
+  prove every id, ticket in @queue.tickets {
+    every member in ticket.party.players {
+      @checks.has_accepted(id, member.id)
+        == (member.id == player or (old @checks).has_accepted(id, member.id))
+    }
+  }
+
+  prove every pick in picks {
+    @queue.tickets.get(pick.party.id)?.party == pick.party
+      and (old @checks).match_of(pick.party.id) == match_id
+  }
+
+  prove picks.all(pick => @checks.is_ready(pick.party))
+    == (old self).awaits_nobody_but(player, match_id)
   if not picks.all(pick => @checks.is_ready(pick.party)) { return [] }
   launch = line_up(@rules, match_id, picks)
   prove every seat in launch.seats { @checks.has_accepted(seat.party, seat.player) }
@@ -208,6 +239,11 @@ export fn Assembler.accept(
   for at, pick in picks {
     invariant @queue.is_part_of(old @queue)
     invariant every done in picks[..at] { not @queue.tickets.has(done.party.id) }
+    invariant every id, _ in old @queue.tickets {
+      if (old @checks).match_of(id) != match_id {
+        @queue.tickets.has(id) and @checks.invitations.get(id) == (old @checks).invitations.get(id)
+      }
+    }
 
     @remove(pick.party.id)
   }
@@ -224,7 +260,12 @@ export fn Assembler.decline(
   now: Millis,
 ) -> List<Instruction> fails Refusal {
   claim if fails { identical(self, old self) }
+  claim succeeds == (old self).may_reply(invite, player, now)
   claim if succeeds { @is_told_by(result, old self) }
+
+  claim every id, invitation in old @checks.invitations {
+    if succeeds and invitation.id == invite { not @queue.tickets.has(id) }
+  }
 
   // Someone else's decline never costs a party its place in the queue, or its waiting time.
   claim every id, ticket in old @queue.tickets {
@@ -241,6 +282,9 @@ export fn Assembler.decline(
 
 fn Assembler.replying_party(self, invite: InviteId, player: PlayerId, now: Millis) -> PartyId
     fails Refusal {
+  claim succeeds == @may_reply(invite, player, now)
+  claim if succeeds { @checks.invitations.get(result)?.id == invite }
+
   party = @checks.party_of(invite) else fail :invite_closed
   if @is_overdue(party, now) { fail :invite_closed }
   if not @queue.tickets[party].party.has(player) { fail :not_invited }

@@ -31,7 +31,7 @@ pub fn Launch.keeps_whole(self, party: Party) -> Bool {
 }
 
 pub fn line_up(rules: Rules, match_id: MatchId, picks: [Pick]) -> Launch {
-  claim is_sound(result, rules, picks)
+  claim result.match_id == match_id and is_sound(result, rules, picks)
 
   var balanced = copy picks
   balance(rules, edit balanced)

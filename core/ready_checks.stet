@@ -40,6 +40,37 @@ pub type ReadyChecks {
     }
   }
 
+// Each invitation is either new and unanswered, or has the deadline and the answers that it had.
+pub spec fn ReadyChecks.keeps_answers_of(self, earlier: ReadyChecks) -> Bool {
+  every party, later in @invitations {
+    if u64(later.id) > earlier.last_invite {
+      later.accepted.is_empty()
+    } else {
+      earlier.invitations.get(party) is some(sent)
+        and (sent.id, sent.match_id, sent.sent_at) == (later.id, later.match_id, later.sent_at)
+        and sent.accepted == later.accepted
+    }
+  }
+}
+
+// The invitations differ from the earlier ones only in that this player has now accepted.
+pub spec fn ReadyChecks.adds_answer(
+  self,
+  party: PartyId,
+  player: PlayerId,
+  earlier: ReadyChecks,
+) -> Bool {
+  earlier.invitations.get(party) is some(sent)
+    and @invitations.get(party) is some(answered)
+    and answered == Invitation { ..sent, accepted: answered.accepted }
+    and every id: PlayerId {
+      answered.accepted.has(id) == (id == player or sent.accepted.has(id))
+    }
+    and every other: PartyId {
+      other == party or @invitations.get(other) == earlier.invitations.get(other)
+    }
+}
+
 pub fn ReadyChecks.new() -> ReadyChecks { ReadyChecks { invitations: Map() } }
 
 pub fn ReadyChecks.match_of(self, party: PartyId) -> MatchId? { @invitations.get(party)?.match_id }
@@ -90,6 +121,8 @@ pub fn ReadyChecks.reseat(edit self, pick: Pick) {
 }
 
 pub fn ReadyChecks.accept(edit self, party: PartyId, player: PlayerId) {
+  claim @adds_answer(party, player, old self)
+
   @invitations[party].accepted.push_unique(player)
 }
 
