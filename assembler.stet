@@ -1,7 +1,7 @@
 // Forms balanced matches from a thin queue. The lobby reports what its players do and what time it
 // is, and carries out the instructions that it gets back.
 
-part guarantees/instructions, guarantees/replies
+part guarantees/instructions, guarantees/replies, guarantees/waits
 
 import ./core/kept_waits { KeptWaits }
 import ./core/lineup { Launch, line_up }
@@ -68,22 +68,14 @@ pub type Assembler {
   claim every method { @checks.last_invite >= old @checks.last_invite }
   // No other call accepts for a player, or carries their answer over to a new invite.
   claim every method except [accept] { @checks.keeps_answers_of(old @checks) }
-
-// A party is in good standing if it's only waiting, or has accepted, or still has time to.
-spec fn Assembler.is_in_good_standing(self, party: Party, now: Millis) -> Bool {
-  invitation = @checks.invitations.get(party.id) else return true
-  now < invitation.sent_at + @rules.ready_timeout_ms
-    or every player in party.players { invitation.accepted.has(player.id) }
-}
-
-// Each party that was in good standing still is, and still has its ticket.
-spec fn Assembler.spares_good_standing(self, earlier: Assembler, now: Millis) -> Bool {
-  every id, ticket in earlier.queue.tickets {
-    if earlier.is_in_good_standing(ticket.party, now) {
-      @queue.tickets.get(id) == ticket and @is_in_good_standing(ticket.party, now)
-    }
+  // A player's wait is in their ticket or is kept for them, but never both.
+  claim every _, ticket in @queue.tickets {
+    every player in ticket.party.players { not @kept_waits.waits.has(player.id) }
   }
-}
+  // A kept wait lasts until its player joins, or until a tick finds that it has run out.
+  claim every method except [join, tick] {
+    every player, wait in old @kept_waits.waits { @kept_waits.waits.get(player) == wait }
+  }
 
 export fn Assembler.new(rules: Rules) -> Assembler fails BadRules {
   claim if succeeds { result.rules == rules and result.queue.tickets.is_empty() }
@@ -157,6 +149,10 @@ export fn Assembler.leave(edit self, party: PartyId, now: Millis) -> List<Instru
     if id != party and (old self).is_in_good_standing(ticket.party, now) {
       @queue.tickets.get(id) == ticket
     }
+  }
+
+  claim every id, ticket in old @queue.tickets {
+    id == party or @honors_acceptances(ticket, old self, now)
   }
 
   status = @status(party) else fail :unknown_party
@@ -274,6 +270,17 @@ export fn Assembler.decline(
     }
   }
 
+  // The player's party mates are owed their waiting time, and the player isn't.
+  claim every _, ticket in old @queue.tickets {
+    if succeeds and ticket.party.has(player) {
+      not @kept_waits.waits.has(player) and every mate in ticket.party.players {
+        mate.id == player or @kept_waits.holds(mate.id, ticket.since, now)
+      }
+    } else {
+      @honors_acceptances(ticket, old self, now)
+    }
+  }
+
   party = @replying_party(invite, player, now)
   match_id = @checks.invitations[party].match_id
   dismissal = @dismiss(Dismiss { match_id, party, reason: :declined, at_fault: [player] }, now)
@@ -296,11 +303,19 @@ fn Assembler.replying_party(self, invite: InviteId, player: PlayerId, now: Milli
 export fn Assembler.tick(edit self, now: Millis) -> List<Instruction> {
   claim @is_told_by(result, old self)
   claim @spares_good_standing(old self, now)
+  claim every _, ticket in old @queue.tickets { @honors_acceptances(ticket, old self, now) }
+  claim every player: PlayerId {
+    if (old @kept_waits).unexpired(player, now) is some(wait) {
+      @kept_waits.waits.get(player) == wait
+    }
+  }
 
   @kept_waits.forget_expired(now)
 
   var instructions = List<Instruction>()
   for match_id in @overdue_matches(now) {
+    invariant @checks.keeps_answers_of(old @checks) and @checks.dates_new_invites(old @checks, now)
+    invariant every _, ticket in old @queue.tickets { @honors_acceptances(ticket, old self, now) }
     invariant @is_told_by(instructions, old self)
     invariant @queue.is_part_of(old @queue) and @spares_good_standing(old self, now)
 
@@ -331,6 +346,8 @@ export fn Assembler.abandoned_searches(self) -> u64 { @abandoned }
 fn Assembler.repair(edit self, match_id: MatchId, now: Millis) -> List<Instruction> {
   claim @is_told_by(result, old self)
   claim @spares_good_standing(old self, now) and @queue.is_part_of(old @queue)
+  claim @ignores_outsiders(old self) and @checks.dates_new_invites(old @checks, now)
+  claim every _, ticket in old @queue.tickets { @honors_acceptances(ticket, old self, now) }
 
   var instructions = List<Instruction>()
   members = @members(match_id)
@@ -338,6 +355,11 @@ fn Assembler.repair(edit self, match_id: MatchId, now: Millis) -> List<Instructi
     invariant @is_told_by(instructions, old self)
     invariant every member in members[at..] { @checks.match_of(member.party.id) == match_id }
     invariant @queue.is_part_of(old @queue) and @spares_good_standing(old self, now)
+    invariant every _, queued in old @queue.tickets { @honors_acceptances(queued, old self, now) }
+    invariant @ignores_outsiders(old self)
+    invariant every id, _ in @queue.tickets {
+      @checks.invitations.get(id) == (old @checks).invitations.get(id)
+    }
 
     party = ticket.party.id
     if not @is_overdue(party, now) { continue }
@@ -353,6 +375,7 @@ fn Assembler.repair(edit self, match_id: MatchId, now: Millis) -> List<Instructi
 fn Assembler.refill(edit self, match_id: MatchId, now: Millis) -> List<Instruction> {
   claim @is_told_by(result, old self)
   claim identical(@queue, old @queue) and @spares_good_standing(old self, now)
+  claim @checks.dates_new_invites(old @checks, now)
 
   held = @members(match_id)
   if held.is_empty() { return [] }
@@ -368,6 +391,7 @@ fn Assembler.invite(edit self, match_id: MatchId, picks: [Pick], now: Millis) ->
   proved require every pick in picks { @queue.tickets.get(pick.party.id)?.party == pick.party }
   claim @is_told_by(result, old self)
   claim identical(@queue, old @queue) and @spares_good_standing(old self, now)
+  claim @checks.dates_new_invites(old @checks, now)
 
   var instructions = List<Instruction>()
   for pick in picks {
@@ -422,13 +446,28 @@ fn Assembler.requeue(edit self, match_id: MatchId) -> List<Instruction> {
 fn Assembler.dismiss(edit self, dismissal: Dismiss, now: Millis) -> Instruction {
   claim @lacks_only(dismissal.party, old self)
   claim result == :dismiss(dismissal)
+  claim (old @queue.tickets).get(dismissal.party) is some(lost) and every player: PlayerId {
+    if lost.party.has(player) and not dismissal.at_fault.has(player) {
+      @kept_waits.holds(player, lost.since, now)
+    } else {
+      @kept_waits.waits.get(player) == (old @kept_waits).waits.get(player)
+    }
+  }
 
   ticket = @queue.tickets[dismissal.party]
-  for player in ticket.party.players {
+  @remove(dismissal.party)
+  for at, player in ticket.party.players {
+    invariant every id: PlayerId {
+      if ticket.party.players[..at].any(done => done.id == id) and not dismissal.at_fault.has(id) {
+        @kept_waits.holds(id, ticket.since, now)
+      } else {
+        @kept_waits.waits.get(id) == (old @kept_waits).waits.get(id)
+      }
+    }
+
     if not dismissal.at_fault.has(player.id) { @kept_waits.keep(player.id, ticket.since, now) }
   }
 
-  @remove(dismissal.party)
   :dismiss(dismissal)
 }
 

@@ -13,6 +13,10 @@ pub fn KeptWaits.keep(edit self, player: PlayerId, since: Millis, now: Millis) {
   @waits[player] = KeptWait { since, dismissed_at: now }
 }
 
+pub spec fn KeptWaits.holds(self, player: PlayerId, since: Millis, dismissed_at: Millis) -> Bool {
+  @waits.get(player) == KeptWait { since, dismissed_at }
+}
+
 // Returns the player's kept wait, unless its window has closed.
 pub spec fn KeptWaits.unexpired(self, player: PlayerId, now: Millis) -> KeptWait? {
   wait = try @waits.get(player)

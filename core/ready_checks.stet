@@ -53,6 +53,10 @@ pub spec fn ReadyChecks.keeps_answers_of(self, earlier: ReadyChecks) -> Bool {
   }
 }
 
+pub spec fn ReadyChecks.dates_new_invites(self, earlier: ReadyChecks, now: Millis) -> Bool {
+  every _, later in @invitations { u64(later.id) <= earlier.last_invite or later.sent_at == now }
+}
+
 // The invitations differ from the earlier ones only in that this player has now accepted.
 pub spec fn ReadyChecks.adds_answer(
   self,
