@@ -1,7 +1,7 @@
 // Forms balanced matches from a thin queue. The lobby reports what its players do and what time it
 // is, and carries out the instructions that it gets back.
 
-part guarantees/instructions, guarantees/replies, guarantees/waits
+part guarantees/fairness, guarantees/instructions, guarantees/replies, guarantees/waits
 
 import ./core/kept_waits { KeptWaits }
 import ./core/lineup { Launch, line_up }
@@ -10,7 +10,7 @@ import ./core/queue { Queue, Ticket }
 import ./core/ready_checks { Invite, InviteId, MatchId, ReadyChecks }
 import ./core/rules { BadRules, Millis, Rules, elapsed, max_roles }
 import ./core/seating { assign_roles, role_choices }
-import ./core/selection { Pick, find_matches, find_replacements }
+import ./core/selection { Pick, find_matches, find_replacements, is_fair, is_picked }
 
 // What the lobby has to do. Carry out a call's instructions in order.
 pub type Instruction = invite(Invite) | launch(Launch) | requeue(Requeue) | dismiss(Dismiss)
@@ -94,7 +94,7 @@ export fn Assembler.new(rules: Rules) -> Assembler fails BadRules {
 export fn Assembler.join(edit self, party: Party, now: Millis) fails Refusal {
   claim if fails { identical(self, old self) }
   claim if succeeds { @queue.tickets.get(party.id)?.party == party }
-  claim every other: PartyId {
+  claim identical(@checks, old @checks) and every other: PartyId {
     other == party.id or @standing(other) == (old self).standing(other)
   }
 
@@ -145,6 +145,7 @@ export fn Assembler.leave(edit self, party: PartyId, now: Millis) -> List<Instru
   claim if fails { identical(self, old self) }
   claim succeeds == (old @queue.tickets).has(party)
   claim if succeeds { @is_told_after_leaving(party, result, old self) }
+  claim @matches_fairly(old self, now)
   claim every id, ticket in old @queue.tickets {
     if id != party and (old self).is_in_good_standing(ticket.party, now) {
       @queue.tickets.get(id) == ticket
@@ -258,6 +259,7 @@ export fn Assembler.decline(
   claim if fails { identical(self, old self) }
   claim succeeds == (old self).may_reply(invite, player, now)
   claim if succeeds { @is_told_by(result, old self) }
+  claim @matches_fairly(old self, now)
 
   claim every id, invitation in old @checks.invitations {
     if succeeds and invitation.id == invite { not @queue.tickets.has(id) }
@@ -302,6 +304,7 @@ fn Assembler.replying_party(self, invite: InviteId, player: PlayerId, now: Milli
 // such as once a second.
 export fn Assembler.tick(edit self, now: Millis) -> List<Instruction> {
   claim @is_told_by(result, old self)
+  claim @matches_fairly(old self, now)
   claim @spares_good_standing(old self, now)
   claim every _, ticket in old @queue.tickets { @honors_acceptances(ticket, old self, now) }
   claim every player: PlayerId {
@@ -314,19 +317,25 @@ export fn Assembler.tick(edit self, now: Millis) -> List<Instruction> {
 
   var instructions = List<Instruction>()
   for match_id in @overdue_matches(now) {
+    invariant @matches_fairly(old self, now)
     invariant @checks.keeps_answers_of(old @checks) and @checks.dates_new_invites(old @checks, now)
     invariant every _, ticket in old @queue.tickets { @honors_acceptances(ticket, old self, now) }
     invariant @is_told_by(instructions, old self)
     invariant @queue.is_part_of(old @queue) and @spares_good_standing(old self, now)
 
+    spec earlier = self
     instructions.append(@repair(match_id, now))
+    proof a_match_left_alone_stays_fair(self, earlier, now)
   }
 
   for picks in find_matches(@rules, @waiting(), now, edit @abandoned) {
+    invariant @matches_fairly(old self, now)
     invariant @is_told_by(instructions, old self)
 
+    spec earlier = self
     match_id = @checks.new_match()
     instructions.append(@invite(match_id, picks, now))
+    proof a_match_left_alone_stays_fair(self, earlier, now)
   }
 
   instructions
@@ -344,6 +353,7 @@ export fn Assembler.abandoned_searches(self) -> u64 { @abandoned }
 // Overdue parties go first, so that no replacement is invited to a match that's about to break
 // again.
 fn Assembler.repair(edit self, match_id: MatchId, now: Millis) -> List<Instruction> {
+  claim @settles_only(match_id, old self, now)
   claim @is_told_by(result, old self)
   claim @spares_good_standing(old self, now) and @queue.is_part_of(old @queue)
   claim @ignores_outsiders(old self) and @checks.dates_new_invites(old @checks, now)
@@ -357,6 +367,7 @@ fn Assembler.repair(edit self, match_id: MatchId, now: Millis) -> List<Instructi
     invariant @queue.is_part_of(old @queue) and @spares_good_standing(old self, now)
     invariant every _, queued in old @queue.tickets { @honors_acceptances(queued, old self, now) }
     invariant @ignores_outsiders(old self)
+    invariant every other: MatchId { other == match_id or @leaves_alone(other, old self) }
     invariant every id, _ in @queue.tickets {
       @checks.invitations.get(id) == (old @checks).invitations.get(id)
     }
@@ -373,6 +384,7 @@ fn Assembler.repair(edit self, match_id: MatchId, now: Millis) -> List<Instructi
 // Fills a match that has lost a party. If the queue can't do that now, the rest are requeued, since
 // holding them would keep them from other matches.
 fn Assembler.refill(edit self, match_id: MatchId, now: Millis) -> List<Instruction> {
+  claim @settles_only(match_id, old self, now)
   claim @is_told_by(result, old self)
   claim identical(@queue, old @queue) and @spares_good_standing(old self, now)
   claim @checks.dates_new_invites(old @checks, now)
@@ -388,13 +400,31 @@ fn Assembler.refill(edit self, match_id: MatchId, now: Millis) -> List<Instructi
 // Invites those of `picks` that aren't in the match yet.
 fn Assembler.invite(edit self, match_id: MatchId, picks: [Pick], now: Millis) -> List<Instruction> {
   require picks.all(pick => @queue.tickets.has(pick.party.id))
-  proved require every pick in picks { @queue.tickets.get(pick.party.id)?.party == pick.party }
+  proved require u64(match_id) <= @checks.last_match
+  proved require is_fair(picks, @rules, @queue.tickets.values(), now)
+  proved require every id, ticket in @queue.tickets {
+    if @checks.match_of(id) == match_id { is_picked(picks, ticket) }
+  }
+
+  claim @settles_only(match_id, old self, now)
   claim @is_told_by(result, old self)
   claim identical(@queue, old @queue) and @spares_good_standing(old self, now)
   claim @checks.dates_new_invites(old @checks, now)
 
   var instructions = List<Instruction>()
-  for pick in picks {
+  for at, pick in picks {
+    invariant every other: MatchId { other == match_id or @leaves_alone(other, old self) }
+    invariant every done in picks[..at] { @checks.match_of(done.party.id) == match_id }
+    invariant every id, ticket in @queue.tickets {
+      if @checks.match_of(id) == match_id { is_picked(picks, ticket) }
+    }
+
+    invariant every id, ticket in @queue.tickets {
+      if is_picked(picks[..at], ticket) {
+        @flexibility_in(match_id, id) == @rules.may_put_off_role(ticket.since, now)
+      }
+    }
+
     invariant @is_told_by(instructions, old self)
     invariant identical(@queue, old @queue) and @spares_good_standing(old self, now)
 

@@ -26,10 +26,12 @@ pub data Invitation {
 
 pub type ReadyChecks {
   pub readonly invitations: Map<PartyId, Invitation>,
-  last_match: u64 = 0,
+  pub readonly last_match: u64 = 0,
   pub readonly last_invite: u64 = 0,
 }
-  claim every _, invitation in @invitations { u64(invitation.id) <= @last_invite }
+  claim every _, invitation in @invitations {
+    u64(invitation.id) <= @last_invite and u64(invitation.match_id) <= @last_match
+  }
   claim every a, first in @invitations {
     every b, second in @invitations { a == b or first.id != second.id }
   }
@@ -96,12 +98,15 @@ pub fn ReadyChecks.is_ready(self, party: Party) -> Bool {
 }
 
 pub fn ReadyChecks.new_match(edit self) -> MatchId {
+  claim every _, invitation in @invitations { invitation.match_id != result }
+
   @last_match += 1
   MatchId(@last_match)
 }
 
 pub fn ReadyChecks.invite(edit self, match_id: MatchId, pick: Pick, now: Millis) -> Invite {
   require not @invitations.has(pick.party.id)
+  proved require u64(match_id) <= @last_match
 
   @last_invite += 1
   id = InviteId(@last_invite)
