@@ -190,6 +190,15 @@ export fn Assembler.accept(
     }
   }
 
+  // Everyone gets a role that they prefer, unless their party was flexible when it was picked.
+  claim if succeeds and result.first() is some(:launch(launched)) {
+    every seat in launched.seats {
+      (old @queue.tickets).get(seat.party) is some(ticket)
+        and (old self).flexibility_in(launched.match_id, seat.party) is some(is_flexible)
+        and seat.suits(ticket.party, is_flexible)
+    }
+  }
+
   // The last answer launches exactly the pending match, and any other is just recorded.
   claim every id, invitation in old @checks.invitations {
     if succeeds and invitation.id == invite {

@@ -8,9 +8,18 @@ import ./selection { Pick }
 // in it. A team with more parties offers them a hand at a time.
 const hand_size = 6
 
+// Only the teams differ.
+spec fn has_same_parties(picks: [Pick], earlier: [Pick]) -> Bool {
+  picks.size == earlier.size and every at, pick in picks {
+    pick.party == earlier[at].party and pick.is_flexible == earlier[at].is_flexible
+  }
+}
+
 // Trades until no trade helps. Roles come before ratings: a trade helps if it puts fewer players
 // off role, or else the same number with closer teams.
 pub fn balance(rules: Rules, edit picks: List<Pick>) {
+  claim has_same_parties(picks, old picks)
+
   loop {
     var did_trade = false
     for first in 0..Int(rules.team_count) {
@@ -30,6 +39,8 @@ fn Pair.other(self, team: Int) -> Int {
 }
 
 fn trade_once(rules: Rules, edit picks: List<Pick>, pair: Pair) -> Bool {
+  claim has_same_parties(picks, old picks)
+
   firsts = members(picks, pair.first)
   seconds = members(picks, pair.second)
   for first_hand in firsts.chunks(hand_size) {

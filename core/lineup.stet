@@ -30,8 +30,18 @@ pub fn Launch.keeps_whole(self, party: Party) -> Bool {
     })
 }
 
+// The seat's player is in this party, and prefers its role unless the party is flexible.
+pub spec fn Seat.suits(self, party: Party, is_flexible: Bool) -> Bool {
+  @party == party.id and any player in party.players {
+    player.id == @player and (is_flexible or player.prefers(@role))
+  }
+}
+
 pub fn line_up(rules: Rules, match_id: MatchId, picks: [Pick]) -> Launch {
   claim result.match_id == match_id and is_sound(result, rules, picks)
+  claim every seat in result.seats {
+    any pick in picks { seat.suits(pick.party, pick.is_flexible) }
+  }
 
   var balanced = copy picks
   balance(rules, edit balanced)
@@ -55,12 +65,31 @@ fn is_sound(launch: Launch, rules: Rules, picks: [Pick]) -> Bool {
 }
 
 fn seat_team(rules: Rules, team: [Pick]) -> List<Seat> {
+  claim every seat in result {
+    any pick in team { seat.suits(pick.party, pick.is_flexible) }
+  }
+
   choices = team.flat_map(pick => role_choices(pick.party.players, pick.is_flexible))
   roles = assign_roles(rules.seats_per_role, choices) else panic("a team fits its roles")
 
   var seats = List<Seat>()
-  for pick in team {
-    for player in pick.party.players {
+  for at, pick in team {
+    invariant seats.size
+      == team[..at].flat_map(done => role_choices(done.party.players, done.is_flexible)).size
+    invariant every seat in seats {
+      any member in team { seat.suits(member.party, member.is_flexible) }
+    }
+
+    spec start = seats.size
+    for nth, player in pick.party.players {
+      invariant seats.size == start + nth
+      invariant every seat in seats {
+        any member in team { seat.suits(member.party, member.is_flexible) }
+      }
+
+      prove choices.get(seats.size) is some(choice)
+        and choice.is_flexible == pick.is_flexible
+        and choice.wanted == player.wanted_roles()
       role = roles[seats.size]
       seats.push(Seat { player: player.id, party: pick.party.id, team: pick.team, role })
     }

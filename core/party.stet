@@ -25,7 +25,13 @@ pub data Player {
 }
 
 pub fn Player.wanted_roles(self) -> RoleSet {
+  claim every role: Role { has_role(result, role) == @prefers(role) }
+
   if @preferred_roles == 0 { any_role } else { @preferred_roles }
+}
+
+pub spec fn Player.prefers(self, role: Role) -> Bool {
+  @preferred_roles == 0 or ((@preferred_roles >> role) & 1) == 1
 }
 
 // Players who queue together. A solo player is a party of one.

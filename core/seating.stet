@@ -12,16 +12,22 @@ pub type Seating {
   // The full roles that are known to have no holder who could move to an open seat.
   stuck: RoleSet = 0,
 }
+  claim every holder in @holders { has_role(holder.allowed, holder.role) }
 
 // Starts with `open[role]` empty seats for each role.
 pub fn Seating.new(take open: List<Int>) -> Seating { Seating { open } }
 
 pub spec fn Seating.size(self) -> Int { @holders.size }
 
+// The roles that each seated player may take, in the order that they were added.
+spec fn Seating.allowances(self) -> [RoleSet] { @holders.map(holder => holder.allowed) }
+
 // Seats one more player in one of `allowed`, or returns false if no shuffle would make room.
 // Earlier players may change roles, but never lose their seats.
 pub fn Seating.add(edit self, allowed: RoleSet) -> Bool {
   claim @size() == (old self).size() + if result { 1 } else { 0 }
+  claim @allowances()
+    == if result { (old self).allowances() + [allowed] } else { (old self).allowances() }
 
   if (allowed & ~@stuck) == 0 { return false }
   role = @take_seat(allowed) else return false
@@ -31,7 +37,8 @@ pub fn Seating.add(edit self, allowed: RoleSet) -> Bool {
 }
 
 fn Seating.take_seat(edit self, allowed: RoleSet) -> Role? {
-  claim @size() == (old self).size()
+  claim @allowances() == (old self).allowances()
+  claim if result is some(taken) { has_role(allowed, taken) }
 
   for role in 0..@open.size {
     if has_role(allowed, role) and @open[role] > 0 {
@@ -70,31 +77,60 @@ pub fn role_choices(players: [Player], is_flexible: Bool) -> List<RoleChoice> {
   players.map(player => RoleChoice { wanted: player.wanted_roles(), is_flexible })
 }
 
+// The nth player to be seated was `choices[order[nth]]`, and is held to that choice.
+spec fn Seating.follows(self, choices: [RoleChoice], order: [Int]) -> Bool {
+  order.size == @holders.size and every nth, at in order {
+    0 <= at < choices.size and (choices[at].is_flexible or @allowances()[nth] == choices[at].wanted)
+  }
+}
+
 // Returns a role for each of these teammates, with as few as possible off their wanted roles, or
 // none if they don't fit in one team.
 pub fn assign_roles(seats_per_role: [u8], choices: [RoleChoice]) -> List<Role>? {
+  claim if result is some(given) {
+    given.size == choices.size
+      and every at, choice in choices { choice.is_flexible or has_role(choice.wanted, given[at]) }
+  }
+
   var seating = Seating.new(seats_per_role.map(seats => Int(seats)))
   var order = List<Int>(), off_role = List<Int>()
 
   for at, choice in choices {
+    invariant seating.follows(choices, order)
+    invariant every done in 0..at { choices[done].is_flexible or order.has(done) }
+
     if choice.is_flexible { continue }
     if not seating.add(choice.wanted) { return none }
     order.push(at)
   }
 
   for at, choice in choices {
+    invariant seating.follows(choices, order)
+    invariant every done in 0..choices.size { choices[done].is_flexible or order.has(done) }
+    invariant every left in off_role { 0 <= left < choices.size and choices[left].is_flexible }
+
     if not choice.is_flexible { continue }
     if seating.add(choice.wanted) { order.push(at) } else { off_role.push(at) }
   }
 
   // These come last, so that they take only the seats that nobody could be found for.
   for at in off_role {
+    invariant seating.follows(choices, order)
+    invariant every done in 0..choices.size { choices[done].is_flexible or order.has(done) }
+
     if not seating.add(any_role) { return none }
     order.push(at)
   }
 
   var roles = List<Role>.filled(choices.size, 0)
-  for nth, role in seating.roles() { roles[order[nth]] = role }
+  for nth, role in seating.roles() {
+    invariant every done in order[..nth] {
+      choices[done].is_flexible or has_role(choices[done].wanted, roles[done])
+    }
+
+    roles[order[nth]] = role
+  }
+
   roles
 }
 
