@@ -10,7 +10,9 @@ import ./core/queue { Queue, Ticket }
 import ./core/ready_checks { Invite, InviteId, MatchId, ReadyChecks }
 import ./core/rules { BadRules, Millis, Rules, elapsed, max_roles }
 import ./core/seating { assign_roles, role_choices }
-import ./core/selection { Pick, find_matches, find_replacements, is_fair, is_picked }
+import ./core/selection {
+  Pick, counts_abandoned, find_matches, find_replacements, is_fair, is_picked,
+}
 
 // What the lobby has to do. Carry out a call's instructions in order.
 pub type Instruction = invite(Invite) | launch(Launch) | requeue(Requeue) | dismiss(Dismiss)
@@ -60,6 +62,7 @@ pub type Assembler {
 }
   claim @rules.problem() is none
   claim every method { @rules == old @rules }
+  claim every method { @abandoned >= old @abandoned }
   claim @kept_waits.window == @rules.rejoin_window_ms
   claim every party, _ in @checks.invitations { @queue.tickets.has(party) }
   // No call changes the members or the waiting time of a party that stays in the queue.
@@ -146,6 +149,7 @@ export fn Assembler.leave(edit self, party: PartyId, now: Millis) -> List<Instru
   claim succeeds == (old @queue.tickets).has(party)
   claim if succeeds { @is_told_after_leaving(party, result, old self) }
   claim @matches_fairly(old self, now)
+  claim counts_abandoned((old self).abandoned_searches(), @abandoned_searches())
   claim every id, ticket in old @queue.tickets {
     if id != party and (old self).is_in_good_standing(ticket.party, now) {
       @queue.tickets.get(id) == ticket
@@ -269,6 +273,7 @@ export fn Assembler.decline(
   claim succeeds == (old self).may_reply(invite, player, now)
   claim if succeeds { @is_told_by(result, old self) }
   claim @matches_fairly(old self, now)
+  claim counts_abandoned((old self).abandoned_searches(), @abandoned_searches())
 
   claim every id, invitation in old @checks.invitations {
     if succeeds and invitation.id == invite { not @queue.tickets.has(id) }
@@ -314,6 +319,7 @@ fn Assembler.replying_party(self, invite: InviteId, player: PlayerId, now: Milli
 export fn Assembler.tick(edit self, now: Millis) -> List<Instruction> {
   claim @is_told_by(result, old self)
   claim @matches_fairly(old self, now)
+  claim counts_abandoned((old self).abandoned_searches(), @abandoned_searches())
   claim @spares_good_standing(old self, now)
   claim every _, ticket in old @queue.tickets { @honors_acceptances(ticket, old self, now) }
   claim every player: PlayerId {
@@ -362,6 +368,7 @@ export fn Assembler.abandoned_searches(self) -> u64 { @abandoned }
 // Overdue parties go first, so that no replacement is invited to a match that's about to break
 // again.
 fn Assembler.repair(edit self, match_id: MatchId, now: Millis) -> List<Instruction> {
+  claim counts_abandoned(old @abandoned, @abandoned)
   claim @settles_only(match_id, old self, now)
   claim @is_told_by(result, old self)
   claim @spares_good_standing(old self, now) and @queue.is_part_of(old @queue)
@@ -393,6 +400,7 @@ fn Assembler.repair(edit self, match_id: MatchId, now: Millis) -> List<Instructi
 // Fills a match that has lost a party. If the queue can't do that now, the rest are requeued, since
 // holding them would keep them from other matches.
 fn Assembler.refill(edit self, match_id: MatchId, now: Millis) -> List<Instruction> {
+  claim counts_abandoned(old @abandoned, @abandoned)
   claim @settles_only(match_id, old self, now)
   claim @is_told_by(result, old self)
   claim identical(@queue, old @queue) and @spares_good_standing(old self, now)

@@ -36,6 +36,11 @@ pub spec fn is_picked(picks: [Pick], ticket: Ticket) -> Bool {
   any pick in picks { pick.party == ticket.party }
 }
 
+// The count has gone up if a search in this call has reached its limit, and is otherwise the same.
+pub spec fn counts_abandoned(earlier: u64, later: u64) -> Bool {
+  if pack failed _ { later > earlier } else { later == earlier }
+}
+
 // Forms matches until no other is possible. Equal waits are taken in the order given.
 // A search that reaches its limit is treated as finding nothing, and is counted in `abandoned`.
 pub fn find_matches(
@@ -45,11 +50,13 @@ pub fn find_matches(
   edit abandoned: u64,
 ) -> List<List<Pick>> {
   claim every picks in result { is_fair(picks, rules, waiting, now) }
+  claim counts_abandoned(old abandoned, abandoned)
 
   var selector = Selector.new(rules, waiting, now)
   var matches = List<List<Pick>>(), order = selector.longest_wait_first(from: 0)
   while selector.choose([], order) is some(placements) {
     invariant selector.describes(rules, waiting, now)
+    invariant counts_abandoned(0, selector.abandoned)
     invariant every picks in matches { is_fair(picks, rules, waiting, now) }
 
     matches.push(selector.picks(placements))
@@ -75,6 +82,8 @@ pub fn find_replacements(
   claim if result is some(picks) {
     is_fair(picks, rules, held + waiting, now) and every ticket in held { is_picked(picks, ticket) }
   }
+
+  claim counts_abandoned(old abandoned, abandoned)
 
   tickets = held + waiting
   var selector = Selector.new(rules, tickets, now)
@@ -153,6 +162,8 @@ fn Selector.choose(edit self, take chosen: List<Int>, order: [Int]) -> List<Plac
     @keeps_gap(found) and every id in old chosen { places(found, id) }
   }
 
+  claim counts_abandoned(old @abandoned, @abandoned)
+
   var plan = List<Placement>()
   for at, id in order {
     invariant (old chosen).is_prefix_of(chosen)
@@ -180,6 +191,8 @@ fn Selector.complete(edit self, required: [Int], others: [Int]) -> List<Placemen
     @keeps_gap(found) and every id in required { places(found, id) }
   }
 
+  claim counts_abandoned(old @abandoned, @abandoned)
+
   longest = required.max_by(id => @candidates[id].waited) else panic("somebody is required")
   build = @candidates[longest].party.build
   gap = @rules.allowed_gap(@candidates[longest].waited)
@@ -205,6 +218,8 @@ fn Selector.pack_within_gap(
   claim if result is some(plan) {
     @is_within(plan, gap) and every id in required { places(plan, id) }
   }
+
+  claim counts_abandoned(old @abandoned, @abandoned)
 
   near = others.filter(id => low <= @candidates[id].rating <= high + gap)
   found = pack(
