@@ -96,6 +96,11 @@ export fn Assembler.new(rules: Rules) -> Assembler fails BadRules {
 // party gets the longest of those.
 export fn Assembler.join(edit self, party: Party, now: Millis) fails Refusal {
   claim if fails { identical(self, old self) }
+  claim succeeds
+    == (party_problem(@rules, party) is none
+      and not (old @queue.tickets).has(party.id)
+      and every player in party.players { not (old @queue).has_player(player.id) })
+
   claim if succeeds { @queue.tickets.get(party.id)?.party == party }
   claim identical(@checks, old @checks) and every other: PartyId {
     other == party.id or @standing(other) == (old self).standing(other)
@@ -358,6 +363,13 @@ export fn Assembler.tick(edit self, now: Millis) -> List<Instruction> {
 
 // Returns none if the party is neither waiting nor in a pending match.
 export fn Assembler.status(self, party: PartyId) -> Status? {
+  claim match @standing(party) {
+    :waiting(held) => result == Status { waiting_since: held.since, pending_match: none }
+    :invited(held, match_id, _) => result
+      == Status { waiting_since: held.since, pending_match: match_id }
+    :absent | :misled => result is none
+  }
+
   ticket = try @queue.tickets.get(party)
   Status { waiting_since: ticket.since, pending_match: @checks.match_of(party) }
 }

@@ -37,7 +37,12 @@ pub spec fn Player.prefers(self, role: Role) -> Bool {
 // Players who queue together. A solo player is a party of one.
 pub data Party { id: PartyId, build: Build, players: List<Player> }
 
-pub fn Party.has(self, player: PlayerId) -> Bool { @players.any(member => member.id == player) }
+pub fn Party.has(self, player: PlayerId) -> Bool {
+  // The queue's claims call this, so they'd share a mistake in it.
+  claim result == any member in @players { member.id == player }
+
+  @players.any(member => member.id == player)
+}
 
 pub fn Party.player_ids(self) -> List<PlayerId> { @players.map(player => player.id) }
 
