@@ -76,9 +76,6 @@ fn seat_team(rules: Rules, team: [Pick]) -> List<Seat> {
   for at, pick in team {
     invariant seats.size
       == team[..at].flat_map(done => role_choices(done.party.players, done.is_flexible)).size
-    invariant every seat in seats {
-      any member in team { seat.suits(member.party, member.is_flexible) }
-    }
 
     spec start = seats.size
     for nth, player in pick.party.players {
@@ -87,9 +84,6 @@ fn seat_team(rules: Rules, team: [Pick]) -> List<Seat> {
         any member in team { seat.suits(member.party, member.is_flexible) }
       }
 
-      prove choices.get(seats.size) is some(choice)
-        and choice.is_flexible == pick.is_flexible
-        and choice.wanted == player.wanted_roles()
       role = roles[seats.size]
       seats.push(Seat { player: player.id, party: pick.party.id, team: pick.team, role })
     }

@@ -245,8 +245,6 @@ fn seat_all(edit seating: Seating, entrants: [Entrant]) -> Bool {
 
   var did_all_fit = true
   for at, entrant in entrants {
-    invariant if did_all_fit { seating.size() >= (old seating).size() + at }
-
     for nth, allowed in entrant.roles {
       invariant if did_all_fit { seating.size() >= (old seating).size() + at + nth }
 

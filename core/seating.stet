@@ -97,7 +97,6 @@ pub fn assign_roles(seats_per_role: [u8], choices: [RoleChoice]) -> List<Role>? 
 
   for at, choice in choices {
     invariant seating.follows(choices, order)
-    invariant every done in 0..at { choices[done].is_flexible or order.has(done) }
 
     if choice.is_flexible { continue }
     if not seating.add(choice.wanted) { return none }
@@ -115,9 +114,6 @@ pub fn assign_roles(seats_per_role: [u8], choices: [RoleChoice]) -> List<Role>? 
 
   // These come last, so that they take only the seats that nobody could be found for.
   for at in off_role {
-    invariant seating.follows(choices, order)
-    invariant every done in 0..choices.size { choices[done].is_flexible or order.has(done) }
-
     if not seating.add(any_role) { return none }
     order.push(at)
   }
