@@ -33,3 +33,6 @@
 - A kept waiting time is used up by the next join. The new party gets the longest that any member has.
 - A requeued party has to accept again in its next match.
 - If the lobby's clock steps back, waits and timeouts go by the new reading, and are never negative.
+  A kept waiting time that a tick has already found to be over doesn't come back.
+- The gap, and who may be put off role, are settled when a match is formed or repaired. Neither
+  changes during its ready check, even if the clock steps back.

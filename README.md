@@ -91,28 +91,52 @@ of four takes up to 0.1 s with 500 parties, and one for 255 squads takes 8 s wit
 
 ## What's proved
 
-Proved, for every call that returns:
-- No player is in two queued parties. A party holds at most one invitation, so nobody is in two
-  pending matches.
-- No call changes the members or the waiting time of a party that stays in the queue.
-- A party that's waiting, has accepted or still has time to answer is never dropped by a tick, or by
-  another party's decline or departure.
-- A launch seats only players whose acceptance is on record, and takes their parties out of the queue.
-- The allowed gap stays between its first and its largest value, and never narrows as a wait grows.
-- A refused call changes nothing.
+The numbers are those of the rules in [NOTES.md](NOTES.md). These are proved, for every call that
+returns:
+- **One match at a time (2).** No player is in two queued parties, and a party holds at most one
+  invitation. A lobby that carries out the instructions in order knows whether each party is out,
+  waiting or invited, and to which match, just as `status` reports it. An invite goes only to a
+  waiting party, names all of its players, and has an id that was never used before. A requeue or a
+  dismissal names the match that the party was in, and a requeue gives its true waiting time.
+- **Waiting times (4).** No call changes the members or the waiting time of a party that stays in the
+  queue. A party that's waiting, has accepted or still has time to answer is never dropped by a tick,
+  or by another party's decline or departure.
+- **Party mates (4).** When a player declines, their party mates' wait is kept and theirs isn't. When a
+  party times out, it's kept for just those who had accepted. It lasts until they join or
+  `rejoin_window_ms` is up. A party that joins gets the longest wait that any member has kept, or
+  else starts now, and never starts in the future.
+- **Consent (5).** Only `accept` can launch, or record an acceptance, and it records just that
+  player's. None carries over to a new invite. A reply is taken exactly when its invite is open and
+  is the player's own. The last acceptance, and no earlier one, launches just the parties of that
+  match, and takes them out of the queue.
+- **The gap (6).** When a match is formed or repaired, no two of its parties are further apart than
+  its longest wait then allows. The allowed gap stays between its first and its largest value, and
+  never narrows as a wait grows.
+- **Preferred roles.** Every launched player has a role that they prefer, unless their party had
+  waited `off_role_after_ms` when the match was formed or last repaired.
+- **Abandoned searches (7).** `abandoned_searches()` goes up in each tick, decline or departure in
+  which a search gives up at its limit, and otherwise those calls leave it as it was.
+- **Refusals.** A refused call changes nothing. A party that passes the checks on its size, players
+  and roles may join, unless it or one of its players is queued. Those checks are only tested.
 
-Checked on every launch, with a proof that the check can't be skipped: each team has exactly the
-required roles, everyone is on one build, and each party is whole and on one team. Every invite is
-checked to go to a party that has no other. If a check failed, the call would throw, and that queue
-would be lost.
+Checked on every launch, with a proof that the check can't be skipped (1 and 3): each team has exactly
+the required roles, everyone is on one build, and each party is whole and on one team. The check itself
+is only tested. Every invite is checked to go to a party that has no other, and the proof of rule 2
+relies on that. If a check failed, the call would throw, and that queue would be lost. Nothing proves
+that a call won't throw, or how long it takes.
 
-Only tested, mostly against brute force: that a possible match or replacement is found, that it has
-the longest waits and keeps to the gap and the preferred roles, the balance of the teams, that replies
-are recorded and invites time out, the waiting times kept for dismissed party mates, that invites,
-requeues and dismissals say what really happened, and the C++ wrapper.
+A library that never formed a match would satisfy those proofs. These are only tested:
+- That a possible match or replacement is found and has the longest waits (7), the balance of the
+  teams, that a tick ends overdue invites, whom a dismissal blames and why, and which refusal a call
+  gets. Random sessions compare these with brute force, in modes of up to twelve seats, with late and
+  stray replies and a clock that steps back. Larger modes have only examples and the load test.
+- That the default `search_limit` is enough for two teams of six. Their open seats have at most 2,080
+  states, by a count made by hand, and [load.cpp](hosts/cpp/load.cpp) holds the default to that.
+- The C++ wrapper, and its defaults.
 
 ## Where things are
 
 [assembler.stet](assembler.stet) has the calls. In core/, `queue`, `ready_checks` and `kept_waits` hold
 the state, `selection`, `packing` and `seating` find a match, and `balance` and `lineup` settle its
-teams. tests/ tries the library as a lobby would.
+teams. guarantees/ defines the terms that the calls' claims use, and tests/ tries the library as a
+lobby would.
