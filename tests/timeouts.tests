@@ -1,5 +1,6 @@
+import /assembler { Assembler }
 import /core/party { PlayerId }
-import /core/samples { rules_for }
+import /core/samples { party_of, rules_for }
 import ./helpers { accept_all, invites_in, lobby_of, told }
 
 test "a party that doesn't answer in time is replaced, and only its silent players are blamed" {
@@ -40,6 +41,21 @@ test "what's left of two broken matches makes one" {
   _ = accept_all(edit lobby, [invites[0], invites[2]])
   expect told(lobby.tick(15_010))
     == "dismiss 2 for [200], requeue 1 since 1, dismiss 4 for [400], invite 1 to 2"
+}
+
+test "of two matches that break in one tick, the longer wait gets the only replacement" {
+  var lobby = Assembler.new(rules_for(2, [1]))
+  for (id, rating) in [(1, 1000), (2, 1160), (3, 1160), (4, 1000)] {
+    lobby.join(party_of(id, rating, [0]), u64(id))
+  }
+
+  invites = invites_in(lobby.tick(10))
+  expect invites.map(invite => u64(invite.party)) == [1, 4, 2, 3]
+  _ = accept_all(edit lobby, invites[1..3])
+
+  lobby.join(party_of(5, 1080, [0]), 15_000)
+  expect told(lobby.tick(15_010))
+    == "dismiss 3 for [300], invite 5 to 2, dismiss 1 for [100], requeue 4 since 4"
 }
 
 test "a clock that steps back ends no invite" {
