@@ -152,12 +152,17 @@ fn Session.move_clock(edit self, may_step_back: Bool) {
 fn Session.tick(edit self) {
   opened_after = @now - Int(@rules.rejoin_window_ms)
   @kept.retain((_, (_, dismissed_at)) => dismissed_at > opened_after)
-  @follow(@lobby.tick(u64(@now)))
+  @follow(@lobby.tick(u64(@now)), is_tick: true)
   expect not @entries.any((_, entry) => @is_late(entry))
   expect best_completion(@rules, [], @waiters(none)) is none
 }
 
-fn Session.follow(edit self, instructions: [Instruction], decliner: PlayerId? = none) {
+fn Session.follow(
+  edit self,
+  instructions: [Instruction],
+  decliner: PlayerId? = none,
+  is_tick: Bool = false,
+) {
   var due = Set<PartyId>()  // Those still to be invited to the match that's being filled.
   var broken = Set<MatchId>()
   for instruction in instructions {
@@ -167,6 +172,7 @@ fn Session.follow(edit self, instructions: [Instruction], decliner: PlayerId? = 
           held = @waiters(invite.match_id)
           due = best_completion(@rules, held, @waiters(none)) else panic("no match is allowed")
           if not held.is_empty() { @replacements += 1 }
+          if is_tick { @expect_turn_of(invite.match_id) }
           expect held.is_empty() == @sent.all(earlier => earlier.match_id != invite.match_id)
         }
 
@@ -193,6 +199,18 @@ fn Session.follow(edit self, instructions: [Instruction], decliner: PlayerId? = 
   }
 
   expect due.is_empty()
+}
+
+// A match that a tick has yet to repair isn't passed over for a new one, or for one in which nobody
+// has waited as long.
+fn Session.expect_turn_of(self, match_id: MatchId) {
+  for _, late in @entries {
+    if not @is_late(late) { continue }
+    broken = late.invite?.match_id
+    left = @waiters(broken).filter(waiter => not @is_late(@entries[waiter.party.id]))
+    is_ahead = left.any(waiter => @waiters(match_id).all(held => held.waited < waiter.waited))
+    if is_ahead { expect best_completion(@rules, left, @waiters(none)) is none }
+  }
 }
 
 fn Session.note_waits(edit self, match_id: MatchId) {
@@ -292,15 +310,19 @@ const large_modes: List<Mode> = [
   (2, [1, 1, 1, 1, 1, 1]),
 ]
 
-fn play(modes: [Mode], seed: u64) -> Session {
+fn start(modes: [Mode], seed: u64) -> Session {
   var rng = random.new(seed)
   (teams, seats) = modes[rng.below(modes.size)]
   off_role_after_ms: u64? = if rng.below(2) == 0 { none } else { 30_000 }
   rules = Rules { ..rules_for(teams, seats), off_role_after_ms, rejoin_window_ms: 10_000 }
 
   rating_step = [5, 10, 25][rng.below(3)]
-  may_step_back = rng.below(2) == 0
-  var session = Session { rules, lobby: Assembler.new(rules), rng, rating_step }
+  Session { rules, lobby: Assembler.new(rules), rng, rating_step }
+}
+
+fn play(modes: [Mode], seed: u64) -> Session {
+  var session = start(modes, seed)
+  may_step_back = session.rng.below(2) == 0
 
   // A large match needs more joins and more answers, or it would nearly always fall through.
   pace = session.match_size().ceil_div(6)
@@ -326,6 +348,21 @@ test "every instruction of a random session is the one that the rules call for" 
 }
 
 test "the same holds in sessions of up to twelve seats" (seed: u64) { _ = play(large_modes, seed) }
+
+test "the same holds when several ready checks run out at once" (seed: u64) {
+  var session = start(small_modes, seed)
+  for _ in 0..40 {
+    for _ in 0..session.rng.below(20) {
+      session.join()
+      session.now += 1
+    }
+
+    session.tick()
+    session.compare_state()
+    for _ in 0..session.rng.below(8) { session.reply(is_accept: true) }
+    session.now += Int(session.rules.ready_timeout_ms)
+  }
+}
 
 test "the random sessions reach launches, replacements and requeues" {
   sessions = List.filled_by(30, seed => play(small_modes, u64(seed)))
