@@ -24,7 +24,8 @@
 ## Other rules
 - Of two parties with equal waits, the one that joined first goes first.
 - A longer wait beats a better balance. Teams are evened only among the parties that were chosen.
-- A match that has lost a party gets its pick of the queue before any new match does.
+- A match that has lost a party gets its pick of the queue before any new match does. Of several
+  that a tick finds, the one with the longest wait left in it picks first.
 - A repaired match has to fit the gap of the longest wait that's now in it, so it can fall through
   when its oldest party is the one that left.
 - A replacement gets a whole timeout to answer. The others keep their own deadlines.

@@ -552,13 +552,21 @@ fn Assembler.is_overdue(self, party: PartyId, now: Millis) -> Bool {
     and not @checks.is_ready(@queue.tickets[party].party)
 }
 
+// These may need the same replacement, so they're in order of the longest wait that each has left.
 fn Assembler.overdue_matches(self, now: Millis) -> Set<MatchId> {
-  var matches = Set<MatchId>()
-  for party, invitation in @checks.invitations {
-    if @is_overdue(party, now) { matches.add(invitation.match_id) }
+  var broken = Set<MatchId>(), staying = List<(Millis, MatchId)>()
+  for party, ticket in @queue.tickets {
+    match_id = @checks.match_of(party) else continue
+    if @is_overdue(party, now) {
+      broken.add(match_id)
+    } else {
+      staying.push((elapsed(ticket.since, now), match_id))
+    }
   }
 
-  matches
+  staying.sort_with((a, b) => a.0 > b.0)
+  in_order = staying.map(((_, match_id)) => match_id).filter(match_id => broken.has(match_id))
+  Set.of(in_order + broken.keys())
 }
 
 fn Assembler.waiting(self) -> List<Ticket> {
