@@ -1,8 +1,8 @@
-import /core/party { PartyId, PlayerId }
+import /core/party { PartyId, PlayerId, RoleSet }
 import /core/ready_checks { MatchId }
 import /core/rules { Rules }
-import /core/samples { party_of, rules_for }
-import ./helpers { lobby_of, told }
+import /core/samples { party_of, rules_for, tank }
+import ./helpers { invites_in, lobby_of, told }
 
 test "a tick invites each party of a match, with all of its players" {
   var lobby = lobby_of(rules_for(2, [2]), [[0, 0], [0], [0], [0]])
@@ -33,4 +33,10 @@ test "a search that reaches its limit is counted, and easier matches still form"
   var lobby = lobby_of(rules, [[0, 0], [0], [0], [0], [0]])
   expect told(lobby.tick(10)) == "invite 2 to 1, invite 3 to 1, invite 4 to 1, invite 5 to 1"
   expect lobby.abandoned_searches() == 1
+}
+
+test "a large party with one choosy player is invited at once" {
+  party: List<RoleSet> = List.filled(15, 0) + [tank]
+  var lobby = lobby_of(rules_for(1, List.filled(32, 1)), [party] + List.filled(16, [0]))
+  expect invites_in(lobby.tick(100)).size == 17
 }
