@@ -3,12 +3,17 @@ import ./samples { damage, healer, tank }
 import ./seating { RoleChoice, assign_roles }
 
 // Packs two teams, and returns each party's team. The first `required` parties have to be in.
-fn teams_of(seats: [u8], parties: [List<RoleSet>], required: Int = 0) -> List<Int?>? {
+fn teams_of(
+  seats: [u8],
+  parties: [List<RoleSet>],
+  required: Int = 0,
+  limit: Int = 1000,
+) -> List<Int?>? {
   var entrants = List<Entrant>()
   for id, roles in parties { entrants.push(Entrant { id, roles }) }
 
   var teams = List<Int?>.filled(parties.size, none)
-  for placement in try pack(2, seats, entrants[..required], entrants[required..], limit: 1000) {
+  for placement in try pack(2, seats, entrants[..required], entrants[required..], limit) {
     expect teams[placement.id] is none
     teams[placement.id] = placement.team
   }
@@ -69,4 +74,20 @@ test "it finds a packing exactly when trying everything does" (seed: u64) {
   if found is some(teams) {
     expect not teams[..required].has(none) and fills_both(seats, parties, teams)
   }
+}
+
+// Trying every set of roles for one of these parties would take hours, so the test would time out.
+test "a search soon answers or gives up, however large the parties are" (seed: u64) {
+  var rng = random.new(seed)
+  seats = List.filled(24 + rng.below(17), u8(1))
+  parties = List.filled_by(2 + rng.below(6), _ => List.filled_by(1 + rng.below(seats.size), _ => {
+    if rng.below(8) == 0 { u64(1) << rng.below(seats.size) } else { any_role }
+  }))
+
+  with_solos = parties + sized(List.filled(rng.below(seats.size), 1))
+  found = teams_of(seats, with_solos, required: rng.below(3), limit: 4) catch LimitReached(_) {
+    return
+  }
+
+  if found is some(teams) { expect fills_both(seats, with_solos, teams) }
 }
