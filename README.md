@@ -137,6 +137,6 @@ A library that never formed a match would satisfy those proofs. These are only t
 ## Where things are
 
 [assembler.stet](assembler.stet) has the calls. In core/, `queue`, `ready_checks` and `kept_waits` hold
-the state, `selection`, `packing` and `seating` find a match, and `balance` and `lineup` settle its
-teams. guarantees/ defines the terms that the calls' claims use, and tests/ tries the library as a
-lobby would.
+the state, `selection`, `packing`, `footprints` and `seating` find a match, and `balance` and `lineup`
+settle its teams. guarantees/ defines the terms that the calls' claims use, and tests/ tries the
+library as a lobby would.

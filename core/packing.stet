@@ -4,7 +4,8 @@
 // It branches only on groups, which are parties of two or more. A solo player can go to any team,
 // so one matching settles all of those at once.
 
-import ./party { RoleSet, any_role, has_role }
+import ./footprints { Footprints }
+import ./party { RoleSet, any_role }
 import ./seating { Seating }
 
 pub data Entrant {
@@ -196,43 +197,14 @@ fn Pool.fill_with_group(
   var next = copy teams
   for team, open in teams {
     if teams[..team].has(open) { continue }
-    var alone = Seating.new(open)
-    if not seat_all(edit alone, @groups[at..at + 1]) { continue }
+    for taken in Footprints.new(open, @groups[at].roles) {
+      for role, seats in open { next[team][role] = seats - taken[role] }
+      var placements = @fill(next, at + 1, edit dead_ends) else continue
+      placements.push(Placement { id: @groups[at].id, team })
+      return placements
+    }
 
-    var trial = Trial { group: at, team }
-    var placements =
-      @seat_players(edit trial, @groups[at].roles, edit next, edit dead_ends) else continue
-    placements.push(Placement { id: @groups[at].id, team })
-    return placements
-  }
-
-  none
-}
-
-// One group that's being tried in one team, and each state that it has put that team in so far.
-data Trial { group: Int, team: Int, seen: Set<OpenSeats> = Set() }
-
-// Tries each role for each of the group's remaining `players`, and then fills the other seats.
-fn Pool.seat_players(
-  self,
-  edit trial: Trial,
-  players: [RoleSet],
-  edit teams: List<OpenSeats>,
-  edit dead_ends: DeadEnds,
-) -> List<Placement>? {
-  claim trial.group == old trial.group
-  claim if succeeds and result is some(rest) { @is_met_by(rest, trial.group + 1) }
-
-  team = trial.team
-  if not trial.seen.add(teams[team]) { return none }
-  allowed = players.first() else return @fill(teams, trial.group + 1, edit dead_ends)
-
-  for role in 0..teams[team].size {
-    if teams[team][role] == 0 or not has_role(allowed, role) { continue }
-    teams[team][role] -= 1
-    found = @seat_players(edit trial, players[1..], edit teams, edit dead_ends)
-    teams[team][role] += 1
-    if found is not none { return found }
+    next[team] = open
   }
 
   none
