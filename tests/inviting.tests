@@ -40,3 +40,9 @@ test "a large party with one choosy player is invited at once" {
   var lobby = lobby_of(rules_for(1, List.filled(32, 1)), [party] + List.filled(16, [0]))
   expect invites_in(lobby.tick(100)).size == 17
 }
+
+test "two full squads of eleven are matched, each with one player who has to keep goal" {
+  squad: List<RoleSet> = List.filled(10, 0) + [1]
+  var lobby = lobby_of(rules_for(2, List.filled(11, 1)), [squad, squad])
+  expect told(lobby.tick(10)) == "invite 1 to 1, invite 2 to 1"
+}
