@@ -1,3 +1,4 @@
+import random
 import /core/party { PartyId, PlayerId, RoleSet }
 import /core/ready_checks { MatchId }
 import /core/rules { Rules }
@@ -45,4 +46,26 @@ test "two full squads of eleven are matched, each with one player who has to kee
   squad: List<RoleSet> = List.filled(10, 0) + [1]
   var lobby = lobby_of(rules_for(2, List.filled(11, 1)), [squad, squad])
   expect told(lobby.tick(10)) == "invite 1 to 1, invite 2 to 1"
+}
+
+// There's nothing to search for here, so even a very low limit is no excuse.
+test "a full squad for each team is a match, whatever the mode" (seed: u64) {
+  var rng = random.new(seed)
+  teams = 1 + rng.below(4)
+  seats = List.filled_by(1 + rng.below(16), _ => u8(1 + rng.below(2)))
+  squads = List.filled_by(teams, _ => {
+    var squad = List<RoleSet>()
+    for role, count in seats {
+      for _ in 0..count {
+        squad.push(if rng.below(4) == 0 { u64(1) << role } else { 0 })
+      }
+    }
+
+    rng.shuffle(edit squad)
+    squad
+  })
+
+  var lobby = lobby_of(Rules { ..rules_for(u8(teams), seats), search_limit: 10 }, squads)
+  expect invites_in(lobby.tick(10)).size == teams
+  expect lobby.abandoned_searches() == 0
 }
