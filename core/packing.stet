@@ -45,13 +45,13 @@ pub fn pack(
   room = Int(team_count) * seats.sum() - required.sum(entrant => entrant.roles.size)
   small_enough = optional.filter(entrant => entrant.roles.size <= min(room, seats.sum()))
 
-  // It's failing that takes long, and one of two far smaller searches usually fails too.
-  if not fits_ignoring_roles(team_count, seats, required, small_enough, limit) { return none }
-  if not fits_ignoring_teams(team_count, seats, required, small_enough, limit) { return none }
+  // It's failing that takes long, and one of two looser searches usually fails too, far sooner.
+  if not may_fit_ignoring_roles(team_count, seats, required, small_enough, limit) { return none }
+  if not may_fit_ignoring_teams(team_count, seats, required, small_enough, limit) { return none }
   search(List.filled(team_count, seats), required, small_enough, limit)
 }
 
-fn fits_ignoring_teams(
+fn may_fit_ignoring_teams(
   team_count: u8,
   seats: OpenSeats,
   required: [Entrant],
@@ -64,10 +64,10 @@ fn fits_ignoring_teams(
     for roles in entrant.roles.chunks(1) { solos.push(Entrant { id: entrant.id, roles }) }
   }
 
-  search([seats.map(count => count * team_count)], solos, optional, limit) is not none
+  may_fit([seats.map(count => count * team_count)], solos, optional, limit)
 }
 
-fn fits_ignoring_roles(
+fn may_fit_ignoring_roles(
   team_count: u8,
   seats: OpenSeats,
   required: [Entrant],
@@ -76,7 +76,13 @@ fn fits_ignoring_roles(
 ) -> Bool {
   anyone = List.filled(seats.sum(), any_role)
   teams = List<OpenSeats>.filled(team_count, [anyone.size])
-  search(teams, with_roles(required, anyone), with_roles(optional, anyone), limit) is not none
+  may_fit(teams, with_roles(required, anyone), with_roles(optional, anyone), limit)
+}
+
+// A looser search can have more states than the real one, so reaching the limit rules nothing out.
+fn may_fit(teams: [OpenSeats], required: [Entrant], optional: [Entrant], limit: Int) -> Bool {
+  found = search(teams, required, optional, limit) catch LimitReached(_) { return true }
+  found is not none
 }
 
 fn with_roles(entrants: [Entrant], roles: [RoleSet]) -> List<Entrant> {
