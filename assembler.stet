@@ -162,7 +162,11 @@ export fn Assembler.leave(edit self, party: PartyId, now: Millis) -> List<Instru
   }
 
   claim every id, ticket in old @queue.tickets {
-    id == party or @honors_acceptances(ticket, old self, now)
+    if id == party {
+      every player in ticket.party.players { not @kept_waits.waits.has(player.id) }
+    } else {
+      @honors_acceptances(ticket, old self, now)
+    }
   }
 
   status = @status(party) else fail :unknown_party
@@ -179,6 +183,7 @@ export fn Assembler.accept(
 ) -> List<Instruction> fails Refusal {
   claim if fails { identical(self, old self) }
   claim succeeds == (old self).may_reply(invite, player, now)
+  claim identical(@kept_waits, old @kept_waits)
   claim if succeeds and not result.is_empty() {
     result.size == 1
       and result[0] is :launch(launched)
