@@ -48,9 +48,12 @@ int main() {
     c++ -std=c++17 -Ihosts/cpp -Idist/c example.cpp dist/*.o dist/c/libassembler.a -pthread -o dist/example
 
 [playtest.hpp](hosts/cpp/playtest.hpp) has the whole interface, and the defaults. Times are
-milliseconds on the lobby's own clock. An Assembler is the queue of one game mode, for one thread at
-a time. It doesn't know of other Assemblers, so a lobby with several has to keep each player in one.
-Leave each call a little over 1 MiB of stack.
+milliseconds on the lobby's own clock. Use a steady one: if it steps back an hour, an unanswered invite
+holds its match for that much longer.
+
+An Assembler is the queue of one game mode, for one thread at a time. It doesn't know of other
+Assemblers, so a lobby with several has to keep each player in one. Leave each call a little over
+1 MiB of stack.
 
 | Call | When |
 |-|-|
@@ -78,16 +81,28 @@ Carry out instructions in order. A call that's refused says why, and changes not
 - **Roles.** Players get a role that they prefer. If you set `off_role_after_ms`, a party that has
   waited that long may be given others.
 - **Teams.** At the launch, parties are traded to put the fewest players off role, and then to even
-  the ratings. For two teams of up to six, that's the best possible split.
+  the ratings. For two teams of up to six, that's the best possible split. More teams are evened two
+  at a time, which can miss the best.
 - **Declines.** Replacements are invited at once, and the others' answers stand. If the queue has
   none, the others are requeued. The decliner's party mates are dismissed with them, and get their
   waiting time back by joining again within `rejoin_window_ms`.
 
-For two teams of up to six, the search is exhaustive at the default `search_limit`. A much larger
-mode can reach that limit and miss a match, which `abandoned_searches()` counts.
+For two teams of up to six, the search is exhaustive at the default `search_limit`. A larger mode,
+such as 11v11 with eleven roles, can reach that limit and miss a match, which `abandoned_searches()`
+counts. Later ticks will miss it too, until the queue or the standards change.
 
-A 5v5 tick takes about 2 ms with 50 parties waiting, and up to 0.3 s with 2,000. A tick for 25 squads
-of four takes up to 0.1 s with 500 parties, and one for 255 squads takes 8 s with 800.
+The limit is on each search, and a tick makes many, so a long queue can be slow. The awkward queues
+here are the worst that were found: mostly large parties, with one role scarce.
+
+| Mode | Parties waiting | A typical tick | An awkward queue |
+|-|-|-|-|
+| 5v5 | 50 | 2 ms | 40 ms |
+| 5v5 | 500 | 0.1 s | 2.5 s |
+| 6v6 with six roles | 50 | 2 ms | 0.2 s |
+| 6v6 with six roles | 500 | 0.1 s | 14 s |
+
+With 2,000 parties, a 5v5 tick typically takes 0.2 s, but 3.5 s if a missing role arrives in a rush. A
+tick for 25 squads of four takes about 0.1 s with 500 parties, and one for 255 squads takes 8 s with 800.
 
 ## What's proved
 
@@ -100,7 +115,7 @@ returns:
   dismissal names the match that the party was in, and a requeue gives its true waiting time.
 - **Waiting times (4).** No call changes the members or the waiting time of a party that stays in the
   queue. A party that's waiting, has accepted or still has time to answer is never dropped by a tick,
-  or by another party's decline or departure.
+  or by another party's decline or departure. A party that leaves or launches keeps no waiting time.
 - **Party mates (4).** When a player declines, their party mates' wait is kept and theirs isn't. When a
   party times out, it's kept for just those who had accepted. It lasts until they join or
   `rejoin_window_ms` is up. A party that joins gets the longest wait that any member has kept, or
@@ -126,10 +141,12 @@ relies on that. If a check failed, the call would throw, and that queue would be
 that a call won't throw, or how long it takes.
 
 A library that never formed a match would satisfy those proofs. These are only tested:
-- That a possible match or replacement is found and has the longest waits (7), the balance of the
-  teams, that a tick ends overdue invites, whom a dismissal blames and why, and which refusal a call
-  gets. Random sessions compare these with brute force, in modes of up to twelve seats, with late and
-  stray replies and a clock that steps back. Larger modes have only examples and the load test.
+- That a possible match or replacement is found and has the longest waits (7), that a match is only
+  called off when it has lost a party, the balance of the teams, that a tick ends overdue invites, whom
+  a dismissal blames and why, and which refusal a call gets. Random sessions compare these with brute
+  force, in modes of up to twelve seats, with late and stray replies and a clock that steps back.
+- In larger modes, just that full squads are matched and that `search_limit` soon ends a search, along
+  with examples and the load test.
 - That the default `search_limit` is enough for two teams of six. Their open seats have at most 2,080
   states, by a count made by hand, and [load.cpp](hosts/cpp/load.cpp) holds the default to that.
 - The C++ wrapper, and its defaults.
