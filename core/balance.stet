@@ -15,7 +15,7 @@ spec fn has_same_parties(picks: [Pick], earlier: [Pick]) -> Bool {
   }
 }
 
-// Trades until no trade helps. Roles come before ratings: a trade helps if it puts fewer players
+// Trades until no trade helps. Roles come before strength: a trade helps if it puts fewer players
 // off role, or else the same number with closer teams.
 pub fn balance(rules: Rules, edit picks: List<Pick>) {
   claim has_same_parties(picks, old picks)
@@ -56,23 +56,24 @@ fn trade_once(rules: Rules, edit picks: List<Pick>, pair: Pair) -> Bool {
 
 // Returns which of the `offered` positions in `picks` should change sides. That may be none.
 fn best_trade(rules: Rules, picks: [Pick], pair: Pair, offered: [Int]) -> List<Int> {
-  lead = total_rating(picks, pair.first) - total_rating(picks, pair.second)
+  strengths = offered.map(at => picks[at].party.total_strength(rules.premade_bonus))
+  lead = total_strength(rules, picks, pair.first) - total_strength(rules, picks, pair.second)
   var best = List<Int>(), best_difference = lead.abs()
   var best_off_role = off_role_after(rules, picks, pair, []) else panic("the teams fit already")
 
   var movers = List<Int>()
   for subset in 1..(1 << offered.size) {
     movers.clear()
-    var players_moved = 0, rating_moved = 0  // From the first team to the second, net.
+    var players_moved = 0, strength_moved = 0  // From the first team to the second, net.
     for bit, at in offered {
       if ((subset >> bit) & 1) == 0 { continue }
       direction = if picks[at].team == pair.first { 1 } else { -1 }
       players_moved += direction * picks[at].party.players.size
-      rating_moved += direction * picks[at].party.total_rating()
+      strength_moved += direction * strengths[bit]
       movers.push(at)
     }
 
-    difference = (lead - 2 * rating_moved).abs()
+    difference = (lead - 2 * strength_moved).abs()
     if players_moved != 0 or (best_off_role == 0 and difference >= best_difference) { continue }
     off_role = off_role_after(rules, picks, pair, movers) else continue
     if (off_role, difference) < (best_off_role, best_difference) {
@@ -106,6 +107,10 @@ fn members(picks: [Pick], team: Int) -> List<Int> {
   List.filled_by(picks.size, at => at).filter(at => picks[at].team == team)
 }
 
-fn total_rating(picks: [Pick], team: Int) -> Int {
-  picks.sum(pick => if pick.team == team { pick.party.total_rating() } else { 0 })
+fn total_strength(rules: Rules, picks: [Pick], team: Int) -> Int {
+  picks.sum(pick => if pick.team == team {
+    pick.party.total_strength(rules.premade_bonus)
+  } else {
+    0
+  })
 }

@@ -8,7 +8,7 @@ fn pick(team: Int, rating: Int, roles: [RoleSet] = [0], is_flexible: Bool = fals
 
 fn balanced_totals(rules: Rules, take picks: List<Pick>) -> List<Int> {
   balance(rules, edit picks)
-  List.filled_by(rules.team_count, team => total_rating(picks, team)).sorted()
+  List.filled_by(rules.team_count, team => total_strength(rules, picks, team)).sorted()
 }
 
 test "the strongest player is paired with the weakest" {

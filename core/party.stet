@@ -48,6 +48,11 @@ pub fn Party.player_ids(self) -> List<PlayerId> { @players.map(player => player.
 
 pub fn Party.total_rating(self) -> Int { @players.sum(player => Int(player.rating)) }
 
+// A player's strength is their rating, plus the bonus for each party mate.
+pub fn Party.total_strength(self, premade_bonus: u32) -> Int {
+  @total_rating() + Int(premade_bonus) * @players.size * (@players.size - 1)
+}
+
 // Returns the mean of the players' ratings, rounded down.
 pub fn Party.rating(self) -> Int {
   require not @players.is_empty()

@@ -14,3 +14,8 @@ test "a player with no preference wants every role" {
   expect has_role(duo.players[0].wanted_roles(), role)
   expect has_role(duo.players[1].wanted_roles(), role) == (role == 1)
 }
+
+test "each player gets the bonus once for each party mate" {
+  expect party_of(1, 1000, [0]).total_strength(30) == 1000
+  expect party_of(1, 1000, [0, 0, 0]).total_strength(30) == 3 * 1060
+}

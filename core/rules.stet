@@ -28,6 +28,8 @@ pub data Rules {
   // The most partial lineups that one search may try. Packing parties into teams is NP-hard, so
   // without this a mode with dozens of seats could freeze the lobby.
   search_limit: u32,
+  // When teams are compared, a player counts for this many more points for each party mate.
+  premade_bonus: u32 = 0,
 }
 
 pub type BadRules =

@@ -35,3 +35,10 @@ pub fn accept_all(edit lobby: Assembler, invites: [Invite], now: Millis = 20) ->
 
   instructions
 }
+
+// Lists the parties of each team that's launched, all in ascending order.
+pub fn teams_in(instructions: [Instruction]) -> List<List<Int>> {
+  [:launch(launch)] = instructions else panic("no launch")
+  teams = launch.seats.group_by(seat => seat.team).values()
+  teams.map(seats => Set.of(seats.map(seat => Int(u64(seat.party)))).keys().sorted()).sorted()
+}

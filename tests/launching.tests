@@ -2,7 +2,7 @@ import /assembler { Assembler }
 import /core/party { Build, PartyId, PlayerId }
 import /core/rules { Rules }
 import /core/samples { party_of, rules_for, tank }
-import ./helpers { accept_all, invites_in, lobby_of, told }
+import ./helpers { accept_all, invites_in, lobby_of, teams_in, told }
 
 test "the last player to accept launches the match, and its parties are free to queue again" {
   var lobby = lobby_of(rules_for(2, [2]), [[0], [0], [0, 0]])
@@ -44,4 +44,17 @@ test "a party that has waited long enough launches off role" {
   invites = invites_in(lobby.tick(10))
   [:launch(launch)] = accept_all(edit lobby, invites) else panic("no launch")
   expect launch.seats.map(seat => seat.player) == [PlayerId(200), PlayerId(100)]
+}
+
+test "a premade bonus gives a duo a weaker teammate" {
+  (premade_bonus, teammates) = each((100, [1400]), (0, [1500]))
+  rules = Rules { ..rules_for(2, [3]), initial_gap: 500, premade_bonus: u32(premade_bonus) }
+  var lobby = Assembler.new(rules)
+  lobby.join(party_of(1, 1500, [0, 0]), 0)
+  solos = [1400, 1500, 1500, 1600]
+  for at, rating in solos { lobby.join(party_of(at + 2, rating, [0]), 0) }
+
+  invites = invites_in(lobby.tick(0))
+  with_the_duo = teams_in(accept_all(edit lobby, invites))[0]
+  expect with_the_duo[1..].map(id => solos[id - 2]) == teammates
 }

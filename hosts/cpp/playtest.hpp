@@ -34,6 +34,7 @@ struct Rules {
   Millis ready_timeout_ms = 15'000;
   Millis rejoin_window_ms = 300'000;
   std::uint32_t search_limit = 5'000;  // The most partial lineups that one search may try.
+  std::uint32_t premade_bonus = 0;     // What each party mate adds to a player's strength.
 };
 
 using Player = assembler_Player;  // {id, rating, preferred_roles}, where bit n is role n.
@@ -125,6 +126,7 @@ class Assembler {
     raw.ready_timeout_ms = rules.ready_timeout_ms;
     raw.rejoin_window_ms = rules.rejoin_window_ms;
     raw.search_limit = rules.search_limit;
+    raw.premade_bonus = rules.premade_bonus;
 
     assembler_AssemblerOrBadRules result;
     check(assembler_try_Assembler_new(&heap_, &raw, &result));
