@@ -30,7 +30,12 @@ pub data Rules {
   search_limit: u32,
   // When teams are compared, a player counts for this many more points for each party mate.
   premade_bonus: u32 = 0,
+  // None means that teams may be any distance apart.
+  team_limit: TeamLimit? = none,
 }
+
+// How far apart two teams' mean strengths may be. It widens after each `gap_interval_ms`.
+pub data TeamLimit { initial: u32, step: u32, max: u32 }
 
 pub type BadRules =
   | no_seats
@@ -39,6 +44,7 @@ pub type BadRules =
   | zero_interval
   | zero_timeout
   | zero_search_limit
+  | max_team_limit_below_initial
 
 pub fn Rules.problem(self) -> BadRules? {
   if @seats_per_role.size > max_roles { return :too_many_roles }
@@ -47,6 +53,10 @@ pub fn Rules.problem(self) -> BadRules? {
   if @gap_interval_ms == 0 { return :zero_interval }
   if @ready_timeout_ms == 0 { return :zero_timeout }
   if @search_limit == 0 { return :zero_search_limit }
+  if @team_limit is some(limit) and limit.max < limit.initial {
+    return :max_team_limit_below_initial
+  }
+
   none
 }
 
@@ -71,6 +81,16 @@ pub spec fn Rules.earned_gap(self, since: Millis, now: Millis) -> Int {
 pub proof fn waiting_never_narrows_the_gap(rules: Rules, shorter: Millis, longer: Millis) {
   require rules.problem() is none and shorter <= longer
   claim rules.allowed_gap(shorter) <= rules.allowed_gap(longer)
+}
+
+// Returns how far one team's total strength may exceed another's, in a match whose longest wait is
+// `waited`, or none if there's no limit. Teams are all one size, so totals compare means exactly.
+pub fn Rules.allowed_lead(self, waited: Millis) -> Int? {
+  require @gap_interval_ms > 0
+
+  limit = try @team_limit
+  widened = i128(limit.initial) + i128(limit.step) * i128(waited / @gap_interval_ms)
+  Int(min(widened, i128(limit.max))) * @team_size()
 }
 
 pub fn Rules.allows_off_role(self, waited: Millis) -> Bool {

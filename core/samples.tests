@@ -1,7 +1,7 @@
 // Rules and parties that the tests share.
 
 import ./party { Build, Party, PartyId, Player, PlayerId, RoleSet }
-import ./rules { Rules }
+import ./rules { Rules, TeamLimit }
 
 pub const tank: RoleSet = 1
 pub const healer: RoleSet = 2
@@ -20,6 +20,17 @@ pub fn rules_for(team_count: u8, seats_per_role: [u8]) -> Rules {
     ready_timeout_ms: 15_000,
     rejoin_window_ms: 60_000,
     search_limit: 5_000,
+  }
+}
+
+// The party gap is always 1000. The team limit starts at 50, and grows by 25 every 10 seconds, up
+// to 200.
+pub fn limited_rules_for(team_count: u8, seats_per_role: [u8]) -> Rules {
+  Rules {
+    ..rules_for(team_count, seats_per_role),
+    initial_gap: 1000,
+    max_gap: 1000,
+    team_limit: TeamLimit { initial: 50, step: 25, max: 200 },
   }
 }
 

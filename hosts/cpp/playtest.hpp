@@ -23,6 +23,9 @@ using MatchId = std::uint64_t;
 using InviteId = std::uint64_t;
 using Build = std::uint64_t;
 
+// How far apart two teams' mean strengths may be. It widens after each `gap_interval_ms`.
+using TeamLimit = assembler_TeamLimit;  // {initial, step, max}
+
 struct Rules {
   std::uint8_t team_count = 2;
   std::vector<std::uint8_t> seats_per_role;  // For one team. A role is a position in this list.
@@ -35,6 +38,7 @@ struct Rules {
   Millis rejoin_window_ms = 300'000;
   std::uint32_t search_limit = 5'000;  // The most partial lineups that one search may try.
   std::uint32_t premade_bonus = 0;     // What each party mate adds to a player's strength.
+  std::optional<TeamLimit> team_limit = std::nullopt;  // If it's empty, there's no limit.
 };
 
 using Player = assembler_Player;  // {id, rating, preferred_roles}, where bit n is role n.
@@ -127,6 +131,7 @@ class Assembler {
     raw.rejoin_window_ms = rules.rejoin_window_ms;
     raw.search_limit = rules.search_limit;
     raw.premade_bonus = rules.premade_bonus;
+    if (rules.team_limit) raw.team_limit = {true, *rules.team_limit};
 
     assembler_AssemblerOrBadRules result;
     check(assembler_try_Assembler_new(&heap_, &raw, &result));
@@ -211,6 +216,8 @@ class Assembler {
       case assembler_BadRules_zero_interval: return "gap_interval_ms is zero";
       case assembler_BadRules_zero_timeout: return "ready_timeout_ms is zero";
       case assembler_BadRules_zero_search_limit: return "search_limit is zero";
+      case assembler_BadRules_max_team_limit_below_initial:
+        return "team_limit's max is less than its initial value";
     }
     throw std::logic_error("playtest.hpp is older than the library");
   }
