@@ -61,6 +61,15 @@ fn Seating.take_seat(edit self, allowed: RoleSet) -> Role? {
   none
 }
 
+// Frees the seats of the last `count` players to be added.
+pub fn Seating.remove_latest(edit self, count: Int) {
+  for _ in 0..count {
+    holder = @holders.pop() else panic("that many were added")
+    @open[holder.role] += 1
+    @stuck = 0
+  }
+}
+
 pub fn Seating.is_full(self) -> Bool { @open.all(seats => seats == 0) }
 
 // Returns the role of each player who was seated, in the order that they were added.

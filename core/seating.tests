@@ -43,3 +43,10 @@ test "every team of four gets the best roles that it could" {
     for at, role in roles { expect has_role(choices[at].allowed(), role) }
   }
 }
+
+test "a seat that's given back can be taken, even after a player was turned away" {
+  var seating = Seating.new([1, 1])
+  expect seating.add(tank | healer) and seating.add(tank) and not seating.add(healer)
+  seating.remove_latest(1)
+  expect seating.add(healer) and seating.roles() == [0, 1]
+}

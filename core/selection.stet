@@ -1,11 +1,13 @@
 // Chooses who plays. Of all the matches that the rules allow, it takes the one with the longest
 // wait, and among those the one with the next longest, and so on.
 
+import ./draft { Standards, draft }
 import ./packing { Entrant, LimitReached, Placement, pack, places }
 import ./party { Party, RoleSet }
 import ./queue { Ticket }
 import ./rules { Millis, Rules, elapsed }
 import ./seating { role_choices }
+import ./squad { Prospect }
 
 // A party that was chosen, with a team that has room for it.
 pub data Pick {
@@ -38,7 +40,7 @@ pub spec fn is_picked(picks: [Pick], ticket: Ticket) -> Bool {
 
 // The count has gone up if a search in this call has reached its limit, and is otherwise the same.
 pub spec fn counts_abandoned(earlier: u64, later: u64) -> Bool {
-  if pack failed _ { later > earlier } else { later == earlier }
+  if pack failed _ or draft failed _ { later > earlier } else { later == earlier }
 }
 
 // Forms matches until no other is possible. Equal waits are taken in the order given.
@@ -202,7 +204,57 @@ fn Selector.complete(edit self, required: [Int], others: [Int]) -> List<Placemen
   }
 
   same_build = others.filter(id => @candidates[id].party.build == build)
-  @pack_within_gap(required, same_build, gap, strongest - gap, weakest)
+  packed = try @pack_within_gap(required, same_build, gap, strongest - gap, weakest)
+
+  // Packing ignores strength, but it's much the quicker way to learn that there's no match at all.
+  lead = @rules.allowed_lead(@candidates[longest].waited) else return packed
+  if @lead_in(packed) <= lead { return packed }
+  @draft_within(required, same_build, Standards { gap, lead })
+}
+
+fn Selector.lead_in(self, placements: [Placement]) -> Int {
+  var totals = List.filled(@rules.team_count, 0)
+  for placement in placements {
+    totals[placement.team] += @candidates[placement.id].party.total_strength(@rules.premade_bonus)
+  }
+
+  totals.sort()
+  totals[totals.size - 1] - totals[0]
+}
+
+fn Selector.draft_within(
+  edit self,
+  required: [Int],
+  others: [Int],
+  standards: Standards,
+) -> List<Placement>? {
+  claim if result is some(plan) {
+    @is_within(plan, standards.gap) and every id in required { places(plan, id) }
+  }
+
+  claim counts_abandoned(old @abandoned, @abandoned)
+
+  found = draft(
+    @rules.team_count,
+    @rules.seats_per_role,
+    standards,
+    @prospects(required),
+    @prospects(others),
+    @search_limit(),
+  ) catch LimitReached(_) {
+    @abandoned += 1
+    return none
+  }
+
+  // The draft isn't proved, so nobody is invited without this check.
+  placements = try found
+  (weakest, strongest) = @rating_range(placements.map(placement => placement.id))
+  is_sound = strongest - weakest <= standards.gap
+    and @lead_in(placements) <= standards.lead
+    and required.all(id => is_placed(placements, id))
+
+  if not is_sound { panic("a draft breaks the rules of a match") }
+  placements
 }
 
 // A match's ratings all lie in `floor..=floor + gap`, for some floor in `low..=high`. This first
@@ -266,6 +318,14 @@ fn Selector.rating_range(self, ids: [Int]) -> (Int, Int) {
 
 fn Selector.entrants(self, ids: [Int]) -> List<Entrant> {
   ids.map(id => Entrant { id, roles: @candidates[id].roles })
+}
+
+fn Selector.prospects(self, ids: [Int]) -> List<Prospect> {
+  ids.map(id => {
+    candidate = @candidates[id]
+    strength = candidate.party.total_strength(@rules.premade_bonus)
+    Prospect { id, roles: candidate.roles, rating: candidate.rating, strength }
+  })
 }
 
 spec fn Selector.is_pick_of(self, pick: Pick, placement: Placement) -> Bool {

@@ -11,6 +11,24 @@ pub fn lobby_of(rules: Rules, parties: [List<RoleSet>]) -> Assembler {
   lobby
 }
 
+// Each party is a list of its players' ratings. They're numbered from 1, and all join at 0.
+pub fn rated_lobby(rules: Rules, parties: [List<Int>]) -> Assembler {
+  var lobby = Assembler.new(rules)
+  for at, ratings in parties {
+    var party = party_of(at + 1, 0, List.filled(ratings.size, 0))
+    for nth, rating in ratings { party.players[nth].rating = i32(rating) }
+    lobby.join(party, 0)
+  }
+
+  lobby
+}
+
+// Lists the parties that are invited to each match.
+pub fn matches_in(instructions: [Instruction]) -> List<List<Int>> {
+  matches = invites_in(instructions).group_by(invite => invite.match_id).values()
+  matches.map(invites => invites.map(invite => Int(u64(invite.party))))
+}
+
 pub fn told(instructions: [Instruction]) -> Text {
   lines = instructions.map(instruction => match instruction {
     :invite(invite) => "invite {u64(invite.party)} to {u64(invite.match_id)}"

@@ -1,0 +1,288 @@
+// Fills every seat of a match with whole parties, so that the teams are close in strength. Up to
+// its limit the search is exhaustive.
+//
+// Here it matters which team a solo joins, so unlike `packing` this branches on every party. It
+// places the required ones, and then completes one team at a time.
+
+import ./packing { LimitReached, Placement }
+import ./rules { Role }
+import ./squad { Prospect, Span, Squad, strongest_first }
+
+// How far apart two parties' ratings may be, and two teams' total strengths.
+pub data Standards { gap: Int, lead: Int }
+
+// What a partial lineup takes from the budget. Those that differ only in the last team are far
+// quicker to try.
+const lineup_cost = 4
+const last_team_cost = 1
+
+// Two teams of up to six are drafted from up to 16 parties without fail. The first party is in the
+// first team, and each other is in either or neither, so there are at most 3^15 partial lineups.
+// Only `cover` tries one twice, so without that, this many times the default limit is enough.
+const small_draft_factor = 3_000
+
+// The search recurses for each party that it places, and the lobby leaves it only 1 MiB of stack.
+const max_placed = 1_024
+
+// Places all of `required`, and as many of `optional` as it takes to fill each team exactly, within
+// the standards. Returns none if that can't be done.
+pub fn draft(
+  team_count: u8,
+  seats_per_role: [u8],
+  standards: Standards,
+  required: [Prospect],
+  optional: [Prospect],
+  limit: Int,
+) -> List<Placement>? {
+  seats = seats_per_role.map(count => Int(count))
+  is_small = team_count == 2 and seats.sum() <= 6 and required.size + optional.size <= 16
+  var search = Draft {
+    standards,
+    teams: List.filled(team_count, Squad.new(seats)),
+    everyone: Squad.new(seats.map(count => count * team_count)),
+    budget: limit * lineup_cost * if is_small { small_draft_factor } else { 1 },
+  }
+
+  var ratings = Span.unbounded()
+  for party in required {
+    if not ratings.has(party.rating) or not search.everyone.add(party) { return none }
+    ratings = ratings.near(party.rating, standards.gap)
+  }
+
+  pool = strongest_first(optional.filter(party => ratings.has(party.rating)))
+  shortage = if is_small { none } else { worst_shortage(team_count, seats, required, pool) }
+  if shortage is some(scarce) {
+    search.cover(scarce, required, pool)
+  } else {
+    search.begin(required, pool)
+  }
+}
+
+// The required parties leave this many seats of a role to others.
+data Shortage { role: Role, seats: Int }
+
+// A role is scarce if no more than this many optional parties can play it.
+const scarce_supply = 6
+
+fn worst_shortage(
+  team_count: u8,
+  seats: [Int],
+  required: [Prospect],
+  pool: [Prospect],
+) -> Shortage? {
+  var worst: Shortage? = none, least = scarce_supply + 1
+  for role, count in seats {
+    lacking = count * team_count - required.sum(party => party.players_for(role))
+    supply = pool.count(party => party.players_for(role) > 0)
+    if lacking > 0 and supply < least {
+      (worst, least) = (Shortage { role, seats: lacking }, supply)
+    }
+  }
+
+  worst
+}
+
+// A `pool` here is the parties that could still be placed, in the order of `strongest_first`. A
+// method that finds nothing leaves the squads as they were.
+type Draft {
+  standards: Standards,
+  teams: List<Squad>,
+  // The whole match as one squad. It has the required parties even before they have teams.
+  everyone: Squad,
+  placed: Int = 0,
+  budget: Int,
+}
+
+// Tries each choice of parties for a scarce role, as if they were required. Otherwise the bounds
+// would count on those players without their party mates, and find out late that they don't fit.
+fn Draft.cover(
+  edit self,
+  shortage: Shortage,
+  required: [Prospect],
+  take pool: List<Prospect>,
+) -> List<Placement>? {
+  if shortage.seats <= 0 { return @begin(required, pool) }
+  while pool.find_where(party => party.players_for(shortage.role) > 0) is some(at) {
+    party = pool.remove(at)
+    if not @everyone.add(party) { continue }
+    left = Shortage { ..shortage, seats: shortage.seats - party.players_for(shortage.role) }
+    if @cover(left, required + [party], party.peers_in(pool, @standards.gap)) is some(found) {
+      return found
+    }
+
+    @everyone.remove_latest(party)
+  }
+
+  none
+}
+
+fn Draft.begin(edit self, required: [Prospect], take pool: List<Prospect>) -> List<Placement>? {
+  pool.retain(party => party.roles.size <= @everyone.open)
+  average = try @average_reach(pool)
+  par = average.middle() / @teams[0].size
+  hardest_first = required.sorted_by(party => (-party.roles.size, -party.distance_from(par)))
+  @place(hardest_first, strongest_first(required + pool), average)
+}
+
+// Tries the first of `required` in each team, beginning with the one that it would even out most.
+fn Draft.place(
+  edit self,
+  required: [Prospect],
+  pool: [Prospect],
+  average: Span,
+) -> List<Placement>? {
+  party = required.first() else return @fill_teams(pool)
+  if @goal(pool, average) is none { return none }
+
+  // Empty teams are all alike, and come last.
+  first_empty = @teams.find_where(squad => squad.is_empty()) else (@teams.size - 1)
+  par = average.middle() / @teams[0].size
+  pull = (party.mean_rounded_down() - par).sign()
+  var in_order = List.filled_by(first_empty + 1, team => team)
+  in_order.sort_by(team => pull * (@teams[team].strength + par * @teams[team].open))
+
+  rest = pool.filter(other => other.id != party.id)
+  for team in in_order {
+    if not @seat(party, team, lineup_cost) { continue }
+    if @place(required[1..], rest, average) is some(found) {
+      return found + [Placement { id: party.id, team }]
+    }
+
+    @unseat(party, team)
+  }
+
+  none
+}
+
+// The team with the fewest open seats goes first, since it has the fewest ways to be filled.
+fn Draft.fill_teams(edit self, pool: [Prospect]) -> List<Placement>? {
+  team = @teams.find_min_by(squad => (squad.open == 0, squad.open)) else panic("there's a team")
+  if @teams.count(squad => squad.open > 0) > 1 { return @fill(team, pool, pool) }
+
+  average = try @average_reach(pool)
+  goal = try @goal(pool, average)
+  @fill_last(team, pool, goal, Span.unbounded())
+}
+
+// Completes this team from `offers`, which it has yet to pass over, and the others from `pool`.
+fn Draft.fill(
+  edit self,
+  team: Int,
+  take offers: List<Prospect>,
+  take pool: List<Prospect>,
+) -> List<Placement>? {
+  if @teams[team].open == 0 { return @fill_teams(pool) }
+  reach = try @teams[team].reach(offers)
+  average = try @average_reach(pool)
+  goal = try @goal(pool, average)
+  if not reach.meets(goal) { return none }
+
+  others = Span {
+    low: offers[offers.size - 1].mean_rounded_down(),
+    high: offers[0].mean_rounded_up(),
+  }
+
+  offers.retain(party => @teams[team].could_meet(goal, party, others))
+  aim = goal.nearest(average.middle())
+  in_order = offers.sorted_by(party => @teams[team].rank(party, aim))
+
+  for at, party in in_order {
+    offers.retain(other => other.id != party.id)
+
+    // The teams after an empty one are empty too, and would do no better with this party.
+    if @teams[team].is_empty() { pool.retain(other => other.id != party.id) }
+    if at > 0 and party.is_like(in_order[at - 1]) { continue }
+    if @fill_with(party, team, offers, pool) is some(found) { return found }
+  }
+
+  none
+}
+
+fn Draft.fill_with(
+  edit self,
+  party: Prospect,
+  team: Int,
+  offers: [Prospect],
+  pool: [Prospect],
+) -> List<Placement>? {
+  if not @seat(party, team, lineup_cost) { return none }
+  if not @everyone.add(party) { panic("the match has its teams' seats") }
+
+  gap = @standards.gap
+  if @fill(team, party.peers_in(offers, gap), party.peers_in(pool, gap)) is some(found) {
+    return found + [Placement { id: party.id, team }]
+  }
+
+  @everyone.remove_latest(party)
+  @unseat(party, team)
+  none
+}
+
+// The other teams are full, so any total in `goal` makes a match, from any parties whose ratings
+// are in `ratings` and near each other. Most lineups are tried here, so this copies nothing.
+fn Draft.fill_last(
+  edit self,
+  team: Int,
+  pool: [Prospect],
+  goal: Span,
+  ratings: Span,
+) -> List<Placement>? {
+  if not (try @teams[team].reach(pool)).meets(goal) { return none }
+  if @teams[team].open == 0 { return [] }
+
+  weakest = pool[pool.size - 1].mean_rounded_down()
+  for at, party in pool {
+    later = Span { low: weakest, high: party.mean_rounded_up() }
+    if not ratings.has(party.rating) or not @teams[team].could_meet(goal, party, later) { continue }
+    if at > 0 and party.is_like(pool[at - 1]) { continue }
+    if not @seat(party, team, last_team_cost) { continue }
+
+    narrower = ratings.near(party.rating, @standards.gap)
+    if @fill_last(team, pool[at + 1..], goal, narrower) is some(found) {
+      return found + [Placement { id: party.id, team }]
+    }
+
+    @unseat(party, team)
+  }
+
+  none
+}
+
+// Bounds the mean of the teams' final totals.
+fn Draft.average_reach(edit self, pool: [Prospect]) -> Span? {
+  total = try @everyone.reach(pool)
+  Span { low: total.low.floor_div(@teams.size), high: -(-total.high).floor_div(@teams.size) }
+}
+
+// Returns the span in which every team's total has to end up, or none if some team can't reach it.
+fn Draft.goal(edit self, pool: [Prospect], average: Span) -> Span? {
+  // The strongest team will have at least `floor`, and the weakest at most `ceiling`.
+  var floor = average.low, ceiling = average.high
+  for edit team in @teams {
+    reach = try team.reach(pool)
+    floor = max(floor, reach.low)
+    ceiling = min(ceiling, reach.high)
+    if team.is_empty() { break }
+  }
+
+  // A team is part of the average, so it can't be a whole lead away from that.
+  lead = @standards.lead
+  leeway = lead - lead / @teams.size
+  low = max(floor - lead, average.low - leeway)
+  high = min(ceiling + lead, average.high + leeway)
+  if low <= ceiling and floor <= high { Span { low, high } } else { none }
+}
+
+// Returns false if the party doesn't fit in this team.
+fn Draft.seat(edit self, party: Prospect, team: Int, cost: Int) -> Bool {
+  if not @teams[team].add(party) { return false }
+  @placed += 1
+  @budget -= cost
+  if @budget < 0 or @placed > max_placed { fail LimitReached {} }
+  true
+}
+
+fn Draft.unseat(edit self, party: Prospect, team: Int) {
+  @teams[team].remove_latest(party)
+  @placed -= 1
+}

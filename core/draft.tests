@@ -1,0 +1,142 @@
+import random
+import ./party { RoleSet, any_role }
+import ./seating { RoleChoice, assign_roles }
+
+data Sample { roles: List<RoleSet> = [any_role], rating: Int = 0, strength: Int }
+
+// The first `required` parties have to be in.
+data Puzzle {
+  team_count: u8 = 2,
+  seats: List<u8>,
+  standards: Standards,
+  parties: List<Sample>,
+  required: Int = 1,
+}
+
+// Returns each party's team.
+fn Puzzle.solve(self, limit: Int = 5_000) -> List<Int?>? {
+  var all = List<Prospect>()
+  for id, party in @parties {
+    all.push(Prospect { id, roles: party.roles, rating: party.rating, strength: party.strength })
+  }
+
+  found = try draft(@team_count, @seats, @standards, all[..@required], all[@required..], limit)
+  var teams = List<Int?>.filled(all.size, none)
+  for placement in found {
+    expect teams[placement.id] is none
+    teams[placement.id] = placement.team
+  }
+
+  teams
+}
+
+fn Puzzle.members(self, teams: [Int?], team: Int) -> List<Sample> {
+  List.filled_by(teams.size, at => at).filter(at => teams[at] == team).map(at => @parties[at])
+}
+
+fn Puzzle.has_room(self, members: [Sample]) -> Bool {
+  roles = members.flat_map(party => party.roles)
+  assign_roles(@seats, roles.map(wanted => RoleChoice { wanted, is_flexible: false })) is not none
+}
+
+fn Puzzle.is_solved_by(self, teams: [Int?]) -> Bool {
+  sides = List.filled_by(@team_count, team => @members(teams, team))
+  if sides.any(side => side.sum(party => party.roles.size) != @seats.sum()) { return false }
+
+  totals = sides.map(side => side.sum(party => party.strength))
+  ratings = sides.flat_map(side => side.map(party => party.rating))
+  not teams[..@required].has(none)
+    and sides.all(side => @has_room(side))
+    and totals.all(a => totals.all(b => a - b <= @standards.lead))
+    and ratings.all(a => ratings.all(b => a - b <= @standards.gap))
+}
+
+// Tries every team, and none, for each party that comes after these.
+fn Puzzle.has_solution(self, teams: [Int?]) -> Bool {
+  if teams.size == @parties.size { return @is_solved_by(teams) }
+  for team in 0..Int(@team_count) {
+    next = teams + [some(team)]
+    if @has_room(@members(next, team)) and @has_solution(next) { return true }
+  }
+
+  teams.size >= @required and @has_solution(teams + [none])
+}
+
+const modes: List<(u8, List<u8>)> = [
+  (1, [1, 2]),
+  (2, [3]),
+  (2, [1, 2]),
+  (2, [1, 1, 2]),
+  (3, [1, 1]),
+]
+
+// The numbers are small, so that parties are often alike and totals often just meet the standards.
+fn random_puzzle(edit rng: random.Rng) -> Puzzle {
+  (team_count, seats) = modes[rng.below(modes.size)]
+  parties = List.filled_by(7, _ => Sample {
+    roles: List.filled_by(
+      [1, 1, 1, 2, 3][rng.below(5)],
+      _ => u64(1 + rng.below((1 << seats.size) - 1)),
+    ),
+    rating: rng.below(4),
+    strength: rng.below(13) - 6,
+  })
+
+  standards = Standards { gap: 2 + rng.below(2), lead: rng.below(5) }
+  Puzzle { team_count, seats, standards, parties, required: 1 + rng.below(3) }
+}
+
+test "it finds a match exactly when trying everything does" (seed: u64) {
+  var rng = random.new(seed)
+  for _ in 0..10 {
+    var puzzle = random_puzzle(edit rng)
+    exists = puzzle.has_solution([])
+
+    // Parties that are far outside the gap change nothing, except that the draft is no longer
+    // small.
+    for outsiders in [0, 10] {
+      puzzle.parties.grow_by(outsiders, Sample { rating: 100, strength: 0 })
+      found = puzzle.solve()
+      expect (found is not none) == exists
+      if found is some(teams) { expect puzzle.is_solved_by(teams) }
+    }
+  }
+}
+
+// The teams have to be level, but only the first solo's strength is odd. No bound can see that.
+fn hopeless(team_size: u8, solos: Int) -> Puzzle {
+  var rng = random.new(1)
+  others = List.filled_by(solos - 1, _ => Sample { strength: 2 * rng.below(100_000) })
+  parties = [Sample { strength: 100_001 }] + others
+  Puzzle { seats: [team_size], standards: Standards { gap: 0, lead: 0 }, parties }
+}
+
+test "a hopeless draft of 16 parties is finished at the default limit" {
+  expect hopeless(6, 16).solve() is none
+}
+
+test "a larger one gives up, and so does that one at a low limit" {
+  expect hopeless(each(5, 6, 12), 60).solve() fails LimitReached {}
+  expect hopeless(6, 16).solve(limit: 1) fails LimitReached {}
+}
+
+test "a role that only a far weaker party can fill is soon found to rule out a match" {
+  var parties =
+    List.filled_by(60, at => Sample { roles: [u64(2) << (at % 4)], strength: 1000 + 9 * at })
+  parties.push(Sample { roles: [1], strength: 1500 })
+  parties.push(Sample { roles: [1, 2, 4], strength: 3 * 500 })
+  puzzle = Puzzle { seats: [1, 1, 1, 1, 1], standards: Standards { gap: 0, lead: 250 }, parties }
+  expect puzzle.solve(limit: 20) is none
+}
+
+test "a draft of thousands gives up before it runs out of stack" {
+  parties = List.filled(2 * max_placed, Sample { strength: 0 })
+  puzzle = Puzzle {
+    team_count: 16,
+    seats: [128],
+    standards: Standards { gap: 0, lead: 0 },
+    parties,
+  }
+
+  expect puzzle.solve() fails LimitReached {}
+}
