@@ -232,7 +232,12 @@ export fn Assembler.accept(
 
   picks = @members(match_id).map(ticket => {
     invitation = @checks.invitations[ticket.party.id]
-    Pick { party: ticket.party, team: invitation.team, is_flexible: invitation.is_flexible }
+    Pick {
+      party: ticket.party,
+      team: invitation.team,
+      is_flexible: invitation.is_flexible,
+      waited: invitation.waited,
+    }
   })
 
   prove every id, ticket in @queue.tickets {

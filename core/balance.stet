@@ -2,7 +2,7 @@
 
 import ./rules { Rules }
 import ./seating { RoleChoice, off_role_count, role_choices }
-import ./selection { Pick }
+import ./selection { Pick, settled_lead }
 
 // Every trade among this many parties from each of two teams is tried, so the work is exponential
 // in it. A team with more parties offers them a hand at a time.
@@ -16,15 +16,17 @@ spec fn has_same_parties(picks: [Pick], earlier: [Pick]) -> Bool {
 }
 
 // Trades until no trade helps. Roles come before strength: a trade helps if it puts fewer players
-// off role, or else the same number with closer teams.
+// off role, or else the same number with closer teams. The teams start within the team limit, and
+// no trade takes them outside it.
 pub fn balance(rules: Rules, edit picks: List<Pick>) {
   claim has_same_parties(picks, old picks)
 
+  max_lead = settled_lead(rules, picks)
   loop {
     var did_trade = false
     for first in 0..Int(rules.team_count) {
       for second in first + 1..Int(rules.team_count) {
-        if trade_once(rules, edit picks, Pair { first, second }) { did_trade = true }
+        if trade_once(rules, edit picks, Pair { first, second }, max_lead) { did_trade = true }
       }
     }
 
@@ -38,14 +40,14 @@ fn Pair.other(self, team: Int) -> Int {
   if team == @first { @second } else { @first }
 }
 
-fn trade_once(rules: Rules, edit picks: List<Pick>, pair: Pair) -> Bool {
+fn trade_once(rules: Rules, edit picks: List<Pick>, pair: Pair, max_lead: Int?) -> Bool {
   claim has_same_parties(picks, old picks)
 
   firsts = members(picks, pair.first)
   seconds = members(picks, pair.second)
   for first_hand in firsts.chunks(hand_size) {
     for second_hand in seconds.chunks(hand_size) {
-      movers = best_trade(rules, picks, pair, first_hand + second_hand)
+      movers = best_trade(rules, picks, pair, first_hand + second_hand, max_lead)
       for at in movers { picks[at].team = pair.other(picks[at].team) }
       if not movers.is_empty() { return true }
     }
@@ -55,7 +57,13 @@ fn trade_once(rules: Rules, edit picks: List<Pick>, pair: Pair) -> Bool {
 }
 
 // Returns which of the `offered` positions in `picks` should change sides. That may be none.
-fn best_trade(rules: Rules, picks: [Pick], pair: Pair, offered: [Int]) -> List<Int> {
+fn best_trade(
+  rules: Rules,
+  picks: [Pick],
+  pair: Pair,
+  offered: [Int],
+  max_lead: Int?,
+) -> List<Int> {
   strengths = offered.map(at => picks[at].party.total_strength(rules.premade_bonus))
   lead = total_strength(rules, picks, pair.first) - total_strength(rules, picks, pair.second)
   var best = List<Int>(), best_difference = lead.abs()
@@ -76,9 +84,9 @@ fn best_trade(rules: Rules, picks: [Pick], pair: Pair, offered: [Int]) -> List<I
     difference = (lead - 2 * strength_moved).abs()
     if players_moved != 0 or (best_off_role == 0 and difference >= best_difference) { continue }
     off_role = off_role_after(rules, picks, pair, movers) else continue
-    if (off_role, difference) < (best_off_role, best_difference) {
-      (best, best_off_role, best_difference) = (movers, off_role, difference)
-    }
+    if (off_role, difference) >= (best_off_role, best_difference) { continue }
+    if max_lead is some(most) and lead_after(rules, picks, pair, movers) > most { continue }
+    (best, best_off_role, best_difference) = (movers, off_role, difference)
   }
 
   best
@@ -101,6 +109,19 @@ fn off_role_after(rules: Rules, picks: [Pick], pair: Pair, movers: [Int]) -> Int
   }
 
   count
+}
+
+// Returns the strongest team's total less the weakest's, of all the teams, once `movers` change
+// sides.
+fn lead_after(rules: Rules, picks: [Pick], pair: Pair, movers: [Int]) -> Int {
+  var totals = List.filled(rules.team_count, 0)
+  for at, pick in picks {
+    team = if movers.has(at) { pair.other(pick.team) } else { pick.team }
+    totals[team] += pick.party.total_strength(rules.premade_bonus)
+  }
+
+  totals.sort()
+  totals[totals.size - 1] - totals[0]
 }
 
 fn members(picks: [Pick], team: Int) -> List<Int> {

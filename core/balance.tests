@@ -1,9 +1,9 @@
 import random
 import ./party { RoleSet }
-import ./samples { healer, party_of, rules_for, tank }
+import ./samples { healer, limited_rules_for, party_of, rules_for, tank }
 
 fn pick(team: Int, rating: Int, roles: [RoleSet] = [0], is_flexible: Bool = false) -> Pick {
-  Pick { party: party_of(1, rating, roles), team, is_flexible }
+  Pick { party: party_of(1, rating, roles), team, is_flexible, waited: 0 }
 }
 
 fn balanced_totals(rules: Rules, take picks: List<Pick>) -> List<Int> {
@@ -29,6 +29,17 @@ test "nobody is put off role to even the teams" {
   )
 
   expect balanced_totals(rules_for(2, [1, 1]), picks) == [45, 75]
+}
+
+// Trading would put the first two teams on role, at 2960 and 3040, but 140 behind the third.
+test "two teams don't trade their way out of a third one's reach" {
+  picks = [(0, 1540, tank), (0, 1460, tank), (1, 1500, healer), (1, 1500, healer)].map(
+    ((team, rating, role)) => pick(team, rating, [role], is_flexible: true)
+  )
+
+  with_third = picks + [pick(2, 1550, [tank, healer])]
+  expect balanced_totals(rules_for(3, [1, 1]), with_third) == [2960, 3040, 3100]
+  expect balanced_totals(limited_rules_for(3, [1, 1]), with_third) == [3000, 3000, 3100]
 }
 
 test "teams of more than one hand are evened too" {

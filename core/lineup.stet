@@ -5,7 +5,7 @@ import ./party { Build, Party, PartyId, PlayerId }
 import ./ready_checks { MatchId }
 import ./rules { Role, Rules }
 import ./seating { assign_roles, role_choices }
-import ./selection { Pick }
+import ./selection { Pick, settled_lead }
 
 // Teams are numbered from 0.
 pub data Seat { player: PlayerId, party: PartyId, team: Int, role: Role }
@@ -37,6 +37,19 @@ pub spec fn Seat.suits(self, party: Party, is_flexible: Bool) -> Bool {
   }
 }
 
+// No team's total strength is more than `lead` above another's.
+fn Launch.is_within(self, lead: Int, rules: Rules, picks: [Pick]) -> Bool {
+  totals = List.filled_by(rules.team_count, team => @total_strength(team, rules, picks))
+  totals.all(a => totals.all(b => a - b <= lead))
+}
+
+fn Launch.total_strength(self, team: Int, rules: Rules, picks: [Pick]) -> Int {
+  picks.sum(pick => {
+    is_in_team = @seats.any(seat => seat.party == pick.party.id and seat.team == team)
+    if is_in_team { pick.party.total_strength(rules.premade_bonus) } else { 0 }
+  })
+}
+
 pub fn line_up(rules: Rules, match_id: MatchId, picks: [Pick]) -> Launch {
   claim result.match_id == match_id and is_sound(result, rules, picks)
   claim every seat in result.seats {
@@ -53,6 +66,10 @@ pub fn line_up(rules: Rules, match_id: MatchId, picks: [Pick]) -> Launch {
 
   // The search and the balancing aren't proved, so nothing leaves without this check.
   if not is_sound(launch, rules, picks) { panic("a lineup breaks the rules of a match") }
+  if settled_lead(rules, picks) is some(lead) and not launch.is_within(lead, rules, picks) {
+    panic("a lineup breaks the team limit")
+  }
+
   launch
 }
 

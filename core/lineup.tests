@@ -2,9 +2,9 @@ import ./samples { healer, party_of, rules_for, tank }
 
 fn sample_picks() -> List<Pick> {
   [
-    Pick { party: party_of(1, 1000, [healer, 0]), team: 0, is_flexible: false },
-    Pick { party: party_of(2, 1000, [tank]), team: 1, is_flexible: true },
-    Pick { party: party_of(3, 1000, [tank]), team: 1, is_flexible: false },
+    Pick { party: party_of(1, 1000, [healer, 0]), team: 0, is_flexible: false, waited: 0 },
+    Pick { party: party_of(2, 1000, [tank]), team: 1, is_flexible: true, waited: 0 },
+    Pick { party: party_of(3, 1000, [tank]), team: 1, is_flexible: false, waited: 0 },
   ]
 }
 
@@ -30,4 +30,11 @@ test "the last check catches each kind of bad lineup" {
   }
 
   expect not is_sound(launch, rules, picks)
+}
+
+test "the check of the team limit counts the bonus, and is exact" {
+  rules = Rules { ..rules_for(2, [1, 1]), premade_bonus: 30 }
+  launch = line_up(rules, MatchId(1), sample_picks())
+  expect launch.is_within(60, rules, sample_picks())
+  expect not launch.is_within(59, rules, sample_picks())
 }

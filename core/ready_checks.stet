@@ -19,9 +19,10 @@ pub data Invitation {
   match_id: MatchId,
   sent_at: Millis,
   accepted: List<PlayerId>,
-  // These two are from the party's latest Pick. Teams aren't final until the launch.
+  // These three are from the party's latest Pick. Teams aren't final until the launch.
   team: Int,
   is_flexible: Bool,
+  waited: Millis,
 }
 
 pub type ReadyChecks {
@@ -117,6 +118,7 @@ pub fn ReadyChecks.invite(edit self, match_id: MatchId, pick: Pick, now: Millis)
     accepted: [],
     team: pick.team,
     is_flexible: pick.is_flexible,
+    waited: pick.waited,
   }
 
   Invite { id, match_id, party: pick.party.id, players: pick.party.player_ids() }
@@ -127,6 +129,7 @@ pub fn ReadyChecks.reseat(edit self, pick: Pick) {
   edit invitation = @invitations[pick.party.id]
   invitation.team = pick.team
   invitation.is_flexible = pick.is_flexible
+  invitation.waited = pick.waited
 }
 
 pub fn ReadyChecks.accept(edit self, party: PartyId, player: PlayerId) {

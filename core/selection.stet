@@ -15,6 +15,14 @@ pub data Pick {
   team: Int,
   // Whether it has waited long enough for its players to be given any role.
   is_flexible: Bool,
+  // How long it had waited when it was chosen.
+  waited: Millis,
+}
+
+// Returns how far one team's total strength may exceed another's in this match, if there's a limit.
+pub fn settled_lead(rules: Rules, picks: [Pick]) -> Int? {
+  longest = picks.max_by(pick => pick.waited) else panic("a match isn't empty")
+  rules.allowed_lead(longest.waited)
 }
 
 // Each pick is a party of `tickets`, and is flexible only if its own wait has earned that. No two
@@ -348,7 +356,12 @@ fn Selector.picks(self, placements: [Placement]) -> List<Pick> {
 
   placements.sorted_by(placement => placement.id).map(placement => {
     candidate = @candidates[placement.id]
-    Pick { party: candidate.party, team: placement.team, is_flexible: candidate.is_flexible }
+    Pick {
+      party: candidate.party,
+      team: placement.team,
+      is_flexible: candidate.is_flexible,
+      waited: candidate.waited,
+    }
   })
 }
 

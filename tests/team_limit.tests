@@ -1,7 +1,8 @@
-import /core/party { PlayerId }
+import /assembler { Assembler }
+import /core/party { PartyId, PlayerId }
 import /core/rules { Rules }
-import /core/samples { limited_rules_for, party_of }
-import ./helpers { accept_all, invites_in, matches_in, rated_lobby, told }
+import /core/samples { healer, limited_rules_for, party_of, tank }
+import ./helpers { accept_all, invites_in, matches_in, rated_lobby, teams_in, told }
 
 fn first_tick(rules: Rules, parties: [List<Int>], now: u64) -> List<List<Int>> {
   var lobby = rated_lobby(rules, parties)
@@ -69,4 +70,53 @@ test "a search for even teams is counted if it gives up" {
   rules = Rules { ..limited_rules_for(3, [1]), search_limit: 1 }
   var lobby = rated_lobby(rules, [[1500], [1900], [1500], [1500]])
   expect lobby.tick(0) == [] and lobby.abandoned_searches() == 1
+}
+
+// On role, the teams are 100 apart. With the tanks together, they're level.
+fn uneven_tanks() -> Assembler {
+  var lobby = Assembler.new(Rules { ..limited_rules_for(2, [1, 1]), off_role_after_ms: 0 })
+  for at, (rating, role) in [(1600, tank), (1400, tank), (1500, healer), (1500, healer)] {
+    lobby.join(party_of(at + 1, rating, [role]), 0)
+  }
+
+  lobby
+}
+
+test "a launch keeps to the limit of its invite, even if that puts players off role" {
+  var lobby = uneven_tanks()
+  invites = invites_in(lobby.tick(19_000))
+  expect teams_in(accept_all(edit lobby, invites, 21_000)) == [[1, 2], [3, 4]]
+}
+
+test "within the limit, roles come before even teams, even if the clock steps back" {
+  var lobby = uneven_tanks()
+  invites = invites_in(lobby.tick(20_000))
+  [:launch(launch)] = accept_all(edit lobby, invites, each(21_000, 0)) else panic("no launch")
+  expect launch.seats.all(seat => (seat.role == 0) == (u64(seat.party) <= 2))
+}
+
+test "a repair settles the limit anew" {
+  var lobby = uneven_tanks()
+  invites = invites_in(lobby.tick(19_000))
+  lobby.join(party_of(5, 1500, [healer]), 20_000)
+  replacements = invites_in(lobby.leave(PartyId(4), 20_000))
+  teams = teams_in(accept_all(edit lobby, invites[..3] + replacements, 21_000))
+  expect teams.map(team => team[0]) == [1, 2]
+}
+
+test "a repair may move those who stayed to other teams" {
+  var lobby = rated_lobby(limited_rules_for(2, [2]), [[1200], [1400], [1600], [1800], [1000]])
+  invites = invites_in(lobby.tick(0))
+  replacements = invites_in(lobby.leave(PartyId(4), 0))
+  expect teams_in(accept_all(edit lobby, invites[..3] + replacements)) == [[1, 2], [3, 5]]
+}
+
+test "a wide limit goes with the long wait that earned it" {
+  var lobby = rated_lobby(limited_rules_for(3, [1]), [[1500]])
+  for (id, rating) in [(2, 1500), (3, 1700), (4, 1500)] {
+    lobby.join(party_of(id, rating, [0]), 90_000)
+  }
+
+  expect matches_in(lobby.tick(90_000)) == [[1, 2, 3]]
+  expect told(lobby.leave(PartyId(1), 90_001)) == "requeue 2 since 90000, requeue 3 since 90000"
 }
