@@ -5,10 +5,11 @@ import /assembler { Assembler, Dismiss, Instruction, Refusal }
 import /core/lineup { Launch }
 import /core/party { Build, Party, PartyId, Player, PlayerId }
 import /core/ready_checks { Invite, MatchId }
-import /core/rules { Rules }
+import /core/rules { Rules, TeamLimit }
 import /core/samples { rules_for }
 import ./oracle {
-  Waiter, best_balance, best_completion, have_roles, may_go_off_role, prefers, total_rating,
+  Waiter, are_within_limit, best_balance, best_completion, have_roles, may_go_off_role, prefers,
+  total_strength,
 }
 
 data Entry {
@@ -263,13 +264,16 @@ fn Session.launch(edit self, launch: Launch) {
 
 data Team { parties: List<Waiter> = [], off_role: Int = 0 }
 
-// No two of the teams could have shared their parties out better.
+// The teams are within the limit, and no two could have shared their parties out better.
 fn expect_balanced(rules: Rules, teams: [Team]) {
+  expect are_within_limit(rules, teams.map(team => team.parties))
   for at, first in teams {
-    for second in teams[..at] {
-      difference = (total_rating(first.parties) - total_rating(second.parties)).abs()
-      expect best_balance(rules, first.parties + second.parties)
-        == (first.off_role + second.off_role, difference)
+    for earlier, second in teams[..at] {
+      others =
+        (teams[..earlier] + teams[earlier + 1..at] + teams[at + 1..]).map(team => team.parties)
+      lead = total_strength(rules, first.parties) - total_strength(rules, second.parties)
+      expect best_balance(rules, first.parties + second.parties, others)
+        == (first.off_role + second.off_role, lead.abs())
     }
   }
 }
@@ -320,13 +324,32 @@ fn start(modes: [Mode], seed: u64) -> Session {
   Session { rules, lobby: Assembler.new(rules), rng, rating_step }
 }
 
-fn play(modes: [Mode], seed: u64) -> Session {
+// The limit is tight enough to rule out many matches, and is sometimes 0.
+fn start_with_limit(modes: [Mode], seed: u64) -> Session {
   var session = start(modes, seed)
+  unit = session.rating_step
+  initial = u32(session.rng.below(3) * unit)
+  limit = TeamLimit {
+    initial,
+    step: u32(unit / 2),
+    max: initial + u32(session.rng.below(4) * unit),
+  }
+
+  session.rules.premade_bonus = u32(session.rng.below(3) * unit)
+  if session.rng.below(8) > 0 { session.rules.team_limit = limit }
+  session.rules.search_limit = 1_000_000  // The model has no excuse for a missed match.
+  session.lobby = Assembler.new(session.rules)
+  session
+}
+
+fn play(modes: [Mode], seed: u64) -> Session { play_on(start(modes, seed), 1000) }
+
+fn play_on(take session: Session, turns: Int) -> Session {
   may_step_back = session.rng.below(2) == 0
 
   // A large match needs more joins and more answers, or it would nearly always fall through.
   pace = session.match_size().ceil_div(6)
-  for _ in 0..1000 {
+  for _ in 0..turns {
     match session.rng.below(34) {
       0 => session.leave()
       1 => session.reply(is_accept: false)
@@ -349,8 +372,21 @@ test "every instruction of a random session is the one that the rules call for" 
 
 test "the same holds in sessions of up to twelve seats" (seed: u64) { _ = play(large_modes, seed) }
 
+test "the same holds with a team limit and a premade bonus" (seed: u64) {
+  _ = play_on(start_with_limit(small_modes, seed), 1000)
+}
+
+test "and with those, in sessions of up to twelve seats" (seed: u64) {
+  _ = play_on(start_with_limit(large_modes, seed), 300)
+}
+
 test "the same holds when several ready checks run out at once" (seed: u64) {
-  var session = start(small_modes, seed)
+  var session = if each(false, true) {
+    start_with_limit(small_modes, seed)
+  } else {
+    start(small_modes, seed)
+  }
+
   for _ in 0..40 {
     for _ in 0..session.rng.below(20) {
       session.join()
@@ -374,6 +410,14 @@ test "the random sessions reach launches, replacements and requeues" {
 test "they reach those in each of the large modes too" {
   mode = each(large_modes)
   sessions = List.filled_by(8, seed => play([mode], u64(seed)))
+  expect sessions.sum(session => session.launches) > 20
+  expect sessions.sum(session => session.replacements) > 10
+  expect sessions.sum(session => session.requeues) > 20
+}
+
+test "they reach those with a team limit too" {
+  modes = each(small_modes, large_modes)
+  sessions = List.filled_by(20, seed => play_on(start_with_limit(modes, u64(seed)), 300))
   expect sessions.sum(session => session.launches) > 20
   expect sessions.sum(session => session.replacements) > 10
   expect sessions.sum(session => session.requeues) > 20

@@ -20,7 +20,7 @@ fn first_match(rules: Rules, chosen: [Waiter], rest: [Waiter]) -> List<Waiter>? 
   }
 
   if players == seats {
-    is_match = are_close(rules, chosen, chosen) and can_split(rules, chosen)
+    is_match = are_close(rules, chosen, chosen) and can_split(rules, [], chosen)
     return if is_match { copy chosen } else { none }
   }
 
@@ -59,25 +59,41 @@ pub fn may_go_off_role(rules: Rules, waited: Int) -> Bool {
   rules.off_role_after_ms is some(after) and waited >= Int(after)
 }
 
-// Returns the fewest players off role that two teams of these parties could have, and then the
-// least difference between their total ratings.
-pub fn best_balance(rules: Rules, parties: [Waiter]) -> (Int, Int)? {
+// Returns the fewest players off role that two teams of these parties could have, in a match with
+// the `others`, and then the least difference between their total strengths.
+pub fn best_balance(rules: Rules, parties: [Waiter], others: [List<Waiter>]) -> (Int, Int)? {
   scores = splits(rules, parties).filter_map(split => {
+    if not are_within_limit(rules, others + [split.team, split.rest]) { return none }
     off_role = (try fewest_off_role(rules, split.team)) + (try fewest_off_role(rules, split.rest))
-    (off_role, (total_rating(split.team) - total_rating(split.rest)).abs())
+    (off_role, (total_strength(rules, split.team) - total_strength(rules, split.rest)).abs())
   })
 
   scores.min()
 }
 
-pub fn total_rating(team: [Waiter]) -> Int {
-  team.sum(waiter => waiter.party.players.sum(player => Int(player.rating)))
+pub fn total_strength(rules: Rules, team: [Waiter]) -> Int {
+  team.sum(waiter => waiter.party.players.sum(player => {
+    mates = waiter.party.players.count(other => other.id != player.id)
+    Int(player.rating) + mates * Int(rules.premade_bonus)
+  }))
 }
 
-// Returns whether these parties divide into full teams that each fill their roles.
-fn can_split(rules: Rules, parties: [Waiter]) -> Bool {
-  parties.is_empty() or splits(rules, parties).any(split => {
-    have_roles(rules, split.team) and can_split(rules, split.rest)
+// Returns whether these full teams are no further apart than their longest wait allows.
+pub fn are_within_limit(rules: Rules, teams: [List<Waiter>]) -> Bool {
+  limit = rules.team_limit else return true
+  longest = teams.flat_map(team => team.map(waiter => waiter.waited)).max() else 0
+  steps = longest / Int(rules.gap_interval_ms)
+  points = min(Int(limit.initial) + steps * Int(limit.step), Int(limit.max))
+  totals = teams.map(team => total_strength(rules, team))
+  totals.all(a => totals.all(b => a - b <= points * rules.seats_per_role.sum()))
+}
+
+// Returns whether these parties divide into full teams that each fill their roles, and that make a
+// match with `teams`.
+fn can_split(rules: Rules, teams: [List<Waiter>], parties: [Waiter]) -> Bool {
+  if parties.is_empty() { return are_within_limit(rules, teams) }
+  splits(rules, parties).any(split => {
+    have_roles(rules, split.team) and can_split(rules, teams + [split.team], split.rest)
   })
 }
 
