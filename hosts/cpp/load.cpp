@@ -4,9 +4,9 @@
 #undef NDEBUG
 #include <algorithm>
 #include <cassert>
-#include <chrono>
 #include <cinttypes>
 #include <cstdio>
+#include <ctime>
 #include <numeric>
 #include <random>
 #include <string>
@@ -25,11 +25,14 @@ struct Scenario {
   std::vector<int> party_sizes;
   int popular_roles;  // Each player prefers one or two of the first this many, or any if it's 0.
   bool has_matches;
+  std::optional<TeamLimit> team_limit = std::nullopt;
+  std::optional<double> promised_ms = std::nullopt;  // No call may take this long.
 };
 
 const std::vector<std::uint8_t> five_lanes = {1, 1, 1, 1, 1};
 const std::vector<std::uint8_t> six_lanes = {1, 1, 1, 1, 1, 1};
 const std::vector<int> mixed = {1, 1, 1, 1, 2, 2, 3, 4};
+constexpr TeamLimit widening = {50, 25, 200}, level = {0, 0, 0};
 
 const Scenario scenarios[] = {
     {"5v5, thin", 2, five_lanes, 50, mixed, 5, true},
@@ -51,6 +54,12 @@ const Scenario scenarios[] = {
     {"16 squads, few solos", 16, {1, 1, 2}, 100, {1, 2, 2, 2, 3, 3, 3}, 3, true},
     {"255v255", 2, {255}, 400, mixed, 1, true},
     {"64 roles", 1, std::vector<std::uint8_t>(64, 1), 100, mixed, 0, true},
+    {"5v5, team limit", 2, five_lanes, 60, mixed, 5, true, widening, 50},
+    {"5v5, solos, team limit", 2, five_lanes, 60, {1}, 5, true, widening, 50},
+    {"5v5, a rush, team limit", 2, five_lanes, 500, mixed, 5, true, widening},
+    {"6v6, level teams", 2, six_lanes, 16, {1}, 0, true, level, 500},
+    {"12v12, team limit", 2, {2, 2, 4, 4}, 200, mixed, 4, true, widening},
+    {"25 squads, team limit", 25, {4}, 500, mixed, 1, true, widening},
 };
 
 // README.md promises an exhaustive search for two teams of up to six, whatever the queue holds. The
@@ -59,16 +68,19 @@ const Scenario scenarios[] = {
 constexpr std::uint32_t states_of_a_team = 1 << 6;
 constexpr std::uint32_t states_of_two_teams = states_of_a_team * (states_of_a_team + 1) / 2;
 
-// Remembers the slowest call that it has timed.
+// With a team limit, it promises that for 16 parties. core/draft.stet explains these numbers.
+constexpr std::uint32_t limit_for_sixteen_parties = 14'348'907 / 3'000 + 1;
+
+// Remembers the slowest call that it has timed. It goes by processor time, which a busy machine
+// doesn't add to.
 struct Stopwatch {
   double worst_ms = 0;
 
   template <typename Call>
   auto time(Call call) {
-    auto start = std::chrono::steady_clock::now();
+    auto start = std::clock();
     auto result = call();
-    std::chrono::duration<double, std::milli> spent = std::chrono::steady_clock::now() - start;
-    worst_ms = std::max(worst_ms, spent.count());
+    worst_ms = std::max(worst_ms, 1000.0 * (std::clock() - start) / CLOCKS_PER_SEC);
     return result;
   }
 };
@@ -90,6 +102,8 @@ void run(const Scenario& scenario) {
   Rules rules;
   rules.team_count = scenario.teams;
   rules.seats_per_role = scenario.seats_per_role;
+  rules.team_limit = scenario.team_limit;
+  if (scenario.team_limit) rules.premade_bonus = 30;
   Assembler queue(rules);
 
   std::mt19937 random(1);
@@ -127,6 +141,28 @@ void run(const Scenario& scenario) {
 
   int seats = rules.team_count * std::reduce(rules.seats_per_role.begin(), rules.seats_per_role.end());
   assert(seats > 12 || queue.abandoned_searches() == 0);
+  assert(!scenario.promised_ms || std::max(ticks.worst_ms, replies.worst_ms) < *scenario.promised_ms);
+}
+
+// The teams have to be level, and each rating has a low bit of its own, so no two teams ever are.
+// The search has to try nearly every lineup to find that out.
+void run_hopeless_sixteen() {
+  Rules rules;
+  rules.seats_per_role = six_lanes;
+  rules.initial_gap = rules.max_gap = 1 << 30;
+  rules.team_limit = level;
+  Assembler queue(rules);
+
+  std::mt19937 random(1);
+  for (PartyId id = 0; id < 16; id++) {
+    auto rating = std::int32_t((random() % 10'000) << 16 | 1u << id);
+    assert(!queue.join({id, 1, {{id, rating, 0}}}, 0));
+  }
+
+  Stopwatch ticks;
+  assert(ticks.time([&] { return queue.tick(0); }).empty());
+  std::printf("6v6, 16 hopeless solos: a tick takes %.1f ms\n", ticks.worst_ms);
+  assert(queue.abandoned_searches() == 0 && ticks.worst_ms < 500);
 }
 
 }  // namespace
@@ -134,7 +170,9 @@ void run(const Scenario& scenario) {
 // Runs every scenario, or just the one whose position is given.
 int main(int argc, char** argv) {
   assert(Rules{}.search_limit >= states_of_two_teams);
+  assert(Rules{}.search_limit >= limit_for_sixteen_parties);
   for (int i = 0; i < int(std::size(scenarios)); i++) {
     if (argc < 2 || std::stoi(argv[1]) == i) run(scenarios[i]);
   }
+  if (argc < 2) run_hopeless_sixteen();
 }

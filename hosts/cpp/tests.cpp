@@ -113,6 +113,24 @@ void follows_the_lobbys_own_gap() {
   assert(are_matched(55, 900) && !are_matched(56, 1'000'000));
 }
 
+void follows_the_lobbys_own_team_limit_and_bonus() {
+  Rules rules;
+  rules.seats_per_role = {2};
+  auto are_matched = [&](std::int32_t duo, Millis now) {
+    Assembler queue(rules);
+    assert(!queue.join({1, 77, {{10, duo, 0}, {11, duo, 0}}}, 0));
+    assert(!queue.join(solo(2, 0), 0) && !queue.join(solo(3, 0), 0));
+    return !queue.tick(now).empty();
+  };
+
+  assert(rules.premade_bonus == 0 && are_matched(100, 0));
+  rules.premade_bonus = 3;
+  rules.team_limit = TeamLimit{7, 20, 55};
+  assert(are_matched(4, 0) && !are_matched(5, 9'999));
+  assert(are_matched(24, 10'000) && !are_matched(25, 19'999));
+  assert(are_matched(52, 30'000) && !are_matched(53, 1'000'000));
+}
+
 void keeps_a_party_mates_wait_for_the_rejoin_window() {
   Rules rules;
   rules.team_count = 1;
@@ -206,6 +224,10 @@ void says_which_players_it_refuses() {
 
 void throws_for_bad_rules() {
   assert(throws<std::invalid_argument>([] { Assembler queue{Rules{}}; }));
+
+  Rules narrowing = duel();
+  narrowing.team_limit = TeamLimit{50, 25, 49};
+  assert(throws<std::invalid_argument>([&] { Assembler queue(narrowing); }));
 }
 
 void takes_the_most_extreme_numbers() {
@@ -221,6 +243,28 @@ void takes_the_most_extreme_numbers() {
   auto invites = queue.tick(most);
   assert(!queue.accept(std::get<Invite>(invites.at(0)).id, most, most).refusal);
   assert(queue.accept(std::get<Invite>(invites.at(1)).id, 0, 0).instructions.size() == 1);
+}
+
+void drafts_with_the_most_extreme_numbers() {
+  constexpr auto most = std::numeric_limits<std::uint32_t>::max();
+  constexpr auto top = std::numeric_limits<std::int32_t>::max();
+  constexpr auto bottom = std::numeric_limits<std::int32_t>::min();
+  constexpr auto now = std::numeric_limits<Millis>::max();
+  Rules rules;
+  rules.seats_per_role = {2};
+  rules.initial_gap = rules.max_gap = rules.premade_bonus = most;
+  rules.gap_interval_ms = 1;
+  rules.team_limit = TeamLimit{0, most, most};
+  Assembler queue(rules);
+  assert(!queue.join({1, 77, {{10, top, 0}, {11, top, 0}}}, 0));
+  assert(!queue.join(solo(2, bottom), 0));
+  assert(!queue.join(solo(3, top), 0) && !queue.join(solo(4, top), 0));
+
+  for (const auto& instruction : queue.tick(now)) {
+    const auto& invite = std::get<Invite>(instruction);
+    for (PlayerId player : invite.players) assert(!queue.accept(invite.id, player, now).refusal);
+  }
+  assert(!queue.status(1) && queue.status(2) && !queue.status(3) && !queue.status(4));
 }
 
 bool has_memory = true;
@@ -254,6 +298,7 @@ int main() {
   replaces_a_decline_and_requeues_after_a_timeout();
   widens_the_gap();
   follows_the_lobbys_own_gap();
+  follows_the_lobbys_own_team_limit_and_bonus();
   keeps_a_party_mates_wait_for_the_rejoin_window();
   repairs_the_match_of_a_party_that_leaves();
   closes_an_invite_at_the_lobbys_own_timeout();
@@ -262,6 +307,7 @@ int main() {
   says_which_players_it_refuses();
   throws_for_bad_rules();
   takes_the_most_extreme_numbers();
+  drafts_with_the_most_extreme_numbers();
   loses_only_the_queue_that_runs_out_of_memory();
   std::puts("The C++ tests passed.");
 }
