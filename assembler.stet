@@ -213,6 +213,10 @@ export fn Assembler.accept(
     }
   }
 
+  claim if succeeds and result.first() is some(:launch(launched)) {
+    (old self).keeps_team_limit(launched)
+  }
+
   // The last answer launches exactly the pending match, and any other is just recorded.
   claim every id, invitation in old @checks.invitations {
     if succeeds and invitation.id == invite {
@@ -256,23 +260,21 @@ export fn Assembler.accept(
     == (old self).awaits_nobody_but(player, match_id)
   if not picks.all(pick => @checks.is_ready(pick.party)) { return [] }
   launch = line_up(@rules, match_id, picks)
+  prove (old self).keeps_team_limit(launch) by {
+    prove @tickets_in(match_id) == (old self).tickets_in(match_id)
+    prove picks.map(pick => pick.party)
+      == (old self).tickets_in(match_id).map(ticket => ticket.party)
+    prove every pick in picks {
+      (old self).settled_wait_in(match_id, pick.party.id) == pick.waited
+    }
+  }
+
   prove every seat in launch.seats { @checks.has_accepted(seat.party, seat.player) }
   prove every seat in launch.seats {
     seat.player == player or (old @checks).has_accepted(seat.party, seat.player)
   }
 
-  for at, pick in picks {
-    invariant @queue.is_part_of(old @queue)
-    invariant every done in picks[..at] { not @queue.tickets.has(done.party.id) }
-    invariant every id, _ in old @queue.tickets {
-      if (old @checks).match_of(id) != match_id {
-        @queue.tickets.has(id) and @checks.invitations.get(id) == (old @checks).invitations.get(id)
-      }
-    }
-
-    @remove(pick.party.id)
-  }
-
+  @remove_all(picks)
   [:launch(launch)]
 }
 
@@ -461,6 +463,8 @@ fn Assembler.invite(edit self, match_id: MatchId, picks: [Pick], now: Millis) ->
     invariant every id, ticket in @queue.tickets {
       if is_picked(picks[..at], ticket) {
         @flexibility_in(match_id, id) == @rules.may_put_off_role(ticket.since, now)
+          and @settled_wait_in(match_id, id) is some(waited)
+          and waited == max(now - ticket.since, 0)
       }
     }
 
@@ -556,6 +560,28 @@ fn Assembler.remove(edit self, party: PartyId) {
   @queue.remove(party)
 }
 
+fn Assembler.remove_all(edit self, picks: [Pick]) {
+  claim @queue.is_part_of(old @queue)
+  claim every pick in picks { not @queue.tickets.has(pick.party.id) }
+  claim every id, _ in old @queue.tickets {
+    if not picks.any(pick => pick.party.id == id) {
+      @queue.tickets.has(id) and @checks.invitations.get(id) == (old @checks).invitations.get(id)
+    }
+  }
+
+  for at, pick in picks {
+    invariant @queue.is_part_of(old @queue)
+    invariant every done in picks[..at] { not @queue.tickets.has(done.party.id) }
+    invariant every id, _ in old @queue.tickets {
+      if not picks.any(other => other.party.id == id) {
+        @queue.tickets.has(id) and @checks.invitations.get(id) == (old @checks).invitations.get(id)
+      }
+    }
+
+    @remove(pick.party.id)
+  }
+}
+
 // A party that has accepted never runs out of time, however long its replacements take.
 fn Assembler.is_overdue(self, party: PartyId, now: Millis) -> Bool {
   elapsed(@checks.invitations[party].sent_at, now) >= @rules.ready_timeout_ms
@@ -584,6 +610,7 @@ fn Assembler.waiting(self) -> List<Ticket> {
 }
 
 fn Assembler.members(self, match_id: MatchId) -> List<Ticket> {
+  claim result == @tickets_in(match_id)
   claim every ticket in result {
     @queue.tickets.get(ticket.party.id) == ticket and @checks.match_of(ticket.party.id) == match_id
   }

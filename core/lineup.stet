@@ -38,15 +38,35 @@ pub spec fn Seat.suits(self, party: Party, is_flexible: Bool) -> Bool {
 }
 
 // No team's total strength is more than `lead` above another's.
-fn Launch.is_within(self, lead: Int, rules: Rules, picks: [Pick]) -> Bool {
-  totals = List.filled_by(rules.team_count, team => @total_strength(team, rules, picks))
+pub spec fn Launch.keeps_lead(self, lead: Int, rules: Rules, parties: [Party]) -> Bool {
+  opaque
+  every a in 0..Int(rules.team_count) {
+    every b in 0..Int(rules.team_count) {
+      @sum_of_strengths(a, rules, parties) - @sum_of_strengths(b, rules, parties) <= lead
+    }
+  }
+}
+
+spec fn Launch.sum_of_strengths(self, team: Int, rules: Rules, parties: [Party]) -> Int {
+  parties.sum(party => {
+    is_in_team = @seats.any(seat => seat.party == party.id and seat.team == team)
+    if is_in_team { party.sum_of_strengths(rules.premade_bonus) } else { 0 }
+  })
+}
+
+fn Launch.is_within(self, lead: Int, rules: Rules, parties: [Party]) -> Bool {
+  claim if result { @keeps_lead(lead, rules, parties) }
+
+  totals = List.filled_by(rules.team_count, team => @total_strength(team, rules, parties))
   totals.all(a => totals.all(b => a - b <= lead))
 }
 
-fn Launch.total_strength(self, team: Int, rules: Rules, picks: [Pick]) -> Int {
-  picks.sum(pick => {
-    is_in_team = @seats.any(seat => seat.party == pick.party.id and seat.team == team)
-    if is_in_team { pick.party.total_strength(rules.premade_bonus) } else { 0 }
+fn Launch.total_strength(self, team: Int, rules: Rules, parties: [Party]) -> Int {
+  claim result == @sum_of_strengths(team, rules, parties)
+
+  parties.sum(party => {
+    is_in_team = @seats.any(seat => seat.party == party.id and seat.team == team)
+    if is_in_team { party.total_strength(rules.premade_bonus) } else { 0 }
   })
 }
 
@@ -54,6 +74,12 @@ pub fn line_up(rules: Rules, match_id: MatchId, picks: [Pick]) -> Launch {
   claim result.match_id == match_id and is_sound(result, rules, picks)
   claim every seat in result.seats {
     any pick in picks { seat.suits(pick.party, pick.is_flexible) }
+  }
+
+  claim if rules.team_limit is some(limit) {
+    any pick in picks {
+      result.keeps_lead(rules.earned_lead(limit, pick.waited), rules, picks.map(each => each.party))
+    }
   }
 
   var balanced = copy picks
@@ -66,8 +92,9 @@ pub fn line_up(rules: Rules, match_id: MatchId, picks: [Pick]) -> Launch {
 
   // The search and the balancing aren't proved, so nothing leaves without this check.
   if not is_sound(launch, rules, picks) { panic("a lineup breaks the rules of a match") }
-  if settled_lead(rules, picks) is some(lead) and not launch.is_within(lead, rules, picks) {
-    panic("a lineup breaks the team limit")
+  if settled_lead(rules, picks) is some(lead) {
+    parties = picks.map(pick => pick.party)
+    if not launch.is_within(lead, rules, parties) { panic("a lineup breaks the team limit") }
   }
 
   launch

@@ -35,6 +35,7 @@ test "the last check catches each kind of bad lineup" {
 test "the check of the team limit counts the bonus, and is exact" {
   rules = Rules { ..rules_for(2, [1, 1]), premade_bonus: 30 }
   launch = line_up(rules, MatchId(1), sample_picks())
-  expect launch.is_within(60, rules, sample_picks())
-  expect not launch.is_within(59, rules, sample_picks())
+  parties = sample_picks().map(pick => pick.party)
+  expect launch.is_within(60, rules, parties)
+  expect not launch.is_within(59, rules, parties)
 }

@@ -50,7 +50,14 @@ pub fn Party.total_rating(self) -> Int { @players.sum(player => Int(player.ratin
 
 // A player's strength is their rating, plus the bonus for each party mate.
 pub fn Party.total_strength(self, premade_bonus: u32) -> Int {
-  @total_rating() + Int(premade_bonus) * @players.size * (@players.size - 1)
+  claim result == @sum_of_strengths(premade_bonus)
+
+  bonus = Int(premade_bonus) * (@players.size - 1)
+  @players.sum(player => Int(player.rating) + bonus)
+}
+
+pub spec fn Party.sum_of_strengths(self, premade_bonus: u32) -> Int {
+  @players.sum(player => Int(player.rating) + premade_bonus * (@players.size - 1))
 }
 
 // Returns the mean of the players' ratings, rounded down.

@@ -87,10 +87,18 @@ pub proof fn waiting_never_narrows_the_gap(rules: Rules, shorter: Millis, longer
 // `waited`, or none if there's no limit. Teams are all one size, so totals compare means exactly.
 pub fn Rules.allowed_lead(self, waited: Millis) -> Int? {
   require @gap_interval_ms > 0
+  claim (result is none) == (@team_limit is none)
+  claim if @team_limit is some(set) and result is some(lead) { lead == @earned_lead(set, waited) }
 
   limit = try @team_limit
   widened = i128(limit.initial) + i128(limit.step) * i128(waited / @gap_interval_ms)
   Int(min(widened, i128(limit.max))) * @team_size()
+}
+
+// The team limit that a wait has earned, as a difference between two teams' totals.
+pub spec fn Rules.earned_lead(self, limit: TeamLimit, waited: Millis) -> Int {
+  steps = waited / max(@gap_interval_ms, 1)
+  min(limit.initial + limit.step * steps, limit.max) * @seats_per_role.sum(seats => Int(seats))
 }
 
 pub fn Rules.allows_off_role(self, waited: Millis) -> Bool {

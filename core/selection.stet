@@ -21,16 +21,22 @@ pub data Pick {
 
 // Returns how far one team's total strength may exceed another's in this match, if there's a limit.
 pub fn settled_lead(rules: Rules, picks: [Pick]) -> Int? {
+  claim if rules.team_limit is some(limit) {
+    result is some(lead) and any pick in picks { lead == rules.earned_lead(limit, pick.waited) }
+  }
+
   longest = picks.max_by(pick => pick.waited) else panic("a match isn't empty")
   rules.allowed_lead(longest.waited)
 }
 
-// Each pick is a party of `tickets`, and is flexible only if its own wait has earned that. No two
-// are further apart than the gap that one of them has earned.
+// Each pick is a party of `tickets`, has its true wait, and is flexible only if that wait has
+// earned that. No two are further apart than the gap that one of them has earned.
 pub spec fn is_fair(picks: [Pick], rules: Rules, tickets: [Ticket], now: Millis) -> Bool {
   every pick in picks {
     any ticket in tickets {
-      ticket.party == pick.party and pick.is_flexible == rules.may_put_off_role(ticket.since, now)
+      ticket.party == pick.party
+        and pick.is_flexible == rules.may_put_off_role(ticket.since, now)
+        and pick.waited == max(now - ticket.since, 0)
     }
   }
     and any ticket in tickets {
@@ -340,6 +346,7 @@ spec fn Selector.is_pick_of(self, pick: Pick, placement: Placement) -> Bool {
   @candidates.get(placement.id) is some(candidate)
     and pick.party == candidate.party
     and pick.is_flexible == candidate.is_flexible
+    and pick.waited == candidate.waited
 }
 
 spec fn Selector.are_picks_of(self, picks: [Pick], placements: [Placement]) -> Bool {

@@ -4,7 +4,7 @@ part of assembler
 
 spec fn Assembler.is_fair(self, match_id: MatchId, now: Millis) -> Bool {
   opaque
-  @keeps_gap(match_id, now) and @respects_roles(match_id, now)
+  @keeps_gap(match_id, now) and @respects_roles(match_id, now) and @records_waits(match_id, now)
 }
 
 // Unless the match is over, it's within the gap that one of its own parties has earned.
@@ -39,9 +39,38 @@ spec fn Assembler.flexibility_in(self, match_id: MatchId, party: PartyId) -> Boo
   if invitation.match_id == match_id { invitation.is_flexible } else { none }
 }
 
+// The launch takes its team limit from these waits, so they have to be the true ones.
+spec fn Assembler.records_waits(self, match_id: MatchId, now: Millis) -> Bool {
+  every id, ticket in @queue.tickets {
+    if @settled_wait_in(match_id, id) is some(waited) { waited == max(now - ticket.since, 0) }
+  }
+}
+
+// Returns the wait that's on record for the party in this match, or none if it isn't in it.
+spec fn Assembler.settled_wait_in(self, match_id: MatchId, party: PartyId) -> Millis? {
+  invitation = try @checks.invitations.get(party)
+  if invitation.match_id == match_id { invitation.waited } else { none }
+}
+
+// The launch of this pending match is within the team limit that one of its parties had earned.
+spec fn Assembler.keeps_team_limit(self, launch: Launch) -> Bool {
+  opaque
+  limit = @rules.team_limit else return true
+  parties = @tickets_in(launch.match_id).map(ticket => ticket.party)
+  any id, _ in @queue.tickets {
+    @settled_wait_in(launch.match_id, id) is some(waited)
+      and launch.keeps_lead(@rules.earned_lead(limit, waited), @rules, parties)
+  }
+}
+
+spec fn Assembler.tickets_in(self, match_id: MatchId) -> [Ticket] {
+  @queue.tickets.values().filter(ticket => @checks.match_of(ticket.party.id) == match_id)
+}
+
 spec fn Assembler.leaves_alone(self, match_id: MatchId, earlier: Assembler) -> Bool {
   every party: PartyId {
     @flexibility_in(match_id, party) == earlier.flexibility_in(match_id, party)
+      and @settled_wait_in(match_id, party) == earlier.settled_wait_in(match_id, party)
   }
 }
 
@@ -74,5 +103,11 @@ proof fn a_match_left_alone_stays_fair(later: Assembler, earlier: Assembler, now
         later.checks.match_of(id) == match_id and later.queue.tickets.get(id) == ticket
       }
     }
+
+    prove every gap: Int {
+      if earlier.is_within(match_id, gap) { later.is_within(match_id, gap) }
+    }
+
+    prove later.keeps_gap(match_id, now)
   }
 }
