@@ -317,6 +317,9 @@ export fn Assembler.decline(
   party = @replying_party(invite, player, now)
   match_id = @checks.invitations[party].match_id
   dismissal = @dismiss(Dismiss { match_id, party, reason: :declined, at_fault: [player] }, now)
+
+  // The player is an outsider by now, so the repair won't keep a wait for them.
+  prove not @queue.has_player(player) and not @kept_waits.waits.has(player)
   [dismissal] + @repair(match_id, now)
 }
 
@@ -569,17 +572,7 @@ fn Assembler.remove_all(edit self, picks: [Pick]) {
     }
   }
 
-  for at, pick in picks {
-    invariant @queue.is_part_of(old @queue)
-    invariant every done in picks[..at] { not @queue.tickets.has(done.party.id) }
-    invariant every id, _ in old @queue.tickets {
-      if not picks.any(other => other.party.id == id) {
-        @queue.tickets.has(id) and @checks.invitations.get(id) == (old @checks).invitations.get(id)
-      }
-    }
-
-    @remove(pick.party.id)
-  }
+  for pick in picks { @remove(pick.party.id) }
 }
 
 // A party that has accepted never runs out of time, however long its replacements take.
