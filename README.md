@@ -72,24 +72,44 @@ Assemblers, so a lobby with several has to keep each player in one. Leave each c
 Carry out instructions in order. A call that's refused says why, and changes nothing. Expect
 `invite_closed` for a reply that comes too late.
 
+### Keeping teams even
+
+Both of these are off by default.
+
+```cpp
+rules.premade_bonus = 30;                             // Each player of a trio counts for 60 more.
+rules.team_limit = playtest::TeamLimit{50, 25, 200};  // The first value, the step and the largest.
+```
+
+Teams then start at most 50 points apart. That grows by 25 for each `gap_interval_ms` of the longest
+wait in the match, up to 200. Parties that can't get that close are never matched.
+
 ## How it decides
 
 - **Who plays.** Of all the matches that the rules allow, it takes the one with the longest wait, then
   the next longest, and so on. A party that can't be matched holds nobody up.
 - **The gap.** A party's rating is its players' mean, rounded down. No two parties in a match are
   further apart than the gap, which grows with the longest wait in that match.
+- **The team limit.** A player's strength is their rating plus `premade_bonus` for each party mate, and
+  a team's is its players' exact mean. With a `team_limit`, parties are invited only if they can be
+  seated with the strongest team no further than that above the weakest. It's settled when the match is
+  formed or repaired.
 - **Roles.** Players get a role that they prefer. If you set `off_role_after_ms`, a party that has
   waited that long may be given others.
 - **Teams.** At the launch, parties are traded to put the fewest players off role, and then to even
-  the ratings. For two teams of up to six, that's the best possible split. More teams are evened two
-  at a time, which can miss the best.
+  the strengths, without passing the team limit. For two teams of up to six, that's the best possible
+  split. Other modes can miss the best, but keep to the limit.
 - **Declines.** Replacements are invited at once, and the others' answers stand. If the queue has
   none, the others are requeued. The decliner's party mates are dismissed with them, and get their
   waiting time back by joining again within `rejoin_window_ms`.
 
-For two teams of up to six, the search is exhaustive at the default `search_limit`. A larger mode,
-such as 11v11 with eleven roles, can reach that limit and miss a match, which `abandoned_searches()`
-counts. Later ticks will miss it too, until the queue or the standards change.
+## Limits and times
+
+The assembler is for thin queues and modes of up to 6v6. With no team limit, the search for two teams
+of up to six is exhaustive at the default `search_limit`. A larger mode can reach that limit and miss a
+match, which `abandoned_searches()` counts. In 11v11 with eleven roles and large parties, that happened
+in up to 5 of 100 queues that held just one match. Later ticks will miss it too, until the queue or the
+standards change. A higher `search_limit` misses fewer, and makes a tick slower.
 
 The limit is on each search, and a tick makes many, so a long queue can be slow. The awkward queues
 here are the worst that were found: mostly large parties, with one role scarce.
@@ -103,6 +123,28 @@ here are the worst that were found: mostly large parties, with one role scarce.
 
 With 2,000 parties, a 5v5 tick typically takes 0.2 s, but 3.5 s if a missing role arrives in a rush. A
 tick for 25 squads of four takes about 0.1 s with 500 parties, and one for 255 squads takes 8 s with 800.
+
+### With a team limit
+
+For two teams of up to six and at most 16 parties, no search gives up at the default `search_limit`,
+and a call takes under half a second. Such a search may try 3,000 times `search_limit` partial lineups.
+Any other gives up after `search_limit` of them, and is counted. In both, a lineup that only changes the
+last team counts as a quarter. A search also gives up if it has to place over 1,024 parties in one match.
+
+An ordinary 5v5 tick with 60 parties takes under 50 ms.
+
+| Mode | Parties waiting | A typical tick | The slowest measured | Ticks that gave up a search |
+|-|-|-|-|-|
+| 6v6, ratings chosen to be hard | 16 | 30 ms | 0.15 s | none |
+| 5v5 | 60 | 3 ms | 50 ms, with no solos | 1 of 54,000 |
+| 5v5 | 500 | | 20 ms | none of 10 |
+| 4 squads of four | 16 | under 1 ms | 8 ms | 5 of 200 |
+| 12v12 | 200 | | 20 ms | none of 10 |
+| 25 squads of four | 500 | 45 ms | 0.4 s | 5 of 10 |
+| 255 squads of four | 800 | | 2 minutes | 1 of 1 |
+
+The more teams there are, and the tighter the limit, the more often a search gives up. With 25 squads
+and only 70 parties, 2 of 20 queues got a match under the limit above, where all did without one.
 
 ## What's proved
 
@@ -126,7 +168,10 @@ returns:
   match, and takes them out of the queue.
 - **The gap (6).** When a match is formed or repaired, no two of its parties are further apart than
   its longest wait then allows. The allowed gap stays between its first and its largest value, and
-  never narrows as a wait grows.
+  never narrows as a wait grows. Where a team limit makes it search again, this rests on a check of
+  that search's answer.
+- **Which team limit applies (8).** When a match is formed or repaired, each party's true wait is
+  recorded, and its launch goes by the limit that one of the recorded waits had earned.
 - **Preferred roles.** Every launched player has a role that they prefer, unless their party had
   waited `off_role_after_ms` when the match was formed or last repaired.
 - **Abandoned searches (7).** `abandoned_searches()` goes up in each tick, decline or departure in
@@ -136,24 +181,30 @@ returns:
 
 Checked on every launch, with a proof that the check can't be skipped (1 and 3): each team has exactly
 the required roles, everyone is on one build, and each party is whole and on one team. The check itself
-is only tested. Every invite is checked to go to a party that has no other, and the proof of rule 2
-relies on that. If a check failed, the call would throw, and that queue would be lost. Nothing proves
-that a call won't throw, or how long it takes.
+is only tested. Every launch is also checked against its team limit (8), and that check is proved to
+catch any two teams that are too far apart. Every invite is checked to go to a party that has no other,
+and the proof of rule 2 relies on that. If a check failed, the call would throw, and that queue would be
+lost. Nothing proves that a call won't throw, or how long it takes.
 
 A library that never formed a match would satisfy those proofs. These are only tested:
 - That a possible match or replacement is found and has the longest waits (7), that a match is only
   called off when it has lost a party, the balance of the teams, that a tick ends overdue invites, whom
   a dismissal blames and why, and which refusal a call gets. Random sessions compare these with brute
   force, in modes of up to twelve seats, with late and stray replies and a clock that steps back.
+- In the same way, that the parties who are invited can be seated within the team limit, that a launch
+  may use all of the limit that its longest wait earned, and that only a repair settles it anew.
+- That a lobby with neither setting is unaffected by them (9). Beyond those sessions, 125,000 launches
+  were compared once with the version before, and were the same.
 - In larger modes, just that full squads are matched and that `search_limit` soon ends a search, along
   with examples and the load test.
 - That the default `search_limit` is enough for two teams of six. Their open seats have at most 2,080
-  states, by a count made by hand, and [load.cpp](hosts/cpp/load.cpp) holds the default to that.
+  states, and with a team limit 16 parties have at most 3^15 partial lineups. Both counts were made by
+  hand. [load.cpp](hosts/cpp/load.cpp) holds the default to them, and samples the two promised times.
 - The C++ wrapper, and its defaults.
 
 ## Where things are
 
 [assembler.stet](assembler.stet) has the calls. In core/, `queue`, `ready_checks` and `kept_waits` hold
-the state, `selection`, `packing`, `footprints` and `seating` find a match, and `balance` and `lineup`
-settle its teams. guarantees/ defines the terms that the calls' claims use, and tests/ tries the
-library as a lobby would.
+the state, `selection`, `packing`, `footprints` and `seating` find a match, `draft` and `squad` find
+one within a team limit, and `balance` and `lineup` settle its teams. guarantees/ defines the terms that
+the calls' claims use, and tests/ tries the library as a lobby would.

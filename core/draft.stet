@@ -25,7 +25,7 @@ const small_draft_factor = 3_000
 const max_placed = 1_024
 
 // Places all of `required`, and as many of `optional` as it takes to fill each team exactly, within
-// the standards. Returns none if that can't be done.
+// the standards. Returns none if that can't be done, and fails if it reaches its limit first.
 pub fn draft(
   team_count: u8,
   seats_per_role: [u8],

@@ -26,7 +26,8 @@ pub data Rules {
   // How long a player's waiting time is kept after a party mate has cost them their place.
   rejoin_window_ms: Millis,
   // The most partial lineups that one search may try. Packing parties into teams is NP-hard, so
-  // without this a mode with dozens of seats could freeze the lobby.
+  // without this a mode with dozens of seats could freeze the lobby. Under a team limit, a small
+  // search may try a fixed multiple of it.
   search_limit: u32,
   // When teams are compared, a player counts for this many more points for each party mate.
   premade_bonus: u32 = 0,
