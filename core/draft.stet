@@ -5,7 +5,7 @@
 // places the required ones, and then completes one team at a time.
 
 import ./packing { LimitReached, Placement }
-import ./rules { Role }
+import ./rules { Role, max_roles }
 import ./squad { Prospect, Span, Squad, strongest_first }
 
 // How far apart two parties' ratings may be, and two teams' total strengths.
@@ -34,6 +34,8 @@ pub fn draft(
   optional: [Prospect],
   limit: Int,
 ) -> List<Placement>? {
+  require seats_per_role.size <= max_roles
+
   seats = seats_per_role.map(count => Int(count))
   is_small = team_count == 2 and seats.sum() <= 6 and required.size + optional.size <= 16
   var search = Draft {
