@@ -1,7 +1,12 @@
 # Notes
 
 ## Open questions
-None.
+- **What should happen when a party reports a new build during a ready check?** The ticket doesn't say.
+  The change has to take effect at once, and a match has to be on one build. So for now the party is
+  requeued with its wait, and its match is repaired as if it had left. That lets a party dodge a match
+  at no cost, by reporting another build and then its own again. Any penalty is up to the lobby.
+- **And if its time to answer is already up, but no tick has dismissed it yet?** For now it's requeued
+  too, since changing build must never cost it its wait.
 
 ## Rules that must always hold
 1. My party plays together, on one team, or not at all.
@@ -17,6 +22,9 @@ None.
    allowed when it was formed or last repaired, in any mode.
 9. A lobby that sets neither a team limit nor a premade bonus gets the same answers as it would if
    those settings didn't exist, as fast.
+10. Changing my build never costs me my waiting time or my place in line.
+11. I'm never launched on a build other than the one that my party last reported.
+12. A lobby that never reports a new build gets the same answers as it would if that call didn't exist.
 
 ## Other rules
 - Of two parties with equal waits, the one that joined first goes first.
@@ -48,6 +56,11 @@ None.
 - A kept waiting time is used up by the next join. The whole new party gets the longest that any
   member has.
 - A requeued party has to accept again in its next match.
+- A reported build takes effect at once, for the whole party, and starts no new match. Builds have no
+  order, and a party may change as often as it likes.
+- Reporting the build that a party is already on changes nothing, even during a ready check.
+- A party that changes build is out of its pending match, even if it had accepted or changes straight
+  back. The match stays on the old build.
 - If the lobby's clock steps back, waits and timeouts go by the new reading, and are never negative.
   A kept waiting time that a tick has already found to be over doesn't come back.
 - The party gap, the team limit and who may be put off role are settled when a match is formed or
