@@ -5,7 +5,7 @@ part guarantees/fairness, guarantees/instructions, guarantees/replies, guarantee
 
 import ./core/kept_waits { KeptWaits }
 import ./core/lineup { Launch, line_up }
-import ./core/party { Party, PartyId, PlayerId }
+import ./core/party { Build, Party, PartyId, PlayerId }
 import ./core/queue { Queue, Ticket }
 import ./core/ready_checks { Invite, InviteId, MatchId, ReadyChecks }
 import ./core/rules { BadRules, Millis, Rules, elapsed, max_roles }
@@ -17,7 +17,8 @@ import ./core/selection {
 // What the lobby has to do. Carry out a call's instructions in order.
 pub type Instruction = invite(Invite) | launch(Launch) | requeue(Requeue) | dismiss(Dismiss)
 
-// The party's match fell through, and its invite is void. It's already waiting again.
+// The party's invite is void, because its match fell through or it changed build. It's already
+// waiting again.
 pub data Requeue { match_id: MatchId, party: PartyId, waiting_since: Millis }
 
 // The party failed its ready check, and is out of the queue. Its players who aren't at fault
@@ -66,7 +67,9 @@ pub type Assembler {
   claim @kept_waits.window == @rules.rejoin_window_ms
   claim every party, _ in @checks.invitations { @queue.tickets.has(party) }
   // No call changes the members or the waiting time of a party that stays in the queue.
-  claim every method { @queue.keeps_tickets_of(old @queue) }
+  claim every method { @queue.keeps_waits_of(old @queue) }
+  // A party stays on its build until it reports another.
+  claim every method except [report_build] { @queue.keeps_tickets_of(old @queue) }
   // No invite's id is used twice, since each call numbers its invites on from this.
   claim every method { @checks.last_invite >= old @checks.last_invite }
   // No other call accepts for a player, or carries their answer over to a new invite.
@@ -172,6 +175,24 @@ export fn Assembler.leave(edit self, party: PartyId, now: Millis) -> List<Instru
   status = @status(party) else fail :unknown_party
   @remove(party)
   if status.pending_match is some(match_id) { @repair(match_id, now) } else { [] }
+}
+
+// Moves a queued party to another build, with its waiting time and its place in line. A match is on
+// one build, so a party that's in a pending one is requeued, and that match is repaired without it.
+export fn Assembler.report_build(
+  edit self,
+  party: PartyId,
+  build: Build,
+  now: Millis,
+) -> List<Instruction> fails Refusal {
+  status = @status(party) else fail :unknown_party
+  if @queue.tickets[party].party.build == build { return [] }
+  @queue.set_build(party, build)
+
+  match_id = status.pending_match else return []
+  @checks.withdraw(party)
+  requeue = Requeue { match_id, party, waiting_since: status.waiting_since }
+  [Instruction.requeue(requeue)] + @repair(match_id, now)
 }
 
 // Records that a player is ready, and launches their match if they were the last one.

@@ -1,7 +1,7 @@
 // Every party that's waiting for a match to launch. A party keeps its ticket all through a ready
-// check, and a ticket never changes, so a failed check can't cost it any waiting time.
+// check, and only its build ever changes, so a failed check can't cost it any waiting time.
 
-import ./party { Party, PartyId, PlayerId }
+import ./party { Build, Party, PartyId, PlayerId }
 import ./rules { Millis }
 
 pub data Ticket { party: Party, since: Millis }
@@ -14,9 +14,19 @@ pub type Queue { pub readonly tickets: Map<PartyId, Ticket> }
       a == b or every player in first.party.players { not second.party.has(player.id) }
     }
   }
-  claim every method { @keeps_tickets_of(old self) }
+  claim every method { @keeps_waits_of(old self) }
+  claim every method except [set_build] { @keeps_tickets_of(old self) }
 
 // Each party that's in both queues has the same members and the same waiting time.
+pub spec fn Queue.keeps_waits_of(self, earlier: Queue) -> Bool {
+  every id, ticket in earlier.tickets {
+    if @tickets.get(id) is some(later) {
+      later.party.players == ticket.party.players and later.since == ticket.since
+    }
+  }
+}
+
+// Each party that's in both queues has the same ticket, and so the same build too.
 pub spec fn Queue.keeps_tickets_of(self, earlier: Queue) -> Bool {
   every id, ticket in earlier.tickets { not @tickets.has(id) or @tickets.get(id) == ticket }
 }
@@ -37,6 +47,11 @@ pub fn Queue.add(edit self, party: Party, since: Millis) {
   proved require every player in party.players { not @has_player(player.id) }
 
   @tickets[party.id] = Ticket { party, since }
+}
+
+// The ticket is changed where it is, so that it keeps its place in the order of joining.
+pub fn Queue.set_build(edit self, party: PartyId, build: Build) {
+  @tickets[party].party.build = build
 }
 
 pub fn Queue.remove(edit self, party: PartyId) {
