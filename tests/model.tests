@@ -1,12 +1,13 @@
 // Plays random sessions. The model knows only what a lobby would, and judges each instruction.
 
 import random
-import /assembler { Assembler, Dismiss, Instruction, Refusal }
+import /assembler { Assembler, Dismiss, Instruction, Refusal, Requeue }
 import /core/lineup { Launch }
 import /core/party { Build, Party, PartyId, Player, PlayerId }
 import /core/ready_checks { Invite, MatchId }
 import /core/rules { Rules, TeamLimit }
 import /core/samples { rules_for }
+import ./helpers { invites_in }
 import ./oracle {
   Waiter, are_within_limit, best_balance, best_completion, have_roles, may_go_off_role, prefers,
   total_strength,
@@ -32,6 +33,7 @@ type Session {
   rng: random.Rng,
   // Where ratings are close, replacements are common. Where they're far apart, the gap matters.
   rating_step: Int,
+  reports_builds: Bool = false,
   now: Int = 60_000,
   entries: Map<PartyId, Entry> = Map(),
   // When each blameless player's wait began, and when their party was dismissed.
@@ -41,6 +43,7 @@ type Session {
   launches: Int = 0,
   replacements: Int = 0,
   requeues: Int = 0,
+  changes_in_ready_checks: Int = 0,
 }
 
 fn Session.members(self, match_id: MatchId?) -> List<Entry> {
@@ -106,6 +109,37 @@ fn Session.leave(edit self) {
   } else {
     expect @lobby.leave(id, u64(@now)) fails :unknown_party
   }
+}
+
+// Few parties are in a ready check at any time, so this often picks one that was just invited.
+fn Session.report_build(edit self) {
+  var id = PartyId(u64(@rng.below(@population())))
+  if @rng.below(2) == 0 and @rng.choice(copy @sent.last_items(4)) is some(recent) {
+    id = recent.party
+  }
+
+  build = Build(u64(@rng.below(4) / 3))
+  entry = @entries.get(id) else {
+    expect @lobby.report_build(id, build, u64(@now)) fails :unknown_party
+    return
+  }
+
+  instructions = @lobby.report_build(id, build, u64(@now))
+  if build != entry.party.build {
+    @entries[id] = Entry { party: Party { ..entry.party, build }, since: entry.since }
+    if entry.invite is some(invite) {
+      match_id = invite.match_id
+      expect instructions.first()
+        == :requeue(Requeue { match_id, party: id, waiting_since: u64(entry.since) })
+
+      expect invites_in(instructions).all(sent => sent.match_id == match_id)
+      @follow(instructions[1..])
+      @changes_in_ready_checks += 1
+      return
+    }
+  }
+
+  expect instructions == []
 }
 
 fn Session.reply(edit self, is_accept: Bool) {
@@ -344,12 +378,23 @@ fn start_with_limit(modes: [Mode], seed: u64) -> Session {
 
 fn play(modes: [Mode], seed: u64) -> Session { play_on(start(modes, seed), 1000) }
 
+fn play_with_reports(modes: [Mode], seed: u64) -> Session {
+  var session = if seed % 2 == 0 { start(modes, seed) } else { start_with_limit(modes, seed) }
+  session.reports_builds = true
+  play_on(session, 500)
+}
+
 fn play_on(take session: Session, turns: Int) -> Session {
   may_step_back = session.rng.below(2) == 0
 
   // A large match needs more joins and more answers, or it would nearly always fall through.
   pace = session.match_size().ceil_div(6)
   for _ in 0..turns {
+    if session.reports_builds and session.rng.below(4) == 0 {
+      session.report_build()
+      session.compare_state()
+    }
+
     match session.rng.below(34) {
       0 => session.leave()
       1 => session.reply(is_accept: false)
@@ -378,6 +423,10 @@ test "the same holds with a team limit and a premade bonus" (seed: u64) {
 
 test "and with those, in sessions of up to twelve seats" (seed: u64) {
   _ = play_on(start_with_limit(large_modes, seed), 300)
+}
+
+test "the same holds when parties report new builds" (seed: u64) {
+  _ = play_with_reports(each(small_modes, large_modes), seed)
 }
 
 test "the same holds when several ready checks run out at once" (seed: u64) {
@@ -421,4 +470,13 @@ test "they reach those with a team limit too" {
   expect sessions.sum(session => session.launches) > 20
   expect sessions.sum(session => session.replacements) > 10
   expect sessions.sum(session => session.requeues) > 20
+}
+
+test "they reach those with new builds too, and change some during a ready check" {
+  modes = each(small_modes, large_modes)
+  sessions = List.filled_by(20, seed => play_with_reports(modes, u64(seed)))
+  expect sessions.sum(session => session.launches) > 20
+  expect sessions.sum(session => session.replacements) > 10
+  expect sessions.sum(session => session.requeues) > 20
+  expect sessions.sum(session => session.changes_in_ready_checks) > 20
 }
