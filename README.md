@@ -61,6 +61,7 @@ Assemblers, so a lobby with several has to keep each player in one. Leave each c
 | `tick` | Regularly, such as once a second. It ends overdue invites and forms matches. |
 | `accept`, `decline` | A player answers an invite. If they disconnect during one, call `decline`. |
 | `leave` | A whole party cancels, and gives up its waiting time. |
+| `report_build` | A queued party has moved to another build. Call it at once, even in a ready check. |
 
 | Instruction | What the lobby does |
 |-|-|
@@ -71,6 +72,15 @@ Assemblers, so a lobby with several has to keep each player in one. Leave each c
 
 Carry out instructions in order. A call that's refused says why, and changes nothing. Expect
 `invite_closed` for a reply that comes too late.
+
+### Patching during an evening
+
+When a party's players have all moved to another build, call `report_build(party, build, now)` in
+place of leaving and joining again. The party keeps its waiting time and its place in line, and the next
+tick looks for a match on the new build. Reporting the build that it's already on does nothing.
+
+Carry out this call's instructions too. A party that changes build in a ready check gets a `Requeue`,
+and its match goes on without it if the queue has a replacement on the old build.
 
 ### Keeping teams even
 

@@ -162,6 +162,13 @@ class Assembler {
     return take(result);
   }
 
+  // The party keeps its waiting time. If this moves it out of a pending match, it's requeued.
+  Outcome report_build(PartyId party, Build build, Millis now) {
+    assembler_InstructionListOrRefusal result;
+    check(assembler_try_Assembler_report_build(&heap_, &handle_, party, build, now, &result));
+    return take(result);
+  }
+
   Outcome accept(InviteId invite, PlayerId player, Millis now) {
     assembler_InstructionListOrRefusal result;
     check(assembler_try_Assembler_accept(&heap_, &handle_, invite, player, now, &result));

@@ -169,6 +169,37 @@ void repairs_the_match_of_a_party_that_leaves() {
   assert(requeue.party == 4 && requeue.waiting_since == 104);
 }
 
+void launches_on_the_build_that_was_reported() {
+  constexpr auto patched = std::numeric_limits<Build>::max();
+  Assembler queue(duel());
+  assert(!queue.join(solo(4), 104) && !queue.join({5, patched, {{50, 1000, 0}}}, 105));
+  assert(queue.tick(1000).empty());
+
+  auto outcome = queue.report_build(4, patched, 2000);
+  assert(!outcome.refusal && outcome.instructions.empty());
+  assert(queue.status(4)->waiting_since == 104);
+
+  auto invites = queue.tick(3000);
+  assert(!queue.accept(std::get<Invite>(invites.at(0)).id, 40, 3000).refusal);
+  auto last = queue.accept(std::get<Invite>(invites.at(1)).id, 50, 3000).instructions;
+  assert(std::get<Launch>(last.at(0)).build == patched);
+  assert(queue.report_build(4, 77, 4000).refusal == Refusal::unknown_party);
+}
+
+void repairs_the_match_of_a_party_that_changes_build() {
+  Assembler queue(duel());
+  for (PartyId id : {4, 5, 6}) assert(!queue.join(solo(id), 100 + id));
+  auto first = std::get<Invite>(queue.tick(1000).at(0));
+  assert(!queue.accept(first.id, 40, 1000).refusal);
+
+  auto repair = queue.report_build(5, 78, 2000).instructions;
+  auto requeue = std::get<Requeue>(repair.at(0));
+  assert(requeue.match == first.match && requeue.party == 5 && requeue.waiting_since == 105);
+  auto replacement = std::get<Invite>(repair.at(1));
+  assert(repair.size() == 2 && replacement.party == 6 && replacement.match == first.match);
+  assert(queue.tick(16'999).empty() && !queue.tick(17'000).empty());
+}
+
 void closes_an_invite_at_the_lobbys_own_timeout() {
   Rules rules = duel();
   rules.ready_timeout_ms = 400;
@@ -301,6 +332,8 @@ int main() {
   follows_the_lobbys_own_team_limit_and_bonus();
   keeps_a_party_mates_wait_for_the_rejoin_window();
   repairs_the_match_of_a_party_that_leaves();
+  launches_on_the_build_that_was_reported();
+  repairs_the_match_of_a_party_that_changes_build();
   closes_an_invite_at_the_lobbys_own_timeout();
   counts_a_search_that_reaches_the_lobbys_own_limit();
   refuses_bad_calls();
