@@ -6,7 +6,7 @@ part guarantees/fairness, guarantees/instructions, guarantees/replies, guarantee
 import ./core/kept_waits { KeptWaits }
 import ./core/lineup { Launch, line_up }
 import ./core/party { Build, Party, PartyId, PlayerId }
-import ./core/queue { Queue, Ticket }
+import ./core/queue { Queue, Ticket, order_is_kept_through }
 import ./core/ready_checks { Invite, InviteId, MatchId, ReadyChecks }
 import ./core/rules { BadRules, Millis, Rules, elapsed, max_roles }
 import ./core/seating { assign_roles, role_choices }
@@ -174,6 +174,12 @@ export fn Assembler.leave(edit self, party: PartyId, now: Millis) -> List<Instru
 
   status = @status(party) else fail :unknown_party
   @remove(party)
+
+  // Its players are outsiders by now, so the repair won't keep a wait for them.
+  prove every player in (old @queue.tickets)[party].party.players {
+    not @queue.has_player(player.id) and not @kept_waits.waits.has(player.id)
+  }
+
   if status.pending_match is some(match_id) { @repair(match_id, now) } else { [] }
 }
 
@@ -185,6 +191,38 @@ export fn Assembler.report_build(
   build: Build,
   now: Millis,
 ) -> List<Instruction> fails Refusal {
+  claim if fails { identical(self, old self) }
+  claim succeeds == (old @queue.tickets).has(party)
+  claim if succeeds { @is_told_after_reporting(party, result, old self) }
+  claim @matches_fairly(old self, now) and @checks.last_match == old @checks.last_match
+  claim counts_abandoned((old self).abandoned_searches(), @abandoned_searches())
+  claim every _, ticket in old @queue.tickets { @honors_acceptances(ticket, old self, now) }
+
+  // The party stays queued on the new build, and no invite from before the change can launch it.
+  claim if succeeds and (old @queue.tickets).get(party) is some(ticket) {
+    @queue.tickets.get(party) == Ticket { ..ticket, party: Party { ..ticket.party, build } }
+      and if ticket.party.build == build {
+        result.is_empty() and identical(self, old self)
+      } else {
+        @checks.invitations.get(party) is none
+          or u64(@checks.invitations[party].id) > old @checks.last_invite
+      }
+  }
+
+  // Nobody else changes build, or is dropped unless their time was up.
+  claim every id, ticket in old @queue.tickets {
+    if id != party
+        and (@queue.tickets.has(id) or (old self).is_in_good_standing(ticket.party, now)) {
+      @queue.tickets.get(id) == ticket
+    }
+  }
+
+  claim if succeeds and (old @checks).match_of(party) is none {
+    result.is_empty() and identical(@checks, old @checks)
+  }
+
+  claim @queue.keeps_order_of(old @queue)
+
   status = @status(party) else fail :unknown_party
   if @queue.tickets[party].party.build == build { return [] }
   @queue.set_build(party, build)
@@ -192,7 +230,10 @@ export fn Assembler.report_build(
   match_id = status.pending_match else return []
   @checks.withdraw(party)
   requeue = Requeue { match_id, party, waiting_since: status.waiting_since }
-  [Instruction.requeue(requeue)] + @repair(match_id, now)
+  spec moved = @queue
+  instructions = [Instruction.requeue(requeue)] + @repair(match_id, now)
+  proof order_is_kept_through(old @queue, moved, @queue)
+  instructions
 }
 
 // Records that a player is ready, and launches their match if they were the last one.
@@ -341,7 +382,17 @@ export fn Assembler.decline(
 
   // The player is an outsider by now, so the repair won't keep a wait for them.
   prove not @queue.has_player(player) and not @kept_waits.waits.has(player)
-  [dismissal] + @repair(match_id, now)
+  spec dismissed = self
+  instructions = [dismissal] + @repair(match_id, now)
+  prove every id, ticket in old @queue.tickets {
+    if id != party { @honors_acceptances(ticket, old self, now) }
+  } by {
+    prove if id != party { dismissed.queue.tickets.get(id) == ticket }
+    prove if id != party { @honors_acceptances(ticket, dismissed, now) }
+  }
+
+  prove every id, ticket in old @queue.tickets { ticket.party.has(player) == (id == party) }
+  instructions
 }
 
 fn Assembler.replying_party(self, invite: InviteId, player: PlayerId, now: Millis) -> PartyId
@@ -420,6 +471,7 @@ fn Assembler.repair(edit self, match_id: MatchId, now: Millis) -> List<Instructi
   claim @settles_only(match_id, old self, now)
   claim @is_told_by(result, old self)
   claim @spares_good_standing(old self, now) and @queue.is_part_of(old @queue)
+  claim @queue.keeps_order_of(old @queue) and @checks.last_match == old @checks.last_match
   claim @ignores_outsiders(old self) and @checks.dates_new_invites(old @checks, now)
   claim every _, ticket in old @queue.tickets { @honors_acceptances(ticket, old self, now) }
 
@@ -430,7 +482,7 @@ fn Assembler.repair(edit self, match_id: MatchId, now: Millis) -> List<Instructi
     invariant every member in members[at..] { @checks.match_of(member.party.id) == match_id }
     invariant @queue.is_part_of(old @queue) and @spares_good_standing(old self, now)
     invariant every _, queued in old @queue.tickets { @honors_acceptances(queued, old self, now) }
-    invariant @ignores_outsiders(old self)
+    invariant @ignores_outsiders(old self) and @queue.keeps_order_of(old @queue)
     invariant every other: MatchId { other == match_id or @leaves_alone(other, old self) }
     invariant every id, _ in @queue.tickets {
       @checks.invitations.get(id) == (old @checks).invitations.get(id)
@@ -439,7 +491,9 @@ fn Assembler.repair(edit self, match_id: MatchId, now: Millis) -> List<Instructi
     party = ticket.party.id
     if not @is_overdue(party, now) { continue }
     at_fault = ticket.party.player_ids().filter(player => not @checks.has_accepted(party, player))
+    spec earlier = @queue
     instructions.push(@dismiss(Dismiss { match_id, party, reason: :timed_out, at_fault }, now))
+    proof order_is_kept_through(old @queue, earlier, @queue)
   }
 
   instructions + @refill(match_id, now)
@@ -541,7 +595,7 @@ fn Assembler.requeue(edit self, match_id: MatchId) -> List<Instruction> {
 }
 
 fn Assembler.dismiss(edit self, dismissal: Dismiss, now: Millis) -> Instruction {
-  claim @lacks_only(dismissal.party, old self)
+  claim @lacks_only(dismissal.party, old self) and @queue.keeps_order_of(old @queue)
   claim result == :dismiss(dismissal)
   claim (old @queue.tickets).get(dismissal.party) is some(lost) and every player: PlayerId {
     if lost.party.has(player) and not dismissal.at_fault.has(player) {
@@ -578,7 +632,7 @@ spec fn Assembler.lacks_only(self, party: PartyId, earlier: Assembler) -> Bool {
 }
 
 fn Assembler.remove(edit self, party: PartyId) {
-  claim @lacks_only(party, old self)
+  claim @lacks_only(party, old self) and @queue.keeps_order_of(old @queue)
 
   @checks.withdraw(party)
   @queue.remove(party)

@@ -36,6 +36,25 @@ pub spec fn Queue.is_part_of(self, earlier: Queue) -> Bool {
   every id, ticket in @tickets { earlier.tickets.get(id) == ticket }
 }
 
+// The parties that are left since `earlier` are in the order that they were in.
+pub spec fn Queue.keeps_order_of(self, earlier: Queue) -> Bool {
+  opaque
+  @tickets.keys() == earlier.tickets.keys().filter(id => @tickets.has(id))
+}
+
+pub proof fn order_is_kept_through(first: Queue, second: Queue, third: Queue) {
+  require second.keeps_order_of(first) and third.keeps_order_of(second)
+  claim third.keeps_order_of(first) by {
+    prove every id, _ in third.tickets { second.tickets.has(id) }
+    filter_twice(first.tickets.keys(), id => second.tickets.has(id), id => third.tickets.has(id))
+  }
+}
+
+proof fn filter_twice(ids: [PartyId], wide: fn(PartyId) -> Bool, narrow: fn(PartyId) -> Bool) {
+  require every id in ids { wide(id) or not narrow(id) }
+  claim ids.filter(wide).filter(narrow) == ids.filter(narrow)
+}
+
 pub fn Queue.new() -> Queue { Queue { tickets: Map() } }
 
 pub fn Queue.has_player(self, player: PlayerId) -> Bool {
@@ -51,11 +70,16 @@ pub fn Queue.add(edit self, party: Party, since: Millis) {
 
 // The ticket is changed where it is, so that it keeps its place in the order of joining.
 pub fn Queue.set_build(edit self, party: PartyId, build: Build) {
+  claim @keeps_order_of(old self)
+  claim every other: PartyId {
+    other == party or @tickets.get(other) == (old @tickets).get(other)
+  }
+
   @tickets[party].party.build = build
 }
 
 pub fn Queue.remove(edit self, party: PartyId) {
-  claim not @tickets.has(party)
+  claim not @tickets.has(party) and @keeps_order_of(old self)
   claim every other: PartyId {
     other == party or @tickets.get(other) == (old @tickets).get(other)
   }

@@ -79,6 +79,30 @@ spec fn Assembler.is_told_after_leaving(
     }
 }
 
+// The same, for a lobby that has just moved `mover` to its new build itself.
+spec fn Assembler.is_told_after_reporting(
+  self,
+  mover: PartyId,
+  instructions: [Instruction],
+  earlier: Assembler,
+) -> Bool {
+  numbers_invites(instructions, earlier.checks.last_invite, @checks.last_invite)
+    and @queue.tickets.get(mover) is some(moved)
+    and every party: PartyId {
+      known = earlier.standing(party)
+      at_first = if party == mover { with_ticket(known, moved) } else { known }
+      after_all(at_first, party, instructions) == @standing(party)
+    }
+}
+
+spec fn with_ticket(standing: Standing, ticket: Ticket) -> Standing {
+  match standing {
+    :waiting(_) => :waiting(ticket)
+    :invited(_, match_id, invite) => :invited(ticket, match_id, invite)
+    :absent | :misled => :misled
+  }
+}
+
 proof fn follows_in_parts(
   standing: Standing,
   party: PartyId,
