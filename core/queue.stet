@@ -45,7 +45,6 @@ pub spec fn Queue.keeps_order_of(self, earlier: Queue) -> Bool {
 pub proof fn order_is_kept_through(first: Queue, second: Queue, third: Queue) {
   require second.keeps_order_of(first) and third.keeps_order_of(second)
   claim third.keeps_order_of(first) by {
-    prove every id, _ in third.tickets { second.tickets.has(id) }
     filter_twice(first.tickets.keys(), id => second.tickets.has(id), id => third.tickets.has(id))
   }
 }

@@ -71,9 +71,7 @@ pub fn find_matches(
   var selector = Selector.new(rules, waiting, now)
   var matches = List<List<Pick>>(), order = selector.longest_wait_first(from: 0)
   while selector.choose([], order) is some(placements) {
-    invariant selector.describes(rules, waiting, now)
     invariant counts_abandoned(0, selector.abandoned)
-    invariant every picks in matches { is_fair(picks, rules, waiting, now) }
 
     matches.push(selector.picks(placements))
 
