@@ -167,7 +167,12 @@ returns:
   dismissal names the match that the party was in, and a requeue gives its true waiting time.
 - **Waiting times (4).** No call changes the members or the waiting time of a party that stays in the
   queue. A party that's waiting, has accepted or still has time to answer is never dropped by a tick,
-  or by another party's decline or departure. A party that leaves or launches keeps no waiting time.
+  or by another party's decline, departure or new build. A party that leaves or launches keeps no
+  waiting time.
+- **New builds (10 and 11).** A report is taken exactly when the party is queued, and no other call
+  changes a queued party's build. The party stays queued on that build, with its players, its waiting
+  time and its place in the order of joining. A change ends any invite that it held, and starts no new
+  match. Reporting the same build changes nothing.
 - **Party mates (4).** When a player declines, their party mates' wait is kept and theirs isn't. When a
   party times out, it's kept for just those who had accepted. It lasts until they join or
   `rejoin_window_ms` is up. A party that joins gets the longest wait that any member has kept, or
@@ -184,17 +189,17 @@ returns:
   recorded, and its launch goes by the limit that one of the recorded waits had earned.
 - **Preferred roles.** Every launched player has a role that they prefer, unless their party had
   waited `off_role_after_ms` when the match was formed or last repaired.
-- **Abandoned searches (7).** `abandoned_searches()` goes up in each tick, decline or departure in
-  which a search gives up at its limit, and otherwise those calls leave it as it was.
+- **Abandoned searches (7).** `abandoned_searches()` goes up in each tick, decline, departure or report
+  of a build in which a search gives up at its limit, and otherwise those calls leave it as it was.
 - **Refusals.** A refused call changes nothing. A party that passes the checks on its size, players
   and roles may join, unless it or one of its players is queued. Those checks are only tested.
 
-Checked on every launch, with a proof that the check can't be skipped (1 and 3): each team has exactly
-the required roles, everyone is on one build, and each party is whole and on one team. The check itself
-is only tested. Every launch is also checked against its team limit (8), and that check is proved to
-catch any two teams that are too far apart. Every invite is checked to go to a party that has no other,
-and the proof of rule 2 relies on that. If a check failed, the call would throw, and that queue would be
-lost. Nothing proves that a call won't throw, or how long it takes.
+Checked on every launch, with a proof that the check can't be skipped (1, 3 and 11): each team has
+exactly the required roles, each party last reported the launch's build, and each is whole and on one
+team. The check itself is only tested. Every launch is also checked against its team limit (8), and that
+check is proved to catch any two teams that are too far apart. Every invite is checked to go to a party
+that has no other, and the proof of rule 2 relies on that. If a check failed, the call would throw, and
+that queue would be lost. Nothing proves that a call won't throw, or how long it takes.
 
 A library that never formed a match would satisfy those proofs. These are only tested:
 - That a possible match or replacement is found and has the longest waits (7), that a match is only
@@ -203,8 +208,12 @@ A library that never formed a match would satisfy those proofs. These are only t
   force, in modes of up to twelve seats, with late and stray replies and a clock that steps back.
 - In the same way, that the parties who are invited can be seated within the team limit, that a launch
   may use all of the limit that its longest wait earned, and that only a repair settles it anew.
-- That a lobby with neither setting is unaffected by them (9). Beyond those sessions, 125,000 launches
-  were compared once with the version before, and were the same.
+- In the same way, that a party is only invited on the build that it last reported, and that equal
+  waits are served in the order of joining (10).
+- That a lobby that never reports a build is unaffected by that call (12). The tests from before it
+  was added still pass, with the same answers.
+- That a lobby with no team limit or bonus is unaffected by them (9). Beyond those sessions, 125,000
+  launches were compared once with the version before, and were the same.
 - In larger modes, just that full squads are matched and that `search_limit` soon ends a search, along
   with examples and the load test.
 - That the default `search_limit` is enough for two teams of six. Their open seats have at most 2,080
