@@ -181,33 +181,38 @@ returns:
   player's. None carries over to a new invite. A reply is taken exactly when its invite is open and
   is the player's own. The last acceptance, and no earlier one, launches just the parties of that
   match, and takes them out of the queue.
-- **The gap (6).** When a match is formed or repaired, no two of its parties are further apart than
-  its longest wait then allows. The allowed gap stays between its first and its largest value, and
-  never narrows as a wait grows. Where a team limit makes it search again, this rests on a check of
-  that search's answer.
-- **Which team limit applies (8).** When a match is formed or repaired, each party's true wait is
-  recorded, and its launch goes by the limit that one of the recorded waits had earned.
-- **Preferred roles.** Every launched player has a role that they prefer, unless their party had
-  waited `off_role_after_ms` when the match was formed or last repaired.
-- **Abandoned searches (7).** `abandoned_searches()` goes up in each tick, decline, departure or report
-  of a build in which a search gives up at its limit, and otherwise those calls leave it as it was.
+- **The gap (6).** When a match is formed or repaired, no two of its parties' mean ratings are further
+  apart than its longest wait then allows. The allowed gap stays between its first and its largest
+  value, and never narrows as a wait grows.
+- **Preferred roles.** Every launched player has a role that they prefer, unless their party has
+  waited `off_role_after_ms`.
+- **Abandoned searches (7).** `abandoned_searches()` goes up in a tick, decline, departure or report of
+  a build exactly when one of its searches says that it gave up. That a search always says so is only
+  tested.
 - **Refusals.** A refused call changes nothing. A party that passes the checks on its size, players
   and roles may join, unless it or one of its players is queued. Those checks are only tested.
 
-Checked on every launch, with a proof that the check can't be skipped (1, 3 and 11): each team has
-exactly the required roles, each party last reported the launch's build, and each is whole and on one
-team. The check itself is only tested. Every launch is also checked against its team limit (8), and that
-check is proved to catch any two teams that are too far apart. Every invite is checked to go to a party
-that has no other, and the proof of rule 2 relies on that. If a check failed, the call would throw, and
-that queue would be lost. Nothing proves that a call won't throw, or how long it takes.
+These are checked as the library runs, with a proof that the check can't be skipped:
+- **Whole parties, roles and builds (1, 3 and 11).** In every launch, each party is whole and on one
+  team, each team has exactly the required roles, and each party last reported the launch's build. The
+  check of parties and roles is itself only tested.
+- **The team limit (8).** No launch has two teams further apart than its longest wait allows. This
+  check is proved to be right.
+- **Invites.** Every invite goes to a party that has no other, and every match from the search for
+  even teams keeps to the gap. The proofs of rules 2 and 6 rely on these two checks.
+
+If a check failed, the call would throw, and that queue would be lost. Nothing proves that a call won't
+throw, or how long it takes.
 
 A library that never formed a match would satisfy those proofs. These are only tested:
 - That a possible match or replacement is found and has the longest waits (7), that a match is only
   called off when it has lost a party, the balance of the teams, that a tick ends overdue invites, whom
   a dismissal blames and why, and which refusal a call gets. Random sessions compare these with brute
   force, in modes of up to twelve seats, with late and stray replies and a clock that steps back.
-- In the same way, that the parties who are invited can be seated within the team limit, that a launch
-  may use all of the limit that its longest wait earned, and that only a repair settles it anew.
+- In the same way, that the parties who are invited can be seated within the team limit, and that a
+  launch may use all of that limit.
+- In the same way, that the team limit (8) and who may go off role are fixed when a match is formed or
+  repaired. The proofs would also let time spent in the ready check count toward them.
 - In the same way, that a party is only invited on the build that it last reported, and that equal
   waits are served in the order of joining (10).
 - That a lobby that never reports a build is unaffected by that call (12). The tests from before it
