@@ -57,3 +57,83 @@ All of it was from C++, through playtest.hpp.
 - Both sides of a ready check patching, one after the other.
 - 300,000 rounds of reports and launches, on one queue that passed between threads. Memory stayed flat.
 - README.md's example, and the C++ tests and the sample lobby on a release build.
+
+## 2027-01-08, of 0f56a13
+
+A second review of the same code, from C++ on a release build.
+
+### Bug: a 6v6 tick can take 87 s, and then everyone that it invited is dismissed as at fault
+
+Play 6v6 with `seats_per_role = {1, 1, 1, 1, 1, 1}` and the other defaults. These join on one build at
+time 0, and 35 are refused with `roles_clash`. About one player in 30 will play role 0.
+
+```cpp
+std::mt19937 g(1);
+const int sizes[] = {2, 4, 5};
+std::uint64_t player = 0;
+for (std::uint64_t id = 0; id < 500; id++) {
+  playtest::Party party{id, 1, {}};
+  for (int n = 0; n < sizes[id % 3]; n++) {
+    std::uint64_t roles = 2 * (1 + g() % 31);
+    if (g() % 30 == 0) roles |= 1;
+    party.players.push_back({player++, 1500, roles});
+  }
+  (void)queue.join(party, 0);
+}
+```
+
+Tick at 200,000, and let the lobby's clock run on in real time. Every player accepts as soon as the
+lobby has their invite. Then tick again.
+
+- **The right answer:** the tick takes seconds, and its 17 matches launch. README.md gives 0.1 s for
+  this mode with 500 parties, and 14 s for the worst queue found. Nobody who answers at once should be
+  blamed, or lose their wait.
+- **What it did:** the tick took 87 s, so its invites had run out before the lobby got them. All 204
+  acceptances were refused with `invite_closed`. The next tick dismissed all 72 parties as `timed_out`,
+  with every player at fault, and one who joined again had no wait. `abandoned_searches()` was 0 after
+  the slow tick.
+- **How bad it is:** this is a long queue for a test server, and README.md warns that one can be slow,
+  though not this slow or with this loss. The first 300 of these parties took 16 s, with the same loss.
+  The first 250 took 7 s and the first 100 took 0.4 s, and their matches launched. Role 0 needn't be
+  scarce: with `g() % 2` in place of `g() % 30`, the tick took 27 s and 326 parties were dismissed. A
+  team limit made no difference, and nor did a `search_limit` of 500. One of 100 took 1.2 s, but formed
+  only 13 matches.
+
+### For the owner to decide
+
+README.md names the first two of these gaps, and allows the mode of the third.
+- **One duo can make every tick slow, and just above 6v6 a thin queue is enough.** Give each seat a
+  role of its own, and each player a random set of the roles other than 0. Then add one duo who'll play
+  anything. There's no match, and each tick takes the time below for as long as that lasts. Without the
+  duo, the 6v6 tick takes 0.05 s. No search gave up.
+
+  | Mode | The other parties | Each tick |
+  |-|-|-|
+  | 8v8 | 50 parties of four | 9 s |
+  | 7v7 | 100, of sizes 2, 2 and 3 in turn | 13 s |
+  | 6v6 | 500 duos | 24 s |
+  | 5v5, with README.md's team limit | 500, of sizes 1, 1, 2 and 3 in turn | 2.5 s, where README.md's slowest is 20 ms |
+
+- **Outside two teams of up to six, a launch can be far from the best seating.** I tried ratings from
+  1100 to 1900, with no team limit and everyone allowed off role. For three teams of three with three
+  roles, 2,271 of 138,000 launches were less even than they could be with as few players off role, at
+  worst 555 points apart where 129 was possible. Another 41 put more players off role than they had
+  to. For 8v8 with seats `{2, 2, 4}`, the worst was 181 points where 0 was possible.
+- **A huge match throws, and loses the queue.** With 255 teams of ten, one role and 1,275 duos, `tick`
+  throws "Depth". Teams of eight work. I don't count it as a bug, since no real mode has 2,550 seats.
+
+### What else I tried, and found nothing wrong in
+
+- 82,000 random queues of 17 to 61 parties, since the last review's model stopped at 16. They had one
+  to six teams, scarce roles, ties, team limits and bonuses. Where no search gave up, the matches were
+  the same with the roles renumbered and the ratings shifted, and every match launched. I also compared
+  41,000 of them, of up to eight seats, with brute force.
+- Three to twelve teams, of up to twelve seats in all, with README.md's team limit. A give-up changed
+  the matches in at most 1 queue in 1,800 (six teams of two), and never in a free-for-all.
+- 214,000 matchable 5v5 and 6v6 queues of 16 parties with a team limit, and then with a 17th party out
+  of everyone's reach. Each still got a match.
+- The order of about 2,000 parties with many equal waits, after departures and new builds, and then
+  all of their invites running out in one tick.
+- Eight Assemblers in eight threads at once, 5,000 alive together, 20,000 made and destroyed, bad
+  rules, and a run under valgrind.
+- Modes of up to 2,040 seats on a thread with 1,100 KiB of stack.
