@@ -34,6 +34,11 @@ pub fn limited_rules_for(team_count: u8, seats_per_role: [u8]) -> Rules {
   }
 }
 
+// These are the defaults of playtest.hpp, for teams in which each seat has a role of its own.
+pub fn lanes(team_size: Int, team_count: u8 = 2) -> Rules {
+  Rules { ..rules_for(team_count, List.filled(team_size, 1)), max_gap: 1000 }
+}
+
 // Party 7's players are 700, 701 and so on.
 pub fn party_of(id: Int, rating: Int, roles: [RoleSet]) -> Party {
   players = List.filled_by(roles.size, at => {
