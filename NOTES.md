@@ -1,12 +1,7 @@
 # Notes
 
 ## Open questions
-- **What should happen when a party reports a new build during a ready check?** The ticket doesn't say.
-  The change has to take effect at once, and a match has to be on one build. So for now the party is
-  requeued with its wait, and its match is repaired as if it had left. That lets a party dodge a match
-  at no cost, by reporting another build and then its own again. Any penalty is up to the lobby.
-- **And if its time to answer is already up, but no tick has dismissed it yet?** For now it's requeued
-  too, since changing build must never cost it its wait.
+None.
 
 ## Rules that must always hold
 1. My party plays together, on one team, or not at all.
@@ -16,8 +11,8 @@
 5. No match launches with me in it unless I accepted.
 6. The skill gap in my match is no wider than its longest wait allows, and waiting never narrows it.
 7. If a match within the limits can be made, it is, and whoever has waited longest gets it first. The
-   one exception is a search that gives up at the lobby's `search_limit`, and the lobby can see when
-   that has happened.
+   one exception is a search that gives up, and the lobby can see when that has happened. It lowers
+   the limit for later searches in its circle, so it can cost nearby parties a match too.
 8. With a team limit set, my match never launches with its teams further apart than its longest wait
    allowed when it was formed or last repaired, in any mode.
 9. A lobby that sets neither a team limit nor a premade bonus gets the same answers as it would if
@@ -25,11 +20,14 @@
 10. Changing my build never costs me my waiting time or my place in line.
 11. I'm never launched on a build other than the one that my party last reported.
 12. A lobby that never reports a new build gets the same answers as it would if that call didn't exist.
+13. Parties that could never share a match with me or with anyone near me never delay mine.
 
 ## Other rules
 - Of two parties with equal waits, the one that joined first goes first.
-- Each search that gives up halves `search_limit` for the rest of that repair, or of that tick's new
-  matches.
+- Two parties are in one circle if they're on one build and within `max_gap` of each other, or are
+  linked by other waiting parties who are. A circle gets just the matches that it would get alone.
+- Each search that gives up halves `search_limit` in its circle, for the rest of that repair, or of
+  that tick's new matches.
 - The assembler is for thin queues and modes of up to 6v6. Larger ones are allowed, with the limits
   that README.md gives.
 - The party gap goes by each party's mean rating, without the premade bonus. So a duo rated 3000 and 0
@@ -60,7 +58,8 @@
   order, and a party may change as often as it likes.
 - Reporting the build that a party is already on changes nothing, even during a ready check.
 - A party that changes build is out of its pending match, even if it had accepted or changes straight
-  back. The match stays on the old build.
+  back. It's requeued with its wait, even if its time to answer is up, and any penalty for dodging is
+  up to the lobby. The match stays on the old build.
 - If the lobby's clock steps back, waits and timeouts go by the new reading, and are never negative.
   A kept waiting time that a tick has already found to be over doesn't come back.
 - The party gap, the team limit and who may be put off role are settled when a match is formed or

@@ -97,7 +97,10 @@ wait in the match, up to 200. Parties that can't get that close are never matche
 ## How it decides
 
 - **Who plays.** Of all the matches that the rules allow, it takes the one with the longest wait, then
-  the next longest, and so on. A party that can't be matched holds nobody up.
+  the next longest, and so on. A party that can't be matched holds nobody up, unless a search gives up.
+- **Searches that give up.** Each halves `search_limit` in its circle for the rest of the tick, so it can
+  cost nearby parties a match too. A circle is the waiting parties of one build whose ratings link up in
+  steps of at most `max_gap`. It always gets just the matches that it would get alone.
 - **The gap.** A party's rating is its players' mean, rounded down. No two parties in a match are
   further apart than the gap, which grows with the longest wait in that match.
 - **The team limit.** A player's strength is their rating plus `premade_bonus` for each party mate, and

@@ -18,14 +18,19 @@ const last_team_cost = 1
 
 // Two teams of up to six are drafted from up to 16 parties without fail. The first party is in the
 // first team, and each other is in either or neither, so there are at most 3^15 partial lineups.
-// Only `cover` tries one twice, so without that, this many times the default limit is enough.
+// Even with the few that `cover` tries twice, this many times the default limit is enough.
+const small_draft_size = 16
 const small_draft_factor = 3_000
+const small_draft_lineups = 3.pow(small_draft_size - 1)
 
 // The search recurses for each party that it places, and the lobby leaves it only 1 MiB of stack.
 const max_placed = 1_024
 
 // Places all of `required`, and as many of `optional` as it takes to fill each team exactly, within
 // the standards. Returns none if that can't be done, and fails if it reaches its limit first.
+//
+// `strangers` is how many more parties the build has, out of everyone's reach. They never decide
+// whether there's a result, but can decide which, and so which of two equal seatings launches.
 pub fn draft(
   team_count: u8,
   seats_per_role: [u8],
@@ -33,11 +38,13 @@ pub fn draft(
   required: [Prospect],
   optional: [Prospect],
   limit: Int,
+  strangers: Int = 0,
 ) -> List<Placement>? {
   require seats_per_role.size <= max_roles
 
   seats = seats_per_role.map(count => Int(count))
-  is_small = team_count == 2 and seats.sum() <= 6 and required.size + optional.size <= 16
+  parties = required.size + optional.size
+  is_small = team_count == 2 and seats.sum() <= 6 and parties <= small_draft_size
   var search = Draft {
     standards,
     teams: List.filled(team_count, Squad.new(seats)),
@@ -52,8 +59,11 @@ pub fn draft(
   }
 
   pool = strongest_first(optional.filter(party => ratings.has(party.rating)))
-  shortage = if is_small { none } else { worst_shortage(team_count, seats, required, pool) }
-  if shortage is some(scarce) {
+
+  // The order of a search matters to its success, unless it's sure to finish.
+  is_sure = limit * small_draft_factor >= small_draft_lineups
+  is_crowded = not is_small or (is_sure and parties + strangers > small_draft_size)
+  if is_crowded and worst_shortage(team_count, seats, required, pool) is some(scarce) {
     search.cover(scarce, required, pool)
   } else {
     search.begin(required, pool)

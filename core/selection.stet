@@ -1,6 +1,7 @@
 // Chooses who plays. Of all the matches that the rules allow, it takes the one with the longest
 // wait, and among those the one with the next longest, and so on.
 
+import ./circles { circles_of }
 import ./draft { Standards, draft }
 import ./packing { Entrant, LimitReached, Placement, pack, places }
 import ./party { Party, RoleSet }
@@ -114,10 +115,17 @@ type Candidate {
   rating: Int,
   is_flexible: Bool,
   roles: List<RoleSet>,
+  circle: Int,
 }
 
 // An id here is a position in `candidates`.
-type Selector { rules: read Rules, candidates: List<Candidate>, abandoned: u64 = 0 }
+type Selector {
+  rules: read Rules,
+  candidates: List<Candidate>,
+  // How many searches have reached their limit, in all and in each circle.
+  abandoned: u64 = 0,
+  abandoned_in: List<Int>,
+}
   claim every method {
     identical(@rules, old @rules) and identical(@candidates, old @candidates)
   }
@@ -151,16 +159,24 @@ spec fn Selector.keeps_gap(self, placements: [Placement]) -> Bool {
 fn Selector.new(rules: Rules, tickets: [Ticket], now: Millis) -> Selector {
   claim result.describes(rules, tickets, now)
 
+  circles = circles_of(tickets, rules.max_gap)
   var candidates = List<Candidate>()
-  for ticket in tickets {
+  for at, ticket in tickets {
     party = ticket.party
     waited = elapsed(ticket.since, now)
     is_flexible = rules.allows_off_role(waited)
     roles = role_choices(party.players, is_flexible).map(choice => choice.allowed())
-    candidates.push(Candidate { party, waited, rating: party.rating(), is_flexible, roles })
+    candidates.push(Candidate {
+      party,
+      waited,
+      rating: party.rating(),
+      is_flexible,
+      roles,
+      circle: circles[at],
+    })
   }
 
-  Selector { rules, candidates }
+  Selector { rules, candidates, abandoned_in: List.filled(tickets.size, 0) }
 }
 
 fn Selector.longest_wait_first(self, from: Int) -> List<Int> {
@@ -246,15 +262,18 @@ fn Selector.draft_within(
 
   claim counts_abandoned(old @abandoned, @abandoned)
 
+  circle = @candidates[required[0]].circle
+  neighbors = others.filter(id => @candidates[id].circle == circle)
   found = draft(
     @rules.team_count,
     @rules.seats_per_role,
     standards,
     @prospects(required),
-    @prospects(others),
-    @search_limit(),
+    @prospects(neighbors),
+    @search_limit(circle),
+    strangers: others.size - neighbors.size,
   ) catch LimitReached(_) {
-    @abandoned += 1
+    @count_abandoned(circle)
     return none
   }
 
@@ -285,15 +304,16 @@ fn Selector.pack_within_gap(
 
   claim counts_abandoned(old @abandoned, @abandoned)
 
+  circle = @candidates[required[0]].circle
   near = others.filter(id => low <= @candidates[id].rating <= high + gap)
   found = pack(
     @rules.team_count,
     @rules.seats_per_role,
     @entrants(required),
     @entrants(near),
-    @search_limit(),
+    @search_limit(circle),
   ) catch LimitReached(_) {
-    @abandoned += 1
+    @count_abandoned(circle)
     return none
   }
 
@@ -306,12 +326,17 @@ fn Selector.pack_within_gap(
     else @pack_within_gap(required, near, gap, middle + 1, high)
 }
 
-// One hard search means that there are more to come, so each halves the limit for the rest of the
-// call. A state for each seat is still enough for a search that takes few wrong turns.
-fn Selector.search_limit(self) -> Int {
+fn Selector.count_abandoned(edit self, circle: Int) {
+  @abandoned += 1
+  @abandoned_in[circle] += 1
+}
+
+// One hard search means that there are more to come in its circle, so each halves the limit there.
+// A state for each seat is still enough for a search that takes few wrong turns.
+fn Selector.search_limit(self, circle: Int) -> Int {
   full = Int(@rules.search_limit)
   least = min(Int(@rules.team_count) * @rules.team_size(), full)
-  max(full >> min(@abandoned, 32), least)
+  max(full >> min(@abandoned_in[circle], 32), least)
 }
 
 fn Selector.rating_range(self, ids: [Int]) -> (Int, Int) {
