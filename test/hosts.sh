@@ -8,3 +8,4 @@ dist/lobby > dist/lobby.out
 diff hosts/cpp/lobby.expected dist/lobby.out
 dist/tests
 dist/load
+dist/awkward

@@ -1,13 +1,13 @@
 # Builds the C++ programs into dist/, once the library has been built in dist/c.
 DIST = ../../dist
 LIBRARY = $(DIST)/assembler_rt.o $(DIST)/assembler_try.o $(DIST)/c/libassembler.a
-PROGRAMS = $(DIST)/lobby $(DIST)/tests $(DIST)/load
+PROGRAMS = $(DIST)/lobby $(DIST)/tests $(DIST)/load $(DIST)/awkward
 CFLAGS = -O2
 CXXFLAGS = -std=c++17 -O2 -Wall -Wextra -Werror
 
 all: $(PROGRAMS)
 
-$(PROGRAMS): $(DIST)/%: %.cpp playtest.hpp $(LIBRARY)
+$(PROGRAMS): $(DIST)/%: %.cpp playtest.hpp stopwatch.hpp $(LIBRARY)
 	$(CXX) $(CXXFLAGS) -iquote $(DIST)/c $< $(LIBRARY) -pthread -o $@
 
 $(DIST)/%.o: $(DIST)/c/%.c $(DIST)/c/assembler.h

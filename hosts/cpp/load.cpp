@@ -6,12 +6,12 @@
 #include <cassert>
 #include <cinttypes>
 #include <cstdio>
-#include <ctime>
 #include <numeric>
 #include <random>
 #include <string>
 
 #include "playtest.hpp"
+#include "stopwatch.hpp"
 
 using namespace playtest;
 
@@ -70,20 +70,6 @@ constexpr std::uint32_t states_of_two_teams = states_of_a_team * (states_of_a_te
 
 // With a team limit, it promises that for 16 parties. core/draft.stet explains these numbers.
 constexpr std::uint32_t limit_for_sixteen_parties = 14'348'907 / 3'000 + 1;
-
-// Remembers the slowest call that it has timed. It goes by processor time, which a busy machine
-// doesn't add to.
-struct Stopwatch {
-  double worst_ms = 0;
-
-  template <typename Call>
-  auto time(Call call) {
-    auto start = std::clock();
-    auto result = call();
-    worst_ms = std::max(worst_ms, 1000.0 * (std::clock() - start) / CLOCKS_PER_SEC);
-    return result;
-  }
-};
 
 Party random_party(const Scenario& scenario, PartyId id, std::mt19937& random) {
   Party party{id, 1, {}};

@@ -1,0 +1,62 @@
+// Holds queues that are hard to search to the times that README.md promises.
+
+#undef NDEBUG
+#include <cassert>
+#include <cstdio>
+#include <random>
+
+#include "playtest.hpp"
+#include "stopwatch.hpp"
+
+using namespace playtest;
+
+namespace {
+
+// Two teams, in which each seat has a role of its own.
+Rules lanes(int team_size) {
+  Rules rules;
+  rules.seats_per_role.assign(team_size, 1);
+  return rules;
+}
+
+std::vector<Invite> timed_tick(Assembler& queue, const char* name, double promised_ms) {
+  Stopwatch watch;
+  std::vector<Invite> invites;
+  for (const auto& instruction : watch.time([&] { return queue.tick(200'000); })) {
+    invites.push_back(std::get<Invite>(instruction));
+  }
+
+  std::printf("%-40s %7.1f ms\n", name, watch.worst_ms);
+  std::fflush(stdout);
+  assert(watch.worst_ms < promised_ms && queue.abandoned_searches() == 0);
+  return invites;
+}
+
+void one_duo_plays_role_zero(const char* name, int team_size, int parties, std::vector<int> sizes) {
+  Assembler queue(lanes(team_size));
+  std::mt19937 random(1);
+  PlayerId player = 0;
+  for (int id = 0; id < parties; id++) {
+    Party party{PartyId(id), 1, {}};
+    for (int nth = 0; nth < sizes[id % sizes.size()]; nth++) {
+      party.players.push_back({player++, 1500, 2 * (1 + random() % ((1 << (team_size - 1)) - 1))});
+    }
+    (void)queue.join(party, 0);
+  }
+
+  assert(!queue.join({1000, 1, {{player, 1500, 0}, {player + 1, 1500, 0}}}, 0));
+  assert(timed_tick(queue, name, 1'000).empty());
+  if (team_size != 6) return;
+
+  assert(!queue.join({1001, 1, {{player + 2, 1500, 0}, {player + 3, 1500, 0}}}, 0));
+  auto invites = timed_tick(queue, "and then a second", 1'000);
+  assert(invites.size() == 6 && invites[4].party == 1000 && invites[5].party == 1001);
+}
+
+}  // namespace
+
+int main() {
+  one_duo_plays_role_zero("8v8, one duo plays role 0", 8, 50, {4});
+  one_duo_plays_role_zero("7v7, one duo plays role 0", 7, 100, {2, 2, 3});
+  one_duo_plays_role_zero("6v6, one duo plays role 0", 6, 500, {2});
+}
