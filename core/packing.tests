@@ -91,3 +91,20 @@ test "a search soon answers or gives up, however large the parties are" (seed: u
 
   if found is some(teams) { expect fills_both(seats, with_solos, teams) }
 }
+
+// One party could fill a role's seats in every team if it were split up, but the others can't fill
+// them without it. That's plain without a search, so even the lowest limit is enough.
+test "a role that too few parties play is ruled out at once, in any mode" (seed: u64) {
+  var rng = random.new(seed)
+  teams = 2 + rng.below(2)
+  seats = List.filled_by(6 + rng.below(4), _ => u8(1 + rng.below(2)))
+  scarce = rng.below(seats.size)
+  rest = any_role & ~(u64(1) << scarce)
+
+  var parties = List.filled_by(30, _ => List.filled(2 + rng.below(3), rest))
+  parties.append(sized([teams * seats[scarce]] + List.filled((teams - 1) * seats[scarce] - 1, 1)))
+  rng.shuffle(edit parties)
+
+  entrants = List.filled_by(parties.size, id => Entrant { id, roles: parties[id] })
+  expect pack(u8(teams), seats, entrants[..1], entrants[1..], 1) is none
+}
