@@ -5,7 +5,8 @@
 // so one matching settles all of those at once.
 
 import ./footprints { Footprints }
-import ./party { RoleSet, any_role }
+import ./party { RoleSet, any_role, has_role }
+import ./rules { Role }
 import ./seating { Seating }
 
 pub data Entrant {
@@ -45,10 +46,21 @@ pub fn pack(
   room = Int(team_count) * seats.sum() - required.sum(entrant => entrant.roles.size)
   small_enough = optional.filter(entrant => entrant.roles.size <= min(room, seats.sum()))
 
-  // It's failing that takes long, and one of two looser searches usually fails too, far sooner.
+  // It's failing that takes long, and one of these looser tests usually fails too, far sooner.
+  for role, count in seats {
+    supply = supply_of(role, count, required) + supply_of(role, count, small_enough)
+    if supply < count * team_count { return none }
+  }
+
   if not may_fit_ignoring_roles(team_count, seats, required, small_enough, limit) { return none }
   if not may_fit_ignoring_teams(team_count, seats, required, small_enough, limit) { return none }
   search(List.filled(team_count, seats), required, small_enough, limit)
+}
+
+// Bounds how many seats of a role these parties could fill. A party is in just one team, so it
+// can't fill more than the `seats` that a team has.
+fn supply_of(role: Role, seats: Int, entrants: [Entrant]) -> Int {
+  entrants.sum(entrant => min(entrant.roles.count(allowed => has_role(allowed, role)), seats))
 }
 
 fn may_fit_ignoring_teams(
