@@ -1,7 +1,7 @@
 import /assembler { Assembler }
-import /core/party { Build, PartyId, PlayerId }
+import /core/party { Build, PartyId, PlayerId, RoleSet }
 import /core/rules { Rules }
-import /core/samples { party_of, rules_for, tank }
+import /core/samples { lanes, party_of, rules_for, tank }
 import ./helpers { accept_all, invites_in, lobby_of, teams_in, told }
 
 test "the last player to accept launches the match, and its parties are free to queue again" {
@@ -57,4 +57,54 @@ test "a premade bonus gives a duo a weaker teammate" {
   invites = invites_in(lobby.tick(0))
   with_the_duo = teams_in(accept_all(edit lobby, invites))[0]
   expect with_the_duo[1..].map(id => solos[id - 2]) == teammates
+}
+
+// Launches three teams of three, with nobody off role, and lists their ratings. Each player is
+// given as a rating and their roles.
+fn three_teams_of(parties: [List<(Int, RoleSet)>]) -> List<List<Int>> {
+  var lobby = Assembler.new(Rules { ..lanes(3, team_count: 3), off_role_after_ms: 0 })
+  for id, players in parties {
+    var party = party_of(id, 0, players.map(player => player.1))
+    for at, (rating, _) in players { party.players[at].rating = i32(rating) }
+    lobby.join(party, 0)
+  }
+
+  invites = invites_in(lobby.tick(200_000))
+  [:launch(launch)] = accept_all(edit lobby, invites, 200_000) else panic("no launch")
+  var teams = List.filled(3, List<Int>())
+  for seat in launch.seats {
+    (rating, roles) = parties[Int(u64(seat.party))][Int(u64(seat.player) % 100)]
+    expect ((roles >> seat.role) & 1) == 1
+    teams[seat.team].push(rating)
+  }
+
+  teams.map(team => team.sorted()).sorted()
+}
+
+test "three teams are evened, though no trade between two of them would help" {
+  teams = three_teams_of([
+    [(1800, 0b001)],
+    [(1840, 0b110)],
+    [(1360, 0b101), (1140, 0b101)],
+    [(1210, 0b011)],
+    [(1660, 0b111)],
+    [(1150, 0b011)],
+    [(1260, 0b101), (1130, 0b110)],
+  ])
+
+  expect teams == [[1130, 1260, 1800], [1140, 1360, 1660], [1150, 1210, 1840]]
+}
+
+test "nobody is off role, though it takes all three teams to see to that" {
+  teams = three_teams_of([
+    [(1420, 0b001)],
+    [(1490, 0b101)],
+    [(1880, 0b101), (1320, 0b101)],
+    [(1750, 0b011)],
+    [(1210, 0b011)],
+    [(1770, 0b101)],
+    [(1120, 0b111), (1760, 0b001)],
+  ])
+
+  expect teams == [[1120, 1760, 1770], [1210, 1320, 1880], [1420, 1490, 1750]]
 }
