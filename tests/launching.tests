@@ -1,8 +1,10 @@
+import random
 import /assembler { Assembler }
 import /core/party { Build, PartyId, PlayerId, RoleSet }
-import /core/rules { Rules }
+import /core/rules { Rules, TeamLimit }
 import /core/samples { lanes, party_of, rules_for, tank }
 import ./helpers { accept_all, invites_in, lobby_of, teams_in, told }
+import ./oracle { Waiter, best_seating, prefers, team_gap }
 
 test "the last player to accept launches the match, and its parties are free to queue again" {
   var lobby = lobby_of(rules_for(2, [2]), [[0], [0], [0, 0]])
@@ -107,4 +109,63 @@ test "nobody is off role, though it takes all three teams to see to that" {
   ])
 
   expect teams == [[1120, 1760, 1770], [1210, 1320, 1880], [1420, 1490, 1750]]
+}
+
+fn random_rules(edit rng: random.Rng) -> Rules {
+  teams = [1, 2, 3, 3, 3, 4, 4, 5, 6, 7 + rng.below(6)][rng.below(10)]
+  var seats = List.filled(1 + rng.below(3), u8(0))
+  for _ in 0..max(12 / teams - rng.below(2), 1) { seats[rng.below(seats.size)] += 1 }
+
+  limit = u32(50 + rng.below(400))
+  Rules {
+    ..rules_for(u8(teams), seats),
+    initial_gap: 1000,
+    max_gap: 1000,
+    off_role_after_ms: 1,
+    search_limit: 1_000_000,
+    premade_bonus: u32(rng.below(50)),
+    team_limit: if rng.below(2) == 0 {
+      none
+    } else {
+      TeamLimit { initial: limit, step: 0, max: limit }
+    },
+  }
+}
+
+// These have just the players for one match. Most have waited long enough to be put off role.
+fn random_waiters(edit rng: random.Rng, rules: Rules) -> List<Waiter> {
+  var waiters = List<Waiter>(), open = Int(rules.team_count) * rules.team_size()
+  while open > 0 {
+    size = min([1, 1, 2][rng.below(3)], 1 + (open - 1) % rules.team_size())
+    roles = List.filled_by(size, _ => u64(rng.below(1 << rules.seats_per_role.size)))
+    var party = party_of(waiters.size, 0, roles)
+    for edit player in party.players { player.rating = i32(1100 + rng.below(800)) }
+    waiters.push(Waiter { party, waited: min(rng.below(5), 1) })
+    open -= size
+  }
+
+  waiters
+}
+
+test "in any mode of up to twelve seats, no seating beats the one that launches" (seed: u64) {
+  var rng = random.new(seed)
+  rules = random_rules(edit rng)
+  waiters = random_waiters(edit rng, rules)
+  var lobby = Assembler.new(rules)
+  for waiter in waiters { lobby.join(waiter.party, u64(1 - waiter.waited)) }
+
+  best = best_seating(rules, [], waiters)
+  [:launch(launch)] = accept_all(edit lobby, invites_in(lobby.tick(1))) else {
+    expect best is none
+    return
+  }
+
+  var teams = List.filled(rules.team_count, List<Waiter>()), off_role = 0
+  for seat in launch.seats {
+    waiter = waiters[Int(u64(seat.party))]
+    teams[seat.team].push_unique(waiter)
+    if not prefers(waiter.party.players[Int(u64(seat.player) % 100)], seat.role) { off_role += 1 }
+  }
+
+  expect best == (off_role, team_gap(rules, teams))
 }

@@ -9,8 +9,8 @@ import /core/rules { Rules, TeamLimit }
 import /core/samples { rules_for }
 import ./helpers { invites_in }
 import ./oracle {
-  Waiter, are_within_limit, best_balance, best_completion, have_roles, may_go_off_role, prefers,
-  total_strength,
+  Waiter, are_within_limit, best_balance, best_completion, best_seating, team_gap, have_roles,
+  may_go_off_role, prefers, total_strength,
 }
 
 data Entry {
@@ -298,9 +298,13 @@ fn Session.launch(edit self, launch: Launch) {
 
 data Team { parties: List<Waiter> = [], off_role: Int = 0 }
 
-// The teams are within the limit, and no two could have shared their parties out better.
+// The teams are within the limit, no seating is better, and no two teams could have shared their
+// parties out better.
 fn expect_balanced(rules: Rules, teams: [Team]) {
   expect are_within_limit(rules, teams.map(team => team.parties))
+  expect best_seating(rules, [], teams.flat_map(team => team.parties))
+    == (teams.sum(team => team.off_role), team_gap(rules, teams.map(team => team.parties)))
+
   for at, first in teams {
     for earlier, second in teams[..at] {
       others =

@@ -71,6 +71,27 @@ pub fn best_balance(rules: Rules, parties: [Waiter], others: [List<Waiter>]) -> 
   scores.min()
 }
 
+// Returns the fewest players off role in any seating within the limit that has these `teams`, and
+// then the least difference between its strongest team's total and its weakest's.
+pub fn best_seating(rules: Rules, teams: [List<Waiter>], parties: [Waiter]) -> (Int, Int)? {
+  if parties.is_empty() {
+    return if are_within_limit(rules, teams) { (0, team_gap(rules, teams)) } else { none }
+  }
+
+  scores = splits(rules, parties).filter_map(split => {
+    off_role = try fewest_off_role(rules, split.team)
+    (others_off_role, gap) = try best_seating(rules, teams + [split.team], split.rest)
+    (off_role + others_off_role, gap)
+  })
+
+  scores.min()
+}
+
+pub fn team_gap(rules: Rules, teams: [List<Waiter>]) -> Int {
+  totals = teams.map(team => total_strength(rules, team)).sorted()
+  totals[totals.size - 1] - totals[0]
+}
+
 pub fn total_strength(rules: Rules, team: [Waiter]) -> Int {
   team.sum(waiter => waiter.party.players.sum(player => {
     mates = waiter.party.players.count(other => other.id != player.id)
