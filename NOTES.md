@@ -21,6 +21,7 @@ None.
 11. I'm never launched on a build other than the one that my party last reported.
 12. A lobby that never reports a new build gets the same answers as it would if that call didn't exist.
 13. Parties that could never share a match with me or with anyone near me never delay mine.
+14. With up to twelve seats, my match launches with its best seating.
 
 ## Other rules
 - Of two parties with equal waits, the one that joined first goes first.
@@ -40,6 +41,7 @@ None.
 - A longer wait beats closer teams, so long as they're within the team limit.
 - Of the seatings within the team limit, a launch takes the fewest players off role, and then the
   smallest team gap. So the limit can put a player off role who could otherwise have had their own.
+  Ties may go either way, and a mode of over twelve seats can miss the best.
 - A player goes off role only if the lobby sets `off_role_after_ms`, and their own party has waited
   that long.
 - A match that has lost a party gets its pick of the queue before any new match does. Of several

@@ -109,9 +109,10 @@ wait in the match, up to 200. Parties that can't get that close are never matche
   formed or repaired.
 - **Roles.** Players get a role that they prefer. If you set `off_role_after_ms`, a party that has
   waited that long may be given others.
-- **Teams.** At the launch, parties are traded to put the fewest players off role, and then to even
-  the strengths, without passing the team limit. For two teams of up to six, that's the best possible
-  split. Other modes can miss the best, but keep to the limit.
+- **Teams.** With up to twelve seats in all, a launch has the fewest players off role, and then the
+  smallest gap between its strongest team and its weakest, of all the seatings within the team limit.
+  Larger modes only trade parties between two teams at a time. They can miss the best seating, even by
+  hundreds of points, but keep to the limit.
 - **Declines.** Replacements are invited at once, and the others' answers stand. If the queue has
   none, the others are requeued. The decliner's party mates are dismissed with them, and get their
   waiting time back by joining again within `rejoin_window_ms`.

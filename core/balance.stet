@@ -1,5 +1,6 @@
 // Evens out the teams of a match, by trading whole parties between two teams at a time.
 
+import ./regroup { best_teams, max_regrouped_seats }
 import ./rules { Rules }
 import ./seating { RoleChoice, off_role_count, role_choices }
 import ./selection { Pick, settled_lead }
@@ -22,6 +23,13 @@ pub fn balance(rules: Rules, edit picks: List<Pick>) {
   claim has_same_parties(picks, old picks)
 
   max_lead = settled_lead(rules, picks)
+
+  // Trades alone find the best seating of two small teams. With more, they start from the best, and
+  // can then only even out the teams in the middle.
+  if rules.team_count > 2 and rules.team_count * rules.team_size() <= max_regrouped_seats {
+    for at, team in best_teams(rules, picks, max_lead) { picks[at].team = team }
+  }
+
   loop {
     var did_trade = false
     for first in 0..Int(rules.team_count) {
