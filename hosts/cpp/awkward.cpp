@@ -53,10 +53,61 @@ void one_duo_plays_role_zero(const char* name, int team_size, int parties, std::
   assert(invites.size() == 6 && invites[4].party == 1000 && invites[5].party == 1001);
 }
 
+struct Answer {
+  int refused;
+  std::size_t invites;
+  int launches;
+  std::uint64_t digest;  // Of who is invited to which match, and of the seats that they launch in.
+};
+
+// The answers are those of the exhaustive search, with nothing to guide it.
+void large_parties(const char* name, int odds_of_role_zero, bool has_team_limit, Answer expected) {
+  Rules rules = lanes(6);
+  if (has_team_limit) rules.team_limit = TeamLimit{50, 25, 200};
+  Assembler queue(rules);
+
+  Answer found{};
+  std::mt19937 random(1);
+  const int sizes[] = {2, 4, 5};
+  PlayerId player = 0;
+  for (PartyId id = 0; id < 500; id++) {
+    Party party{id, 1, {}};
+    for (int nth = 0; nth < sizes[id % 3]; nth++) {
+      std::uint64_t roles = 2 * (1 + random() % 31);
+      if (random() % odds_of_role_zero == 0) roles |= 1;
+      party.players.push_back({player++, 1500, roles});
+    }
+    if (queue.join(party, 0)) found.refused++;
+  }
+
+  auto mix = [&](std::uint64_t value) { found.digest = found.digest * 1'000'003 + value; };
+  for (const Invite& invite : timed_tick(queue, name, 5'000)) {
+    found.invites++;
+    mix(invite.match);
+    mix(invite.party);
+    for (PlayerId invited : invite.players) {
+      for (const auto& launch : queue.accept(invite.id, invited, 205'000).instructions) {
+        found.launches++;
+        for (const Seat& seat : std::get<Launch>(launch).seats) mix(seat.player);
+      }
+    }
+  }
+
+  assert(found.refused == expected.refused && found.invites == expected.invites);
+  assert(found.launches == expected.launches && found.digest == expected.digest);
+}
+
 }  // namespace
 
 int main() {
   one_duo_plays_role_zero("8v8, one duo plays role 0", 8, 50, {4});
   one_duo_plays_role_zero("7v7, one duo plays role 0", 7, 100, {2, 2, 3});
   one_duo_plays_role_zero("6v6, one duo plays role 0", 6, 500, {2});
+
+  const Answer scarce = {35, 72, 17, 3169648806259355196};
+  const Answer common = {9, 326, 81, 847576625194865586};
+  large_parties("6v6, large parties", 2, false, common);
+  large_parties("and with a team limit", 2, true, common);
+  large_parties("6v6, large parties, role 0 scarce", 30, false, scarce);
+  large_parties("and with a team limit", 30, true, scarce);
 }
