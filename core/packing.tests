@@ -108,3 +108,22 @@ test "a role that too few parties play is ruled out at once, in any mode" (seed:
   entrants = List.filled_by(parties.size, id => Entrant { id, roles: parties[id] })
   expect pack(u8(teams), seats, entrants[..1], entrants[1..], 1) is none
 }
+
+// A tick can make thousands of searches, so it's only quick if none of them wanders. Two teams of
+// six hold at most six groups, so a search that goes straight to a match sees at most seven states.
+test "for two teams of up to six, a search never takes a wrong turn" (seed: u64) {
+  var rng = random.new(seed)
+  var seats = List.filled(6, u8(1))
+  for _ in 0..rng.below(4) { seats[rng.below(6)] = 0 }
+  for _ in 0..rng.below(7 - seats.sum()) { seats[rng.below(6)] += 1 }
+
+  sizes = List.filled_by(3, _ => 1 + rng.below(5))
+  odds = List.filled_by(6, _ => [2, 2, 2, 4, 20][rng.below(5)])
+  parties = List.filled_by(3 + rng.below(60), _ => List.filled_by(sizes[rng.below(3)], _ => {
+    u64([0, 1, 2, 3, 4, 5].sum(role => Int(rng.below(odds[role]) == 0) << role))
+  }))
+
+  if teams_of(seats, parties, required: rng.below(4), limit: 7) is some(teams) {
+    expect fills_both(seats, parties, teams)
+  }
+}
