@@ -2,8 +2,10 @@
 // a thin queue may hold only one possible match.
 //
 // It branches only on groups, which are parties of two or more. A solo player can go to any team,
-// so one matching settles all of those at once.
+// so one matching settles all of those at once. For two teams of up to six, a Guide tells it which
+// branches lead to a match.
 
+import ./fillings { Fillings, Layout, Ways }
 import ./footprints { Footprints }
 import ./party { RoleSet, any_role, has_role }
 import ./rules { Role }
@@ -45,6 +47,10 @@ pub fn pack(
   if required.any(entrant => entrant.roles.size > seats.sum()) { return none }
   room = Int(team_count) * seats.sum() - required.sum(entrant => entrant.roles.size)
   small_enough = optional.filter(entrant => entrant.roles.size <= min(room, seats.sum()))
+  teams = List<OpenSeats>.filled(team_count, seats)
+  if Layout.of(team_count, seats) is not none {
+    return search(teams, required, small_enough, limit)
+  }
 
   // It's failing that takes long, and one of these looser tests usually fails too, far sooner.
   for role, count in seats {
@@ -54,7 +60,7 @@ pub fn pack(
 
   if not may_fit_ignoring_roles(team_count, seats, required, small_enough, limit) { return none }
   if not may_fit_ignoring_teams(team_count, seats, required, small_enough, limit) { return none }
-  search(List.filled(team_count, seats), required, small_enough, limit)
+  search(teams, required, small_enough, limit)
 }
 
 // Bounds how many seats of a role these parties could fill. A party is in just one team, so it
@@ -111,13 +117,15 @@ fn search(
     every entrant in required { places(found, entrant.id) }
   }
 
-  pool = Pool {
+  var pool = Pool {
     limit,
     groups: largest_groups_first(required) + largest_groups_first(optional),
     required_groups: required.count(is_group),
     required_solos: required.filter(entrant => not is_group(entrant)),
     optional_solos: optional.filter(entrant => not is_group(entrant)),
   }
+
+  if Layout.of(teams.size, teams[0]) is some(layout) { pool.guide = Guide.new(layout, pool) }
 
   var dead_ends = DeadEnds()
   pool.fill(teams, 0, edit dead_ends)
@@ -136,6 +144,7 @@ type Pool {
   required_groups: Int,
   required_solos: List<Entrant>,
   optional_solos: List<Entrant>,
+  guide: Guide? = none,
 }
   claim 0 <= @required_groups <= @groups.size
 
@@ -146,12 +155,49 @@ spec fn Pool.is_met_by(self, placements: [Placement], from: Int) -> Bool {
   }
 }
 
+// Knows what `Pool.fill` and `Pool.fill_with_group` would find, without searching.
+type Guide {
+  layout: Layout,
+  ways: List<Ways>,
+  // What the solos and `groups[from..]` can fill is `tables[table_of[from]]`.
+  tables: List<Fillings>,
+  table_of: List<Int>,
+}
+
+fn Guide.new(layout: Layout, pool: Pool) -> Guide {
+  var fillings = Fillings.new(layout)
+  for solo in pool.required_solos { fillings.insist_on(layout.ways(solo.roles)) }
+  for solo in pool.optional_solos { _ = fillings.offer(layout.ways(solo.roles)) }
+
+  ways = pool.groups.map(group => layout.ways(group.roles))
+  var tables: List<Fillings> = [fillings], table_of = List.filled(ways.size + 1, 0)
+  for at in reverse 0..ways.size {
+    is_required = at < pool.required_groups
+    if is_required { fillings.insist_on(ways[at]) }
+    if is_required or fillings.offer(ways[at]) { tables.push(fillings) }
+    table_of[at] = tables.size - 1
+  }
+
+  Guide { layout, ways, tables, table_of }
+}
+
+fn Guide.can_fill(self, teams: [OpenSeats], from: Int) -> Bool {
+  @tables[@table_of[from]].has(@layout.seats(teams[0]), @layout.seats(teams[1]))
+}
+
+fn Guide.can_fill_with_group(self, teams: [OpenSeats], at: Int) -> Bool {
+  later = @tables[@table_of[at + 1]]
+  later.has_with(@ways[at], @layout.seats(teams[0]), @layout.seats(teams[1]))
+}
+
 // For each state of the teams, the earliest group from which the search has failed to fill them.
 type DeadEnds = Map<List<OpenSeats>, Int>
 
 // Fills the teams' open seats from the solos and `groups[from..]`.
 fn Pool.fill(self, teams: [OpenSeats], from: Int, edit dead_ends: DeadEnds) -> List<Placement>? {
   claim if succeeds and result is some(found) { @is_met_by(found, from) }
+
+  if @guide is some(guide) and not guide.can_fill(teams, from) { return none }
 
   state = teams.sorted()
   tried_from = dead_ends.get(state) else Int.max_value()
@@ -181,6 +227,7 @@ fn Pool.fill(self, teams: [OpenSeats], from: Int, edit dead_ends: DeadEnds) -> L
   end = if is_required { from + 1 } else { min(tried_from, @groups.size) }
   for at in from..end {
     if at > from and @groups[at].roles == @groups[at - 1].roles { continue }
+    if @guide is some(guide) and not guide.can_fill_with_group(teams, at) { continue }
     if @fill_with_group(teams, at, edit dead_ends) is some(placements) { return placements }
   }
 

@@ -1,0 +1,149 @@
+// Works out which seats of two small teams some parties could fill, with no search. A team of up to
+// six has at most 64 sets of seats, so every pair of sets has a bit in one small table.
+
+import ./party { RoleSet, has_role }
+import ./rules { Role }
+
+const max_team_size = 6
+const set_count = 1 << max_team_size
+
+// Bit n stands for a team's nth seat.
+pub type SeatSet = Int where 0 <= it < set_count
+
+// The sets of seats that a party could take in one team. Bit n stands for the SeatSet n.
+pub type Ways = u64
+
+// For each set of seats, all the sets that have none of them.
+const apart_from: List<Ways> = List.filled_by(set_count, seats => {
+  var sets: Ways = 0
+  for other in 0..set_count {
+    if (other & seats) == 0 { sets |= u64(1) << other }
+  }
+
+  sets
+})
+
+// Adds `seats` to each of these sets that has them free, and drops the others.
+fn with_seats(sets: Ways, seats: SeatSet) -> Ways { (sets & apart_from[seats]) << seats }
+
+// The role of each of a team's seats, in ascending order.
+pub type Layout { roles: List<Role> } where roles.size <= max_team_size
+
+// Returns none unless the mode is two teams of up to six.
+pub fn Layout.of(team_count: Int, seats_per_role: [Int]) -> Layout? {
+  if team_count != 2 or seats_per_role.sum() > max_team_size { return none }
+  var roles = List<Role>()
+  for role, seats in seats_per_role { roles.grow_by(seats, role) }
+  Layout { roles }
+}
+
+// Each of the party's players may take the roles given.
+pub fn Layout.ways(self, players: [RoleSet]) -> Ways {
+  var ways: Ways = 1
+  for allowed in players {
+    var next: Ways = 0
+    for seat, role in @roles {
+      if has_role(allowed, role) { next |= with_seats(ways, 1 << seat) }
+    }
+
+    ways = next
+  }
+
+  ways
+}
+
+// Returns a set that has `counts[role]` seats of each role. Any other such set would do as well.
+pub fn Layout.seats(self, counts: [Int]) -> SeatSet {
+  var seats = 0
+  for seat, role in @roles {
+    if @roles[..seat].count(earlier => earlier == role) < counts[role] { seats |= 1 << seat }
+  }
+
+  seats
+}
+
+pub type Fillings {
+  whole_team: SeatSet,
+  // For each set of the first team's seats, the sets of the second's that can be filled with it.
+  rows: [Ways; set_count],
+  // One more party in any of these ways would fill nothing new. That stays true as parties are
+  // added, since their order doesn't matter, so most of a long queue costs next to nothing.
+  spent: Ways = 0,
+}
+
+// With nobody, only the empty sets are filled.
+pub fn Fillings.new(layout: Layout) -> Fillings {
+  var rows = [Ways(0); set_count]
+  rows[0] = 1
+  Fillings { whole_team: (1 << layout.roles.size) - 1, rows }
+}
+
+// Adds a party that has to play.
+pub fn Fillings.insist_on(edit self, ways: Ways) {
+  earlier = replace(edit @rows, [Ways(0); set_count])
+  var left = ways
+  while left != 0 {
+    _ = @add_way(earlier, left.trailing_zeros())
+    left &= left - 1
+  }
+}
+
+// Adds a party that may play, and returns whether that fills anything new.
+pub fn Fillings.offer(edit self, ways: Ways) -> Bool {
+  var left = ways & ~@spent, did_grow = false
+  if left == 0 { return false }
+
+  earlier = @rows
+  while left != 0 {
+    seats = left.trailing_zeros()
+    if @add_way(earlier, seats) { did_grow = true } else { @spent |= u64(1) << seats }
+    left &= left - 1
+  }
+
+  did_grow
+}
+
+// Adds all that `earlier` fills with `seats` of either team, and returns whether `earlier` lacks
+// any of that.
+fn Fillings.add_way(edit self, earlier: [Ways; set_count], seats: SeatSet) -> Bool {
+  var gained: Ways = 0
+  free = apart_from[seats]
+  for first in 0..=@whole_team {
+    var row = (earlier[first] & free) << seats
+    if (first & seats) == seats { row |= earlier[first & ~seats] }
+    gained |= row & ~earlier[first]
+    @rows[first] |= row
+  }
+
+  gained != 0
+}
+
+// Returns whether the parties can fill just these seats.
+pub fn Fillings.has(self, first: SeatSet, second: SeatSet) -> Bool {
+  ((@rows[first] >> second) & 1) == 1
+}
+
+// Returns whether they can, along with one more party that has to play.
+pub fn Fillings.has_with(self, ways: Ways, first: SeatSet, second: SeatSet) -> Bool {
+  // The teams are alike, so each row is also a column.
+  @has_in_second(ways, first, second) or @has_in_second(ways, second, first)
+}
+
+fn Fillings.has_in_second(self, ways: Ways, first: SeatSet, second: SeatSet) -> Bool {
+  (@rows[first] & remainders(ways, second)) != 0
+}
+
+// Returns whether these parties and the `others` can fill both teams between them.
+pub fn Fillings.completes(self, others: Fillings) -> Bool {
+  for first in 0..=@whole_team {
+    if others.has_in_second(@rows[first], @whole_team & ~first, @whole_team) { return true }
+  }
+
+  false
+}
+
+// Returns what each of these sets that's within `seats` leaves of them.
+fn remainders(sets: Ways, seats: SeatSet) -> Ways {
+  outside = set_count - 1 - seats
+  (sets & apart_from[outside]).reverse_bits() >> outside
+}
