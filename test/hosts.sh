@@ -9,3 +9,4 @@ diff hosts/cpp/lobby.expected dist/lobby.out
 dist/tests
 dist/load
 dist/awkward
+dist/hunt

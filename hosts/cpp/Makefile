@@ -1,7 +1,7 @@
 # Builds the C++ programs into dist/, once the library has been built in dist/c.
 DIST = ../../dist
 LIBRARY = $(DIST)/assembler_rt.o $(DIST)/assembler_try.o $(DIST)/c/libassembler.a
-PROGRAMS = $(DIST)/lobby $(DIST)/tests $(DIST)/load $(DIST)/awkward
+PROGRAMS = $(DIST)/lobby $(DIST)/tests $(DIST)/load $(DIST)/awkward $(DIST)/hunt
 CFLAGS = -O2
 CXXFLAGS = -std=c++17 -O2 -Wall -Wextra -Werror
 

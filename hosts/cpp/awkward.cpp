@@ -53,6 +53,30 @@ void one_duo_plays_role_zero(const char* name, int team_size, int parties, std::
   assert(invites.size() == 6 && invites[4].party == 1000 && invites[5].party == 1001);
 }
 
+// Each pair of the first trios tries all 250 solos, before it gets to the trios that complete it.
+// The solos would need two others, who are just too far apart. With a team limit, a third is close
+// enough, but leaves the teams uneven.
+void solos_just_out_of_reach(const char* name, bool has_team_limit) {
+  Rules rules = lanes(6);
+  if (has_team_limit) rules.team_limit = TeamLimit{5, 0, 5};
+  Assembler queue(rules);
+
+  PartyId id = 0;
+  auto join = [&](int rating, std::vector<int> roles) {
+    Party party{id++, 1, {}};
+    for (int role : roles) party.players.push_back({id * 10 + role, rating, 1u << role});
+    assert(!queue.join(party, 0));
+  };
+
+  for (int i = 0; i < 122; i++) join(1500, {0, 1, 2});
+  for (int i = 0; i < 250; i++) join(1490 + i % 20, {3});
+  join(777, {4});
+  join(1778, {5});
+  if (has_team_limit) join(1777, {5});
+  for (int i = 0; i < 122; i++) join(1500, {3, 4, 5});
+  assert(timed_tick(queue, name, 5'000).size() == 244);
+}
+
 struct Answer {
   int refused;
   std::size_t invites;
@@ -110,4 +134,7 @@ int main() {
   large_parties("and with a team limit", 2, true, common);
   large_parties("6v6, large parties, role 0 scarce", 30, false, scarce);
   large_parties("and with a team limit", 30, true, scarce);
+
+  solos_just_out_of_reach("6v6, solos just out of reach", false);
+  solos_just_out_of_reach("and with a team limit", true);
 }
