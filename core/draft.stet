@@ -4,6 +4,8 @@
 // Here it matters which team a solo joins, so unlike `packing` this branches on every party. It
 // places the required ones, and then completes one team at a time.
 
+import ./fillings { Layout }
+import ./forecast { Forecast }
 import ./packing { LimitReached, Placement }
 import ./rules { Role, max_roles }
 import ./squad { Prospect, Span, Squad, strongest_first }
@@ -26,27 +28,38 @@ const small_draft_lineups = 3.pow(small_draft_size - 1)
 // The search recurses for each party that it places, and the lobby leaves it only 1 MiB of stack.
 const max_placed = 1_024
 
-// Places all of `required`, and as many of `optional` as it takes to fill each team exactly, within
-// the standards. Returns none if that can't be done, and fails if it reaches its limit first.
-//
-// `strangers` is how many more parties the build has, out of everyone's reach. They never decide
-// whether there's a result, but can decide which, and so which of two equal seatings launches.
-pub fn draft(
+// Asks for all of `required`, and as many of `optional` as it takes to fill each team exactly,
+// within the standards.
+pub data Request {
   team_count: u8,
   seats_per_role: [u8],
   standards: Standards,
-  required: [Prospect],
-  optional: [Prospect],
+  required: List<Prospect>,
+  optional: List<Prospect>,
   limit: Int,
+  // How many more parties the build has, out of everyone's reach. They never decide whether there's
+  // a result, but can decide which, and so which of two equally good seatings launches.
   strangers: Int = 0,
-) -> List<Placement>? {
-  require seats_per_role.size <= max_roles
+} where seats_per_role.size <= max_roles
 
+// Returns none if the request can't be met, and fails if it reaches its limit first.
+pub fn draft(request: Request) -> List<Placement>? { attempt(request) }
+
+// Returns true if a draft would return none. Reaching the limit here rules nothing out.
+pub fn is_hopeless(request: Request) -> Bool {
+  found = attempt(request) catch LimitReached(_) { return false }
+  found is none
+}
+
+fn attempt(request: Request) -> List<Placement>? {
+  Request { team_count, seats_per_role, standards, required, optional, limit, strangers } = request
   seats = seats_per_role.map(count => Int(count))
+  layout = Layout.of(team_count, seats)
   parties = required.size + optional.size
-  is_small = team_count == 2 and seats.sum() <= 6 and parties <= small_draft_size
+  is_small = layout is not none and parties <= small_draft_size
   var search = Draft {
     standards,
+    layout,
     teams: List.filled(team_count, Squad.new(seats)),
     everyone: Squad.new(seats.map(count => count * team_count)),
     budget: limit * lineup_cost * if is_small { small_draft_factor } else { 1 },
@@ -58,12 +71,13 @@ pub fn draft(
     ratings = ratings.near(party.rating, standards.gap)
   }
 
-  pool = strongest_first(optional.filter(party => ratings.has(party.rating)))
+  near = optional.filter(party => ratings.has(party.rating))
+  pool = strongest_first(near.filter(party => party.roles.size <= search.everyone.open))
 
   // The order of a search matters to its success, unless it's sure to finish.
   is_sure = limit * small_draft_factor >= small_draft_lineups
   is_crowded = not is_small or (is_sure and parties + strangers > small_draft_size)
-  if is_crowded and worst_shortage(team_count, seats, required, pool) is some(scarce) {
+  if is_crowded and worst_shortage(team_count, seats, required, near) is some(scarce) {
     search.cover(scarce, required, pool)
   } else {
     search.begin(required, pool)
@@ -85,10 +99,9 @@ fn worst_shortage(
   var worst: Shortage? = none, least = scarce_supply + 1
   for role, count in seats {
     lacking = count * team_count - required.sum(party => party.players_for(role))
+    if lacking <= 0 { continue }
     supply = pool.count(party => party.players_for(role) > 0)
-    if lacking > 0 and supply < least {
-      (worst, least) = (Shortage { role, seats: lacking }, supply)
-    }
+    if supply < least { (worst, least) = (Shortage { role, seats: lacking }, supply) }
   }
 
   worst
@@ -101,6 +114,11 @@ type Draft {
   teams: List<Squad>,
   // The whole match as one squad. It has the required parties even before they have teams.
   everyone: Squad,
+  // Only two teams of up to six have these. The forecast leaves out the required parties, so it
+  // says nothing until they're all placed.
+  layout: Layout?,
+  forecast: Forecast? = none,
+  required_count: Int = 0,
   placed: Int = 0,
   budget: Int,
 }
@@ -118,9 +136,8 @@ fn Draft.cover(
     party = pool.remove(at)
     if not @everyone.add(party) { continue }
     left = Shortage { ..shortage, seats: shortage.seats - party.players_for(shortage.role) }
-    if @cover(left, required + [party], party.peers_in(pool, @standards.gap)) is some(found) {
-      return found
-    }
+    peers = party.peers_in(pool, @standards.gap, @everyone.open)
+    if @cover(left, required + [party], peers) is some(found) { return found }
 
     @everyone.remove_latest(party)
   }
@@ -129,11 +146,17 @@ fn Draft.cover(
 }
 
 fn Draft.begin(edit self, required: [Prospect], take pool: List<Prospect>) -> List<Placement>? {
-  pool.retain(party => party.roles.size <= @everyone.open)
   average = try @average_reach(pool)
   par = average.middle() / @teams[0].size
   hardest_first = required.sorted_by(party => (-party.roles.size, -party.distance_from(par)))
-  @place(hardest_first, strongest_first(required + pool), average)
+  @forecast = @layout.map(layout => Forecast.new(layout, pool))
+  @required_count = required.size
+
+  for party in reverse required {
+    pool.insert(pool.partition_point(other => other.is_ahead_of(party)), party)
+  }
+
+  @place(hardest_first, pool, average)
 }
 
 // Tries the first of `required` in each team, beginning with the one that it would even out most.
@@ -149,7 +172,7 @@ fn Draft.place(
   // Empty teams are all alike, and come last.
   first_empty = @teams.find_where(squad => squad.is_empty()) else (@teams.size - 1)
   par = average.middle() / @teams[0].size
-  pull = (party.mean_rounded_down() - par).sign()
+  pull = (party.mean_rounded_down - par).sign()
   var in_order = List.filled_by(first_empty + 1, team => team)
   in_order.sort_by(team => pull * (@teams[team].strength + par * @teams[team].open))
 
@@ -171,9 +194,16 @@ fn Draft.fill_teams(edit self, pool: [Prospect]) -> List<Placement>? {
   team = @teams.find_min_by(squad => (squad.open == 0, squad.open)) else panic("there's a team")
   if @teams.count(squad => squad.open > 0) > 1 { return @fill(team, pool, pool) }
 
-  average = try @average_reach(pool)
-  goal = try @goal(pool, average)
-  @fill_last(team, pool, goal, Span.unbounded())
+  var goal = Span.unbounded()
+  for at, other in @teams {
+    if at == team { continue }
+    if not goal.has(other.strength) { return none }
+    goal = goal.near(other.strength, @standards.lead)
+  }
+
+  reach = try @teams[team].reach(pool)
+  if not reach.meets(goal) { return none }
+  @fill_last(team, pool, goal.within(reach), Span.unbounded())
 }
 
 // Completes this team from `offers`, which it has yet to pass over, and the others from `pool`.
@@ -189,22 +219,22 @@ fn Draft.fill(
   goal = try @goal(pool, average)
   if not reach.meets(goal) { return none }
 
-  others = Span {
-    low: offers[offers.size - 1].mean_rounded_down(),
-    high: offers[0].mean_rounded_up(),
-  }
+  others = Span { low: offers[offers.size - 1].mean_rounded_down, high: offers[0].mean_rounded_up }
 
   offers.retain(party => @teams[team].could_meet(goal, party, others))
   aim = goal.nearest(average.middle())
-  in_order = offers.sorted_by(party => @teams[team].rank(party, aim))
+  ranks = offers.map(party => @teams[team].rank(party, aim))
+  in_order = List.filled_by(offers.size, at => at).sorted_by(at => ranks[at])
 
-  for at, party in in_order {
-    offers.retain(other => other.id != party.id)
+  var is_passed_over = List.filled(offers.size, false)
+  for nth, at in in_order {
+    party = offers[at]
+    is_passed_over[at] = true
 
     // The teams after an empty one are empty too, and would do no better with this party.
     if @teams[team].is_empty() { pool.retain(other => other.id != party.id) }
-    if at > 0 and party.is_like(in_order[at - 1]) { continue }
-    if @fill_with(party, team, offers, pool) is some(found) { return found }
+    if nth > 0 and party.is_like(offers[in_order[nth - 1]]) { continue }
+    if @fill_with(party, team, offers, is_passed_over, pool) is some(found) { return found }
   }
 
   none
@@ -215,13 +245,22 @@ fn Draft.fill_with(
   party: Prospect,
   team: Int,
   offers: [Prospect],
+  is_passed_over: [Bool],
   pool: [Prospect],
 ) -> List<Placement>? {
   if not @seat(party, team, lineup_cost) { return none }
   if not @everyone.add(party) { panic("the match has its teams' seats") }
 
   gap = @standards.gap
-  if @fill(team, party.peers_in(offers, gap), party.peers_in(pool, gap)) is some(found) {
+  var later = List<Prospect>()
+  if @teams[team].open > 0 {
+    later.reserve(offers.size)
+    for at, other in offers {
+      if not is_passed_over[at] and party.is_peer_of(other, gap) { later.push(other) }
+    }
+  }
+
+  if @fill(team, later, party.peers_in(pool, gap, @everyone.open)) is some(found) {
     return found + [Placement { id: party.id, team }]
   }
 
@@ -239,18 +278,24 @@ fn Draft.fill_last(
   goal: Span,
   ratings: Span,
 ) -> List<Placement>? {
-  if not (try @teams[team].reach(pool)).meets(goal) { return none }
-  if @teams[team].open == 0 { return [] }
+  (open, strength) = (@teams[team].open, @teams[team].strength)
+  if open == 0 { return [] }
 
-  weakest = pool[pool.size - 1].mean_rounded_down()
-  for at, party in pool {
-    later = Span { low: weakest, high: party.mean_rounded_up() }
+  // The pool is in order, so those who are too strong or too weak are at its ends.
+  weakest = pool[pool.size - 1].mean_rounded_down
+  most = goal.high - strength - (open - 1) * weakest
+  for at in pool.partition_point(party => party.mean_rounded_down > most)..pool.size {
+    party = pool[at]
+    if strength + open * party.mean_rounded_up < goal.low { break }
+
+    later = Span { low: weakest, high: party.mean_rounded_up }
     if not ratings.has(party.rating) or not @teams[team].could_meet(goal, party, later) { continue }
     if at > 0 and party.is_like(pool[at - 1]) { continue }
     if not @seat(party, team, last_team_cost) { continue }
 
     narrower = ratings.near(party.rating, @standards.gap)
-    if @fill_last(team, pool[at + 1..], goal, narrower) is some(found) {
+    can_meet = @teams[team].reach(pool[at + 1..]) is some(reach) and reach.meets(goal)
+    if can_meet and @fill_last(team, pool[at + 1..], goal, narrower) is some(found) {
       return found + [Placement { id: party.id, team }]
     }
 
@@ -285,16 +330,22 @@ fn Draft.goal(edit self, pool: [Prospect], average: Span) -> Span? {
   if low <= ceiling and floor <= high { Span { low, high } } else { none }
 }
 
-// Returns false if the party doesn't fit in this team.
+// Returns false if the party doesn't fit in this team, or the forecast rules out a match with it.
 fn Draft.seat(edit self, party: Prospect, team: Int, cost: Int) -> Bool {
   if not @teams[team].add(party) { return false }
   @placed += 1
   @budget -= cost
   if @budget < 0 or @placed > max_placed { fail LimitReached {} }
-  true
+
+  edit forecast = @forecast else return true
+  forecast.add(party, team)
+  if @placed < @required_count or forecast.allows(@standards.lead) { return true }
+  @unseat(party, team)
+  false
 }
 
 fn Draft.unseat(edit self, party: Prospect, team: Int) {
   @teams[team].remove_latest(party)
+  if edit @forecast is some(forecast) { forecast.remove_latest(team) }
   @placed -= 1
 }

@@ -17,10 +17,18 @@ data Puzzle {
 fn Puzzle.solve(self, limit: Int = 5_000) -> List<Int?>? {
   var all = List<Prospect>()
   for id, party in @parties {
-    all.push(Prospect { id, roles: party.roles, rating: party.rating, strength: party.strength })
+    all.push(Prospect.new(id, party.roles, party.rating, party.strength))
   }
 
-  found = try draft(@team_count, @seats, @standards, all[..@required], all[@required..], limit)
+  found = try draft(Request {
+    team_count: @team_count,
+    seats_per_role: @seats,
+    standards: @standards,
+    required: all[..@required],
+    optional: all[@required..],
+    limit,
+  })
+
   var teams = List<Int?>.filled(all.size, none)
   for placement in found {
     expect teams[placement.id] is none
@@ -127,6 +135,15 @@ test "a role that only a far weaker party can fill is soon found to rule out a m
   parties.push(Sample { roles: [1, 2, 4], strength: 3 * 500 })
   puzzle = Puzzle { seats: [1, 1, 1, 1, 1], standards: Standards { gap: 0, lead: 250 }, parties }
   expect puzzle.solve(limit: 20) is none
+}
+
+// Split up, the duos would have players for every seat, and strengths to match the first party's.
+test "a team that only a far weaker solo can complete is soon found to rule out a match" {
+  duos = List.filled_by(30, at => Sample { roles: [any_role, any_role], strength: 2_900 + 7 * at })
+  squad = Sample { roles: List.filled(5, any_role), strength: 7_500 }
+  parties = [squad] + duos + [Sample { strength: 500 }]
+  puzzle = Puzzle { seats: [5], standards: Standards { gap: 0, lead: 250 }, parties }
+  expect puzzle.solve(limit: 1) is none
 }
 
 test "a draft of thousands gives up before it runs out of stack" {

@@ -1,17 +1,19 @@
 // Works out which seats of two small teams some parties could fill, with no search. A team of up to
 // six has at most 64 sets of seats, so every pair of sets has a bit in one small table.
 
-import ./party { RoleSet, has_role }
-import ./rules { Role }
+import ./party { RoleSet, only }
 
 const max_team_size = 6
-const set_count = 1 << max_team_size
+pub const set_count = 1 << max_team_size
 
 // Bit n stands for a team's nth seat.
 pub type SeatSet = Int where 0 <= it < set_count
 
 // The sets of seats that a party could take in one team. Bit n stands for the SeatSet n.
 pub type Ways = u64
+
+// Only the empty set.
+pub const nobody: Ways = 1
 
 // For each set of seats, all the sets that have none of them.
 const apart_from: List<Ways> = List.filled_by(set_count, seats => {
@@ -26,24 +28,36 @@ const apart_from: List<Ways> = List.filled_by(set_count, seats => {
 // Adds `seats` to each of these sets that has them free, and drops the others.
 fn with_seats(sets: Ways, seats: SeatSet) -> Ways { (sets & apart_from[seats]) << seats }
 
-// The role of each of a team's seats, in ascending order.
-pub type Layout { roles: List<Role> } where roles.size <= max_team_size
+pub type Layout {
+  pub readonly team_size: Int,
+  // Each seat's one role, in ascending order. Those past the team's size have none.
+  roles: [RoleSet; max_team_size],
+}
 
 // Returns none unless the mode is two teams of up to six.
 pub fn Layout.of(team_count: Int, seats_per_role: [Int]) -> Layout? {
   if team_count != 2 or seats_per_role.sum() > max_team_size { return none }
-  var roles = List<Role>()
-  for role, seats in seats_per_role { roles.grow_by(seats, role) }
-  Layout { roles }
+  var layout = Layout { team_size: 0, roles: [0; max_team_size] }
+  for role, seats in seats_per_role {
+    for _ in 0..seats {
+      layout.roles[layout.team_size] = only(role)
+      layout.team_size += 1
+    }
+  }
+
+  layout
 }
 
-// Each of the party's players may take the roles given.
-pub fn Layout.ways(self, players: [RoleSet]) -> Ways {
-  var ways: Ways = 1
+pub fn Layout.whole_team(self) -> SeatSet { (1 << @team_size) - 1 }
+
+// Returns the ways that these players could sit, along with others who sit in one of `taken`. Each
+// may take the roles given.
+pub fn Layout.ways(self, players: [RoleSet], taken: Ways = nobody) -> Ways {
+  var ways = taken
   for allowed in players {
     var next: Ways = 0
     for seat, role in @roles {
-      if has_role(allowed, role) { next |= with_seats(ways, 1 << seat) }
+      next |= with_seats(ways, 1 << seat) * u64((allowed & role) != 0)
     }
 
     ways = next
@@ -55,8 +69,9 @@ pub fn Layout.ways(self, players: [RoleSet]) -> Ways {
 // Returns a set that has `counts[role]` seats of each role. Any other such set would do as well.
 pub fn Layout.seats(self, counts: [Int]) -> SeatSet {
   var seats = 0
-  for seat, role in @roles {
-    if @roles[..seat].count(earlier => earlier == role) < counts[role] { seats |= 1 << seat }
+  for seat, role in @roles[..@team_size] {
+    nth = @roles[..seat].count(earlier => earlier == role)
+    if nth < counts[role.trailing_zeros()] { seats |= 1 << seat }
   }
 
   seats
@@ -74,8 +89,8 @@ pub type Fillings {
 // With nobody, only the empty sets are filled.
 pub fn Fillings.new(layout: Layout) -> Fillings {
   var rows = [Ways(0); set_count]
-  rows[0] = 1
-  Fillings { whole_team: (1 << layout.roles.size) - 1, rows }
+  rows[0] = nobody
+  Fillings { whole_team: layout.whole_team(), rows }
 }
 
 // Adds a party that has to play.
@@ -143,7 +158,7 @@ pub fn Fillings.completes(self, others: Fillings) -> Bool {
 }
 
 // Returns what each of these sets that's within `seats` leaves of them.
-fn remainders(sets: Ways, seats: SeatSet) -> Ways {
+pub fn remainders(sets: Ways, seats: SeatSet) -> Ways {
   outside = set_count - 1 - seats
   (sets & apart_from[outside]).reverse_bits() >> outside
 }

@@ -47,6 +47,8 @@ pub fn pack(
   if required.any(entrant => entrant.roles.size > seats.sum()) { return none }
   room = Int(team_count) * seats.sum() - required.sum(entrant => entrant.roles.size)
   small_enough = optional.filter(entrant => entrant.roles.size <= min(room, seats.sum()))
+  if small_enough.sum(entrant => entrant.roles.size) < room { return none }
+
   teams = List<OpenSeats>.filled(team_count, seats)
   if Layout.of(team_count, seats) is not none {
     return search(teams, required, small_enough, limit)
@@ -125,7 +127,9 @@ fn search(
     optional_solos: optional.filter(entrant => not is_group(entrant)),
   }
 
-  if Layout.of(teams.size, teams[0]) is some(layout) { pool.guide = Guide.new(layout, pool) }
+  if not pool.groups.is_empty() and Layout.of(teams.size, teams[0]) is some(layout) {
+    pool.guide = Guide.new(layout, pool)
+  }
 
   var dead_ends = DeadEnds()
   pool.fill(teams, 0, edit dead_ends)
@@ -205,7 +209,7 @@ fn Pool.fill(self, teams: [OpenSeats], from: Int, edit dead_ends: DeadEnds) -> L
   dead_ends[state] = from  // If this call succeeds, the search is over.
   if dead_ends.size > @limit { fail LimitReached {} }
 
-  if not @has_enough_solos(teams, from) { return none }
+  if @guide is none and not @has_enough_solos(teams, from) { return none }
 
   // Seat everyone as if teams didn't matter. That's exact for solos, and hopeful for groups.
   var seating = pooled_seating(teams)
@@ -221,8 +225,10 @@ fn Pool.fill(self, teams: [OpenSeats], from: Int, edit dead_ends: DeadEnds) -> L
   is_required = from < @required_groups
   if not is_required and seating.is_full() { return place_solos(solos, seating, teams) }
 
-  _ = seat_all(edit seating, @groups[first_optional..])
-  if not seating.is_full() { return none }
+  if @guide is none {
+    _ = seat_all(edit seating, @groups[first_optional..])
+    if not seating.is_full() { return none }
+  }
 
   end = if is_required { from + 1 } else { min(tried_from, @groups.size) }
   for at in from..end {

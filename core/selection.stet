@@ -2,13 +2,15 @@
 // wait, and among those the one with the next longest, and so on.
 
 import ./circles { circles_of }
-import ./draft { Standards, draft }
+import ./draft { Request, Standards, draft, is_hopeless }
+import ./fillings { Layout }
 import ./packing { Entrant, LimitReached, Placement, pack, places }
 import ./party { Party, RoleSet }
 import ./queue { Ticket }
 import ./rules { Millis, Rules, elapsed }
 import ./seating { role_choices }
 import ./squad { Prospect }
+import ./windows { Rated, fits_some_window }
 
 // A party that was chosen, with a team that has room for it.
 pub data Pick {
@@ -113,6 +115,7 @@ type Candidate {
   party: read Party,
   waited: Millis,
   rating: Int,
+  strength: Int,
   is_flexible: Bool,
   roles: List<RoleSet>,
   circle: Int,
@@ -121,10 +124,14 @@ type Candidate {
 // An id here is a position in `candidates`.
 type Selector {
   rules: read Rules,
+  // Only two teams of up to six have one.
+  layout: Layout?,
   candidates: List<Candidate>,
   // How many searches have reached their limit, in all and in each circle.
   abandoned: u64 = 0,
   abandoned_in: List<Int>,
+  // This only chooses which search to try first, and changes no result.
+  was_draft_hopeless: Bool = false,
 }
   claim every method {
     identical(@rules, old @rules) and identical(@candidates, old @candidates)
@@ -170,13 +177,15 @@ fn Selector.new(rules: Rules, tickets: [Ticket], now: Millis) -> Selector {
       party,
       waited,
       rating: party.rating(),
+      strength: party.total_strength(rules.premade_bonus),
       is_flexible,
       roles,
       circle: circles[at],
     })
   }
 
-  Selector { rules, candidates, abandoned_in: List.filled(tickets.size, 0) }
+  layout = Layout.of(rules.team_count, rules.seats_per_role.map(count => Int(count)))
+  Selector { rules, layout, candidates, abandoned_in: List.filled(tickets.size, 0) }
 }
 
 fn Selector.longest_wait_first(self, from: Int) -> List<Int> {
@@ -232,19 +241,25 @@ fn Selector.complete(edit self, required: [Int], others: [Int]) -> List<Placemen
   }
 
   same_build = others.filter(id => @candidates[id].party.build == build)
-  packed = try @pack_within_gap(required, same_build, gap, strongest - gap, weakest)
+  max_lead = @rules.allowed_lead(@candidates[longest].waited)
+
+  // Hopeless drafts come in long runs, and packing before each of them would be wasted.
+  if @was_draft_hopeless and @layout is not none and max_lead is some(most) {
+    if not @may_fit_some_window(required, same_build, gap, strongest - gap, weakest) { return none }
+    if is_hopeless(@request(required, same_build, Standards { gap, lead: most })) { return none }
+    @was_draft_hopeless = false
+  }
 
   // Packing ignores strength, but it's much the quicker way to learn that there's no match at all.
-  lead = @rules.allowed_lead(@candidates[longest].waited) else return packed
+  packed = try @pack_within_gap(required, same_build, gap, strongest - gap, weakest)
+  lead = max_lead else return packed
   if @lead_in(packed) <= lead { return packed }
   @draft_within(required, same_build, Standards { gap, lead })
 }
 
 fn Selector.lead_in(self, placements: [Placement]) -> Int {
   var totals = List.filled(@rules.team_count, 0)
-  for placement in placements {
-    totals[placement.team] += @candidates[placement.id].party.total_strength(@rules.premade_bonus)
-  }
+  for placement in placements { totals[placement.team] += @candidates[placement.id].strength }
 
   totals.sort()
   totals[totals.size - 1] - totals[0]
@@ -262,20 +277,12 @@ fn Selector.draft_within(
 
   claim counts_abandoned(old @abandoned, @abandoned)
 
-  circle = @candidates[required[0]].circle
-  neighbors = others.filter(id => @candidates[id].circle == circle)
-  found = draft(
-    @rules.team_count,
-    @rules.seats_per_role,
-    standards,
-    @prospects(required),
-    @prospects(neighbors),
-    @search_limit(circle),
-    strangers: others.size - neighbors.size,
-  ) catch LimitReached(_) {
-    @count_abandoned(circle)
+  found = draft(@request(required, others, standards)) catch LimitReached(_) {
+    @count_abandoned(@candidates[required[0]].circle)
     return none
   }
+
+  @was_draft_hopeless = found is none
 
   // The draft isn't proved, so nobody is invited without this check.
   placements = try found
@@ -321,9 +328,37 @@ fn Selector.pack_within_gap(
   (weakest, strongest) = @rating_range(placements.map(placement => placement.id))
   if strongest - weakest <= gap { return placements }
 
+  if not @may_fit_some_window(required, near, gap, low, high) { return none }
   middle = (low + high).floor_div(2)
   @pack_within_gap(required, near, gap, low, middle)
     else @pack_within_gap(required, near, gap, middle + 1, high)
+}
+
+// This is exact for two teams of up to six, and otherwise rules nothing out.
+fn Selector.may_fit_some_window(
+  self,
+  required: [Int],
+  others: [Int],
+  gap: Int,
+  low: Int,
+  high: Int,
+) -> Bool {
+  layout = @layout else return true
+  fits_some_window(layout, @rated(required), @rated(others), gap, low, high)
+}
+
+fn Selector.request(self, required: [Int], others: [Int], standards: Standards) -> Request {
+  circle = @candidates[required[0]].circle
+  neighbors = others.filter(id => @candidates[id].circle == circle)
+  Request {
+    team_count: @rules.team_count,
+    seats_per_role: @rules.seats_per_role,
+    standards,
+    required: @prospects(required),
+    optional: @prospects(neighbors),
+    limit: @search_limit(circle),
+    strangers: others.size - neighbors.size,
+  }
 }
 
 fn Selector.count_abandoned(edit self, circle: Int) {
@@ -357,11 +392,16 @@ fn Selector.entrants(self, ids: [Int]) -> List<Entrant> {
   ids.map(id => Entrant { id, roles: @candidates[id].roles })
 }
 
+fn Selector.rated(self, ids: [Int]) -> List<Rated> {
+  ids.map(id => Rated { rating: @candidates[id].rating, roles: @candidates[id].roles })
+}
+
 fn Selector.prospects(self, ids: [Int]) -> List<Prospect> {
+  from self
+
   ids.map(id => {
     candidate = @candidates[id]
-    strength = candidate.party.total_strength(@rules.premade_bonus)
-    Prospect { id, roles: candidate.roles, rating: candidate.rating, strength }
+    Prospect.new(id, candidate.roles, candidate.rating, candidate.strength)
   })
 }
 

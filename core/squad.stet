@@ -1,35 +1,47 @@
 // A team that's being put together, and how strong it could still turn out.
 
 import ./party { RoleSet, has_role }
+import ./roster { Roster }
 import ./rules { Role }
-import ./seating { Seating }
 
 // A party, as a draft sees it.
-pub data Prospect {
+pub type Prospect {
   // The caller's own number for this party.
-  id: Int,
+  pub readonly id: Int,
   // The roles that each of its players may take.
-  roles: [RoleSet],
-  rating: Int,
-  // The sum of its players' strengths.
-  strength: Int,
+  pub readonly roles: [RoleSet],
+  pub readonly rating: Int,
+  // The sum of its players' strengths, and their mean.
+  pub readonly strength: Int,
+  pub readonly mean_rounded_down: Int,
+  pub readonly mean_rounded_up: Int,
 } where not roles.is_empty()
 
-pub fn Prospect.mean_rounded_down(self) -> Int { @strength.floor_div(@roles.size) }
-
-pub fn Prospect.mean_rounded_up(self) -> Int { -(-@strength).floor_div(@roles.size) }
-
-pub fn Prospect.distance_from(self, strength: Int) -> Int {
-  (@mean_rounded_down() - strength).abs()
+pub fn Prospect.new(id: Int, roles: [RoleSet], rating: Int, strength: Int) -> Prospect {
+  mean_rounded_down = strength.floor_div(roles.size)
+  mean_rounded_up = mean_rounded_down + Int(mean_rounded_down * roles.size < strength)
+  Prospect { id, roles, rating, strength, mean_rounded_down, mean_rounded_up }
 }
+
+pub fn Prospect.distance_from(self, strength: Int) -> Int { (@mean_rounded_down - strength).abs() }
 
 pub fn Prospect.players_for(self, role: Role) -> Int {
   @roles.count(allowed => has_role(allowed, role))
 }
 
-// Lists the other parties whose ratings are within `gap` of this one's.
-pub fn Prospect.peers_in(self, pool: [Prospect], gap: Int) -> List<Prospect> {
-  pool.filter(other => other.id != @id and (other.rating - @rating).abs() <= gap)
+pub fn Prospect.is_peer_of(self, other: Prospect, gap: Int) -> Bool {
+  other.id != @id and (other.rating - @rating).abs() <= gap
+}
+
+// Lists the other parties of up to `room` players whose ratings are within `gap` of this one's.
+pub fn Prospect.peers_in(self, pool: [Prospect], gap: Int, room: Int) -> List<Prospect> {
+  var peers = List<Prospect>()
+  peers.reserve(pool.size)
+  for other in pool {
+    if other.roles.size <= room and @is_peer_of(other, gap) { peers.push(other) }
+  }
+
+  peers
 }
 
 pub fn Prospect.is_like(self, other: Prospect) -> Bool {
@@ -37,10 +49,14 @@ pub fn Prospect.is_like(self, other: Prospect) -> Bool {
 }
 
 // This goes by mean strength, and puts parties that are alike next to each other.
-pub fn strongest_first(parties: [Prospect]) -> List<Prospect> {
-  parties.sorted_by(party => {
-    (-party.mean_rounded_down() - party.mean_rounded_up(), party.strength, party.roles)
-  })
+pub fn Prospect.is_ahead_of(self, other: Prospect) -> Bool {
+  lead = @mean_rounded_down + @mean_rounded_up - other.mean_rounded_down - other.mean_rounded_up
+  if lead != 0 { lead > 0 } else { (@strength, @roles) < (other.strength, other.roles) }
+}
+
+pub fn strongest_first(take parties: List<Prospect>) -> List<Prospect> {
+  parties.sort_with((a, b) => a.is_ahead_of(b))
+  parties
 }
 
 // Both ends are included.
@@ -56,13 +72,17 @@ pub fn Span.middle(self) -> Int { (@low + @high) / 2 }
 
 pub fn Span.nearest(self, value: Int) -> Int { value.clamp(@low, @high) }
 
+pub fn Span.within(self, other: Span) -> Span {
+  Span { low: max(@low, other.low), high: min(@high, other.high) }
+}
+
 // Returns the part that's within `distance` of `center`.
 pub fn Span.near(self, center: Int, distance: Int) -> Span {
-  Span { low: max(@low, center - distance), high: min(@high, center + distance) }
+  @within(Span { low: center - distance, high: center + distance })
 }
 
 pub type Squad {
-  seating: Seating,
+  roster: Roster,
   pub readonly size: Int,
   pub readonly open: Int,
   pub readonly strength: Int = 0,
@@ -70,7 +90,7 @@ pub type Squad {
 
 pub fn Squad.new(seats_per_role: [Int]) -> Squad {
   size = seats_per_role.sum()
-  Squad { seating: Seating.new(seats_per_role), size, open: size }
+  Squad { roster: Roster.new(seats_per_role), size, open: size }
 }
 
 pub fn Squad.is_empty(self) -> Bool { @open == @size }
@@ -79,8 +99,8 @@ pub fn Squad.is_empty(self) -> Bool { @open == @size }
 pub fn Squad.add(edit self, party: Prospect) -> Bool {
   if party.roles.size > @open { return false }
   for seated, allowed in party.roles {
-    if not @seating.add(allowed) {
-      @seating.remove_latest(seated)
+    if not @roster.add(allowed) {
+      @roster.remove_latest(seated)
       return false
     }
   }
@@ -91,7 +111,7 @@ pub fn Squad.add(edit self, party: Prospect) -> Bool {
 }
 
 pub fn Squad.remove_latest(edit self, party: Prospect) {
-  @seating.remove_latest(party.roles.size)
+  @roster.remove_latest(party.roles.size)
   @open += party.roles.size
   @strength -= party.strength
 }
@@ -131,16 +151,12 @@ fn Squad.filled_from(edit self, pool: [Prospect], end: End) -> Int? {
     party = pool[if end is :strongest { nth } else { pool.size - 1 - nth }]
     if party.roles.size > @open { continue }
     for allowed in party.roles {
-      if not @seating.add(allowed) { continue }
+      if not @roster.add(allowed) { continue }
       seated += 1
-      strength += if end is :strongest {
-        party.mean_rounded_up()
-      } else {
-        party.mean_rounded_down()
-      }
+      strength += if end is :strongest { party.mean_rounded_up } else { party.mean_rounded_down }
     }
   }
 
-  @seating.remove_latest(seated)
+  @roster.remove_latest(seated)
   if seated == @open { strength } else { none }
 }
