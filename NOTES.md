@@ -1,7 +1,9 @@
 # Notes
 
 ## Open questions
-None.
+- **With a team limit, should a tick stay under 5 s, or never give up where it didn't before?** A few
+  queues can't have both, since thousands of searches each stay under `search_limit`. For now the time
+  wins, because of rule 15, and a circle's searches share an allowance of work (see below).
 
 ## Rules that must always hold
 1. My party plays together, on one team, or not at all.
@@ -11,8 +13,8 @@ None.
 5. No match launches with me in it unless I accepted.
 6. The skill gap in my match is no wider than its longest wait allows, and waiting never narrows it.
 7. If a match within the limits can be made, it is, and whoever has waited longest gets it first. The
-   one exception is a search that gives up, and the lobby can see when that has happened. It lowers
-   the limit for later searches in its circle, so it can cost nearby parties a match too.
+   one exception is a search that gives up, and the lobby can see when that has happened. Hard
+   searches lower the limit for later ones in their circle, so they can cost nearby parties a match too.
 8. With a team limit set, my match never launches with its teams further apart than its longest wait
    allowed when it was formed or last repaired, in any mode.
 9. A lobby that sets neither a team limit nor a premade bonus gets the same answers as it would if
@@ -22,6 +24,8 @@ None.
 12. A lobby that never reports a new build gets the same answers as it would if that call didn't exist.
 13. Parties that could never share a match with me or with anyone near me never delay mine.
 14. With up to twelve seats, my match launches with its best seating.
+15. If I answer at once, a slow call never gets me dismissed, in the modes and queue lengths that
+    README.md promises.
 
 ## Other rules
 - Of two parties with equal waits, the one that joined first goes first.
@@ -29,6 +33,8 @@ None.
   linked by other waiting parties who are. A circle gets just the matches that it would get alone.
 - Each search that gives up halves `search_limit` in its circle, for the rest of that repair, or of
   that tick's new matches.
+- For two teams of up to six with a team limit, one call's searches in one circle share two or three
+  seconds' worth of work, counted in steps and not by the clock. After that, any hard one gives up.
 - The assembler is for thin queues and modes of up to 6v6. Larger ones are allowed, with the limits
   that README.md gives.
 - The party gap goes by each party's mean rating, without the premade bonus. So a duo rated 3000 and 0

@@ -100,7 +100,9 @@ wait in the match, up to 200. Parties that can't get that close are never matche
   the next longest, and so on. A party that can't be matched holds nobody up, unless a search gives up.
 - **Searches that give up.** Each halves `search_limit` in its circle for the rest of the tick, so it can
   cost nearby parties a match too. A circle is the waiting parties of one build whose ratings link up in
-  steps of at most `max_gap`. It always gets just the matches that it would get alone.
+  steps of at most `max_gap`. It always gets just the matches that it would get alone. For two teams of
+  up to six with a team limit, one call's searches in a circle also share two or three seconds' worth of
+  work, or more with a higher `search_limit`. After that, any hard one gives up.
 - **The gap.** A party's rating is its players' mean, rounded down. No two parties in a match are
   further apart than the gap, which grows with the longest wait in that match.
 - **The team limit.** A player's strength is their rating plus `premade_bonus` for each party mate, and

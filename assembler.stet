@@ -3,6 +3,7 @@
 
 part guarantees/fairness, guarantees/instructions, guarantees/replies, guarantees/waits
 
+import ./core/circles { Workload }
 import ./core/kept_waits { KeptWaits }
 import ./core/lineup { Launch, line_up }
 import ./core/party { Build, Party, PartyId, PlayerId }
@@ -180,7 +181,9 @@ export fn Assembler.leave(edit self, party: PartyId, now: Millis) -> List<Instru
     not @queue.has_player(player.id) and not @kept_waits.waits.has(player.id)
   }
 
-  if status.pending_match is some(match_id) { @repair(match_id, now) } else { [] }
+  match_id = status.pending_match else return []
+  var workload = Workload()
+  @repair(match_id, now, edit workload)
 }
 
 // Moves a queued party to another build, with its waiting time and its place in line. A match is on
@@ -231,7 +234,8 @@ export fn Assembler.report_build(
   @checks.withdraw(party)
   requeue = Requeue { match_id, party, waiting_since: status.waiting_since }
   spec moved = @queue
-  instructions = [Instruction.requeue(requeue)] + @repair(match_id, now)
+  var workload = Workload()
+  instructions = [Instruction.requeue(requeue)] + @repair(match_id, now, edit workload)
   proof order_is_kept_through(old @queue, moved, @queue)
   instructions
 }
@@ -383,7 +387,8 @@ export fn Assembler.decline(
   // The player is an outsider by now, so the repair won't keep a wait for them.
   prove not @queue.has_player(player) and not @kept_waits.waits.has(player)
   spec dismissed = self
-  instructions = [dismissal] + @repair(match_id, now)
+  var workload = Workload()
+  instructions = [dismissal] + @repair(match_id, now, edit workload)
   prove every id, ticket in old @queue.tickets {
     if id != party { @honors_acceptances(ticket, old self, now) }
   } by {
@@ -422,7 +427,7 @@ export fn Assembler.tick(edit self, now: Millis) -> List<Instruction> {
 
   @kept_waits.forget_expired(now)
 
-  var instructions = List<Instruction>()
+  var instructions = List<Instruction>(), workload = Workload()
   for match_id in @overdue_matches(now) {
     invariant @matches_fairly(old self, now)
     invariant @checks.keeps_answers_of(old @checks) and @checks.dates_new_invites(old @checks, now)
@@ -431,11 +436,11 @@ export fn Assembler.tick(edit self, now: Millis) -> List<Instruction> {
     invariant @queue.is_part_of(old @queue) and @spares_good_standing(old self, now)
 
     spec earlier = self
-    instructions.append(@repair(match_id, now))
+    instructions.append(@repair(match_id, now, edit workload))
     proof a_match_left_alone_stays_fair(self, earlier, now)
   }
 
-  for picks in find_matches(@rules, @waiting(), now, edit @abandoned) {
+  for picks in find_matches(@rules, @waiting(), now, workload, edit @abandoned) {
     invariant @matches_fairly(old self, now)
     invariant @is_told_by(instructions, old self)
 
@@ -461,12 +466,17 @@ export fn Assembler.status(self, party: PartyId) -> Status? {
   Status { waiting_since: ticket.since, pending_match: @checks.match_of(party) }
 }
 
-// Counts the searches that have reached `search_limit`. While it's 0, no match has been missed.
+// Counts the searches that have given up. While it's 0, no match has been missed.
 export fn Assembler.abandoned_searches(self) -> u64 { @abandoned }
 
 // Overdue parties go first, so that no replacement is invited to a match that's about to break
 // again.
-fn Assembler.repair(edit self, match_id: MatchId, now: Millis) -> List<Instruction> {
+fn Assembler.repair(
+  edit self,
+  match_id: MatchId,
+  now: Millis,
+  edit workload: Workload,
+) -> List<Instruction> {
   claim counts_abandoned(old @abandoned, @abandoned)
   claim @settles_only(match_id, old self, now)
   claim @is_told_by(result, old self)
@@ -496,12 +506,17 @@ fn Assembler.repair(edit self, match_id: MatchId, now: Millis) -> List<Instructi
     proof order_is_kept_through(old @queue, earlier, @queue)
   }
 
-  instructions + @refill(match_id, now)
+  instructions + @refill(match_id, now, edit workload)
 }
 
 // Fills a match that has lost a party. If the queue can't do that now, the rest are requeued, since
 // holding them would keep them from other matches.
-fn Assembler.refill(edit self, match_id: MatchId, now: Millis) -> List<Instruction> {
+fn Assembler.refill(
+  edit self,
+  match_id: MatchId,
+  now: Millis,
+  edit workload: Workload,
+) -> List<Instruction> {
   claim counts_abandoned(old @abandoned, @abandoned)
   claim @settles_only(match_id, old self, now)
   claim @is_told_by(result, old self)
@@ -510,8 +525,8 @@ fn Assembler.refill(edit self, match_id: MatchId, now: Millis) -> List<Instructi
 
   held = @members(match_id)
   if held.is_empty() { return [] }
-  picks =
-    find_replacements(@rules, held, @waiting(), now, edit @abandoned) else return @requeue(match_id)
+  picks = find_replacements(@rules, held, @waiting(), now, edit workload, edit @abandoned)
+    else return @requeue(match_id)
 
   @invite(match_id, picks, now)
 }

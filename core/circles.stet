@@ -1,6 +1,7 @@
 // Sorts parties into circles. Two are in one circle if they're on one build and within the largest
 // gap of each other, or are linked by others who are. So no match has parties from two circles.
 
+import ./party { PartyId }
 import ./queue { Ticket }
 
 // Returns a number for each party's circle, which is less than the number of parties.
@@ -17,3 +18,7 @@ pub fn circles_of(tickets: [Ticket], max_gap: Int) -> List<Int> {
 
   circles
 }
+
+// The work that one call's drafts have done so far in each party's circle. A tick keeps it by
+// party, because each of its repairs sees other circles.
+pub type Workload = Map<PartyId, Int>

@@ -25,6 +25,10 @@ const small_draft_size = 16
 const small_draft_factor = 3_000
 const small_draft_lineups = 3.pow(small_draft_size - 1)
 
+// Work is counted in parties that are scanned, at about 10 ns each. Seating one takes as long as
+// this many.
+const seating_work = 20
+
 // The search recurses for each party that it places, and the lobby leaves it only 1 MiB of stack.
 const max_placed = 1_024
 
@@ -42,16 +46,20 @@ pub data Request {
   strangers: Int = 0,
 } where seats_per_role.size <= max_roles
 
-// Returns none if the request can't be met, and fails if it reaches its limit first.
-pub fn draft(request: Request) -> List<Placement>? { attempt(request) }
+// Returns none if the request can't be met, and fails if it reaches its limit first. Either way, it
+// adds what it did to `work`.
+pub fn draft(request: Request, edit work: Int) -> List<Placement>? { attempt(request, edit work) }
 
-// Returns true if a draft would return none. Reaching the limit here rules nothing out.
-pub fn is_hopeless(request: Request) -> Bool {
-  found = attempt(request) catch LimitReached(_) { return false }
+// Returns true if a draft would return none, and then adds the same to `work`. Reaching the limit
+// here rules nothing out.
+pub fn is_hopeless(request: Request, edit work: Int) -> Bool {
+  var after = work
+  found = attempt(request, edit after) catch LimitReached(_) { return false }
+  if found is none { work = after }
   found is none
 }
 
-fn attempt(request: Request) -> List<Placement>? {
+fn attempt(request: Request, edit work: Int) -> List<Placement>? {
   Request { team_count, seats_per_role, standards, required, optional, limit, strangers } = request
   seats = seats_per_role.map(count => Int(count))
   layout = Layout.of(team_count, seats)
@@ -77,11 +85,17 @@ fn attempt(request: Request) -> List<Placement>? {
   // The order of a search matters to its success, unless it's sure to finish.
   is_sure = limit * small_draft_factor >= small_draft_lineups
   is_crowded = not is_small or (is_sure and parties + strangers > small_draft_size)
-  if is_crowded and worst_shortage(team_count, seats, required, near) is some(scarce) {
-    search.cover(scarce, required, pool)
-  } else {
-    search.begin(required, pool)
+  shortage = if is_crowded { worst_shortage(team_count, seats, required, near) } else { none }
+
+  // Only two small teams are promised a time, and a small draft is promised an answer.
+  is_charged = layout is not none and not is_small
+  found = search.run(shortage, required, pool) catch reached {
+    if is_charged { work += search.work }
+    fail reached
   }
+
+  if is_charged { work += search.work }
+  found
 }
 
 // The required parties leave this many seats of a role to others.
@@ -120,7 +134,17 @@ type Draft {
   forecast: Forecast? = none,
   required_count: Int = 0,
   placed: Int = 0,
+  work: Int = 0,
   budget: Int,
+}
+
+fn Draft.run(
+  edit self,
+  shortage: Shortage?,
+  required: [Prospect],
+  take pool: List<Prospect>,
+) -> List<Placement>? {
+  if shortage is some(scarce) { @cover(scarce, required, pool) } else { @begin(required, pool) }
 }
 
 // Tries each choice of parties for a scarce role, as if they were required. Otherwise the bounds
@@ -251,6 +275,7 @@ fn Draft.fill_with(
   if not @seat(party, team, lineup_cost) { return none }
   if not @everyone.add(party) { panic("the match has its teams' seats") }
 
+  @work += pool.size
   gap = @standards.gap
   var later = List<Prospect>()
   if @teams[team].open > 0 {
@@ -335,6 +360,7 @@ fn Draft.seat(edit self, party: Prospect, team: Int, cost: Int) -> Bool {
   if not @teams[team].add(party) { return false }
   @placed += 1
   @budget -= cost
+  @work += seating_work
   if @budget < 0 or @placed > max_placed { fail LimitReached {} }
 
   edit forecast = @forecast else return true

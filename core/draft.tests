@@ -20,14 +20,18 @@ fn Puzzle.solve(self, limit: Int = 5_000) -> List<Int?>? {
     all.push(Prospect.new(id, party.roles, party.rating, party.strength))
   }
 
-  found = try draft(Request {
-    team_count: @team_count,
-    seats_per_role: @seats,
-    standards: @standards,
-    required: all[..@required],
-    optional: all[@required..],
-    limit,
-  })
+  var work = 0
+  found = try draft(
+    Request {
+      team_count: @team_count,
+      seats_per_role: @seats,
+      standards: @standards,
+      required: all[..@required],
+      optional: all[@required..],
+      limit,
+    },
+    edit work,
+  )
 
   var teams = List<Int?>.filled(all.size, none)
   for placement in found {

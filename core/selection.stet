@@ -1,7 +1,7 @@
 // Chooses who plays. Of all the matches that the rules allow, it takes the one with the longest
 // wait, and among those the one with the next longest, and so on.
 
-import ./circles { circles_of }
+import ./circles { Workload, circles_of }
 import ./draft { Request, Standards, draft, is_hopeless }
 import ./fillings { Layout }
 import ./packing { Entrant, LimitReached, Placement, pack, places }
@@ -66,12 +66,13 @@ pub fn find_matches(
   rules: Rules,
   waiting: [Ticket],
   now: Millis,
+  workload: Workload,
   edit abandoned: u64,
 ) -> List<List<Pick>> {
   claim every picks in result { is_fair(picks, rules, waiting, now) }
   claim counts_abandoned(old abandoned, abandoned)
 
-  var selector = Selector.new(rules, waiting, now)
+  var selector = Selector.new(rules, waiting, now, workload)
   var matches = List<List<Pick>>(), order = selector.longest_wait_first(from: 0)
   while selector.choose([], order) is some(placements) {
     invariant counts_abandoned(0, selector.abandoned)
@@ -94,6 +95,7 @@ pub fn find_replacements(
   held: [Ticket],
   waiting: [Ticket],
   now: Millis,
+  edit workload: Workload,
   edit abandoned: u64,
 ) -> List<Pick>? {
   claim if result is some(picks) {
@@ -103,10 +105,11 @@ pub fn find_replacements(
   claim counts_abandoned(old abandoned, abandoned)
 
   tickets = held + waiting
-  var selector = Selector.new(rules, tickets, now)
+  var selector = Selector.new(rules, tickets, now, workload)
   order = selector.longest_wait_first(from: held.size)
   placements = selector.choose(List.filled_by(held.size, id => id), order)
   abandoned += selector.abandoned
+  selector.record_work(edit workload)
   selector.picks(try placements)
 }
 
@@ -121,15 +124,25 @@ type Candidate {
   circle: Int,
 }
 
+// How many of one circle's searches have reached their limit, and the work that its drafts have
+// done.
+data Cost { abandoned: Int = 0, work: Int = 0 }
+
+// Thousands of drafts can each stay under their limit, and add up to longer than an invite lasts.
+// So one call's drafts in one circle get this much work, which takes two or three seconds, or more
+// in proportion if `search_limit` is above its default.
+const work_allowance = 200_000_000
+const default_search_limit = 5_000
+
 // An id here is a position in `candidates`.
 type Selector {
   rules: read Rules,
   // Only two teams of up to six have one.
   layout: Layout?,
   candidates: List<Candidate>,
-  // How many searches have reached their limit, in all and in each circle.
+  // These are by circle.
+  costs: List<Cost>,
   abandoned: u64 = 0,
-  abandoned_in: List<Int>,
   // This only chooses which search to try first, and changes no result.
   was_draft_hopeless: Bool = false,
 }
@@ -163,10 +176,18 @@ spec fn Selector.keeps_gap(self, placements: [Placement]) -> Bool {
   }
 }
 
-fn Selector.new(rules: Rules, tickets: [Ticket], now: Millis) -> Selector {
+fn Selector.new(rules: Rules, tickets: [Ticket], now: Millis, workload: Workload) -> Selector {
+  from rules, tickets
   claim result.describes(rules, tickets, now)
 
   circles = circles_of(tickets, rules.max_gap)
+  var costs = List.filled(tickets.size, Cost {})
+  for at, circle in circles {
+    if workload.get(tickets[at].party.id) is some(work) {
+      costs[circle].work = max(costs[circle].work, work)
+    }
+  }
+
   var candidates = List<Candidate>()
   for at, ticket in tickets {
     party = ticket.party
@@ -185,7 +206,14 @@ fn Selector.new(rules: Rules, tickets: [Ticket], now: Millis) -> Selector {
   }
 
   layout = Layout.of(rules.team_count, rules.seats_per_role.map(count => Int(count)))
-  Selector { rules, layout, candidates, abandoned_in: List.filled(tickets.size, 0) }
+  Selector { rules, layout, candidates, costs }
+}
+
+fn Selector.record_work(self, edit workload: Workload) {
+  for candidate in @candidates {
+    work = @costs[candidate.circle].work
+    if work > 0 { workload[candidate.party.id] = work }
+  }
 }
 
 fn Selector.longest_wait_first(self, from: Int) -> List<Int> {
@@ -246,8 +274,7 @@ fn Selector.complete(edit self, required: [Int], others: [Int]) -> List<Placemen
   // Hopeless drafts come in long runs, and packing before each of them would be wasted.
   if @was_draft_hopeless and @layout is not none and max_lead is some(most) {
     if not @may_fit_some_window(required, same_build, gap, strongest - gap, weakest) { return none }
-    if is_hopeless(@request(required, same_build, Standards { gap, lead: most })) { return none }
-    @was_draft_hopeless = false
+    if @rules_out(required, same_build, Standards { gap, lead: most }) { return none }
   }
 
   // Packing ignores strength, but it's much the quicker way to learn that there's no match at all.
@@ -265,6 +292,13 @@ fn Selector.lead_in(self, placements: [Placement]) -> Int {
   totals[totals.size - 1] - totals[0]
 }
 
+fn Selector.rules_out(edit self, required: [Int], others: [Int], standards: Standards) -> Bool {
+  var work = 0
+  @was_draft_hopeless = is_hopeless(@request(required, others, standards), edit work)
+  @costs[@candidates[required[0]].circle].work += work
+  @was_draft_hopeless
+}
+
 fn Selector.draft_within(
   edit self,
   required: [Int],
@@ -277,11 +311,15 @@ fn Selector.draft_within(
 
   claim counts_abandoned(old @abandoned, @abandoned)
 
-  found = draft(@request(required, others, standards)) catch LimitReached(_) {
-    @count_abandoned(@candidates[required[0]].circle)
+  circle = @candidates[required[0]].circle
+  var work = 0
+  found = draft(@request(required, others, standards), edit work) catch LimitReached(_) {
+    @costs[circle].work += work
+    @count_abandoned(circle)
     return none
   }
 
+  @costs[circle].work += work
   @was_draft_hopeless = found is none
 
   // The draft isn't proved, so nobody is invited without this check.
@@ -363,7 +401,7 @@ fn Selector.request(self, required: [Int], others: [Int], standards: Standards) 
 
 fn Selector.count_abandoned(edit self, circle: Int) {
   @abandoned += 1
-  @abandoned_in[circle] += 1
+  @costs[circle].abandoned += 1
 }
 
 // One hard search means that there are more to come in its circle, so each halves the limit there.
@@ -371,7 +409,9 @@ fn Selector.count_abandoned(edit self, circle: Int) {
 fn Selector.search_limit(self, circle: Int) -> Int {
   full = Int(@rules.search_limit)
   least = min(Int(@rules.team_count) * @rules.team_size(), full)
-  max(full >> min(@abandoned_in[circle], 32), least)
+  allowance = work_allowance / default_search_limit * max(full, default_search_limit)
+  if @costs[circle].work > allowance { return least }
+  max(full >> min(@costs[circle].abandoned, 32), least)
 }
 
 fn Selector.rating_range(self, ids: [Int]) -> (Int, Int) {

@@ -1,4 +1,5 @@
-import ./party { Build }
+import ./party { Build, PartyId }
+import ./rules { TeamLimit }
 import ./samples { healer, party_of, rules_for, tank }
 
 fn ticket(id: Int, rating: Int = 1000, roles: [RoleSet] = [0], since: Millis = 0) -> Ticket {
@@ -9,7 +10,7 @@ fn ids(picks: [Pick]) -> List<Int> { picks.map(pick => Int(u64(pick.party.id))).
 
 fn matched(rules: Rules, waiting: [Ticket], now: Millis = 100) -> List<List<Int>> {
   var abandoned: u64 = 0
-  matches = find_matches(rules, waiting, now, edit abandoned)
+  matches = find_matches(rules, waiting, now, Workload(), edit abandoned)
   expect abandoned == 0
   matches.map(picks => ids(picks))
 }
@@ -60,12 +61,46 @@ test "only a party's own wait can put it off role" {
 test "a search for a replacement is counted if it's abandoned, and not otherwise" {
   held = [ticket(1, roles: [0, 0]), ticket(2)]
   rules = rules_for(2, [2])
-  var abandoned: u64 = 7
-  expect find_replacements(rules, held, [ticket(3)], 100, edit abandoned) is not none
-  expect find_replacements(rules, held, [ticket(3, 3000)], 100, edit abandoned) is none
+  var abandoned: u64 = 7, workload = Workload()
+  expect find_replacements(rules, held, [ticket(3)], 100, edit workload, edit abandoned) is not none
+  expect find_replacements(rules, held, [ticket(3, 3000)], 100, edit workload, edit abandoned)
+    is none
   expect abandoned == 7
 
   hasty = Rules { ..rules, search_limit: 1 }
-  expect find_replacements(hasty, held, [ticket(3)], 100, edit abandoned) is none
+  expect find_replacements(hasty, held, [ticket(3)], 100, edit workload, edit abandoned) is none
   expect abandoned == 8
+}
+
+// The teams have to be level, so the one odd rating takes a long draft to rule out. The last four
+// parties are strangers to it.
+fn odd_one_out() -> (Rules, List<Ticket>) {
+  rules = Rules { ..rules_for(2, [2]), team_limit: TeamLimit { initial: 0, step: 0, max: 0 } }
+  crowd = List.filled_by(20, id => ticket(id, if id == 0 { 1041 } else { 1000 + 4 * id }))
+  (rules, crowd + List.filled_by(4, nth => ticket(20 + nth, 3000)))
+}
+
+test "repairs add up their work, for each party of their own circle" {
+  (rules, tickets) = odd_one_out()
+  var abandoned: u64 = 0, workload = Workload()
+  _ = find_replacements(rules, tickets[..1], tickets[1..], 0, edit workload, edit abandoned)
+  once = workload[PartyId(0)]
+  _ = find_replacements(rules, tickets[..1], tickets[1..], 0, edit workload, edit abandoned)
+  expect once > 0 and workload.values() == List.filled(20, 2 * once) and abandoned == 0
+}
+
+test "a circle that has used up its work gives up hard searches, and no other circle does" {
+  (party, work, search_limit, gives_up) = each(
+    (5, work_allowance + 1, 5_000, true),
+    (5, work_allowance / 2, 1_000, false),
+    (5, work_allowance + 1, 10_000, false),
+    (23, work_allowance + 1, 5_000, false),
+  )
+
+  (level, tickets) = odd_one_out()
+  rules = Rules { ..level, search_limit: u32(search_limit) }
+  var abandoned: u64 = 0
+  workload = Map.of_pairs([(PartyId(u64(party)), work)])
+  matches = find_matches(rules, tickets, 0, workload, edit abandoned)
+  expect (abandoned > 0) == gives_up and matches.size == 5
 }
