@@ -14,7 +14,7 @@ data Puzzle {
 }
 
 // Returns each party's team.
-fn Puzzle.solve(self, limit: Int = 5_000) -> List<Int?>? {
+fn Puzzle.solve(self, limit: Int = 5_000, strangers: Int = 0) -> List<Int?>? {
   var all = List<Prospect>()
   for id, party in @parties {
     all.push(Prospect.new(id, party.roles, party.rating, party.strength))
@@ -29,6 +29,7 @@ fn Puzzle.solve(self, limit: Int = 5_000) -> List<Int?>? {
       required: all[..@required],
       optional: all[@required..],
       limit,
+      strangers,
     },
     edit work,
   )
@@ -112,6 +113,17 @@ test "it finds a match exactly when trying everything does" (seed: u64) {
       expect (found is not none) == exists
       if found is some(teams) { expect puzzle.is_solved_by(teams) }
     }
+  }
+}
+
+// Launches break ties by the teams that a draft found, so this keeps their seats as they've been.
+test "strangers who are only counted give the same teams as if they were passed in" (seed: u64) {
+  var rng = random.new(seed)
+  for _ in 0..10 {
+    var puzzle = random_puzzle(edit rng)
+    counted = puzzle.solve(strangers: 10)
+    puzzle.parties.grow_by(10, Sample { rating: 100, strength: 0 })
+    expect puzzle.solve().map(teams => copy teams[..teams.size - 10]) == counted
   }
 }
 
