@@ -61,24 +61,24 @@ const Recipe once_slow[] = {
 };
 
 const Recipe slowest_known[] = {
-    {{486, 3, 3, 0, 5, 2, 4, 2, 0, 2, 1, 3},
-     {{{4, 6, 4, 6, 3, 2, 1, 3, 4, 0, 0, 1, 1, 1},
-       {2, 1, 4, 1, 3, 5, 1, 4, 8, 3, 1, 0, 1, 1},
-       {0, 6, 2, 4, 1, 5, 0, 1, 1, 5, 2, 1, 2, 1},
-       {6, 1, 1, 5, 6, 3, 2, 1, 3, 3, 1, 0, 3, 0},
-       {5, 4, 6, 2, 4, 5, 3, 5, 4, 0, 1, 0, 3, 0}}}},
     {{647, 1, 3, 0, 5, 0, 0, 1, 2, 3, 2, 5},
      {{{1, 5, 4, 4, 1, 1, 0, 4, 0, 0, 1, 1, 1, 1},
        {6, 2, 5, 3, 1, 3, 4, 0, 6, 1, 2, 0, 3, 1},
        {6, 3, 5, 5, 5, 6, 6, 5, 4, 2, 2, 0, 0, 1},
        {4, 0, 3, 0, 6, 1, 3, 3, 3, 4, 0, 1, 0, 0},
        {0, 5, 3, 5, 0, 4, 4, 3, 1, 1, 2, 0, 3, 2}}}},
-    {{394, 4, 4, 3, 5, 1, 0, 1, 1, 1, 0, 2},
-     {{{4, 6, 4, 4, 0, 1, 0, 3, 4, 0, 0, 1, 1, 1},
-       {2, 1, 6, 1, 3, 2, 1, 4, 8, 4, 1, 0, 1, 0},
-       {0, 6, 1, 0, 1, 1, 0, 1, 1, 5, 1, 1, 1, 1},
-       {6, 1, 6, 6, 1, 3, 4, 3, 3, 3, 1, 0, 3, 0},
-       {5, 5, 4, 2, 4, 5, 1, 3, 6, 0, 2, 1, 3, 1}}}},
+    {{486, 3, 3, 3, 5, 2, 4, 2, 0, 2, 1, 3},
+     {{{4, 6, 3, 6, 3, 2, 1, 6, 4, 0, 0, 1, 1, 1},
+       {2, 1, 4, 1, 1, 5, 1, 4, 8, 3, 1, 0, 0, 1},
+       {0, 6, 1, 1, 1, 5, 0, 1, 1, 5, 2, 1, 2, 1},
+       {6, 1, 1, 5, 6, 3, 2, 1, 4, 3, 1, 0, 3, 0},
+       {5, 4, 6, 2, 4, 5, 1, 5, 4, 0, 0, 0, 3, 0}}}},
+    {{647, 1, 4, 3, 5, 1, 0, 1, 2, 3, 2, 5},
+     {{{1, 5, 4, 4, 1, 1, 0, 4, 0, 0, 1, 1, 1, 1},
+       {6, 2, 5, 3, 1, 3, 6, 0, 6, 1, 2, 0, 3, 1},
+       {6, 3, 5, 5, 6, 6, 6, 5, 3, 2, 2, 0, 0, 1},
+       {4, 0, 3, 2, 6, 1, 3, 3, 3, 4, 0, 1, 0, 0},
+       {0, 5, 3, 5, 0, 2, 1, 1, 1, 2, 2, 0, 3, 2}}}},
 };
 
 template <typename T = int>
