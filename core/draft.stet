@@ -25,9 +25,9 @@ const small_draft_size = 16
 const small_draft_factor = 3_000
 const small_draft_lineups = 3.pow(small_draft_size - 1)
 
-// Work is counted in parties that are scanned, at about 10 ns each. Seating one takes as long as
-// this many.
-const seating_work = 20
+// Work is counted in steps of about 3 ns, such as a look at one party or player. These take longer.
+const copying_work = 2
+const seating_work = 70
 
 // The search recurses for each party that it places, and the lobby leaves it only 1 MiB of stack.
 const max_placed = 1_024
@@ -90,11 +90,11 @@ fn attempt(request: Request, edit work: Int) -> List<Placement>? {
   // Only two small teams are promised a time, and a small draft is promised an answer.
   is_charged = layout is not none and not is_small
   found = search.run(shortage, required, pool) catch reached {
-    if is_charged { work += search.work }
+    if is_charged { work += search.total_work() }
     fail reached
   }
 
-  if is_charged { work += search.work }
+  if is_charged { work += search.total_work() }
   found
 }
 
@@ -146,6 +146,8 @@ fn Draft.run(
 ) -> List<Placement>? {
   if shortage is some(scarce) { @cover(scarce, required, pool) } else { @begin(required, pool) }
 }
+
+fn Draft.total_work(self) -> Int { @work + @everyone.work + @teams.sum(team => team.work) }
 
 // Tries each choice of parties for a scarce role, as if they were required. Otherwise the bounds
 // would count on those players without their party mates, and find out late that they don't fit.
@@ -275,7 +277,7 @@ fn Draft.fill_with(
   if not @seat(party, team, lineup_cost) { return none }
   if not @everyone.add(party) { panic("the match has its teams' seats") }
 
-  @work += pool.size
+  @work += copying_work * pool.size
   gap = @standards.gap
   var later = List<Prospect>()
   if @teams[team].open > 0 {

@@ -131,7 +131,7 @@ data Cost { abandoned: Int = 0, work: Int = 0 }
 // Thousands of drafts can each stay under their limit, and add up to longer than an invite lasts.
 // So one call's drafts in one circle get this much work, which takes two or three seconds, or more
 // in proportion if `search_limit` is above its default.
-const work_allowance = 200_000_000
+const work_allowance = 800_000_000
 const default_search_limit = 5_000
 
 // An id here is a position in `candidates`.

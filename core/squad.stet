@@ -86,6 +86,8 @@ pub type Squad {
   pub readonly size: Int,
   pub readonly open: Int,
   pub readonly strength: Int = 0,
+  // How many parties and players `reach` has looked at.
+  pub readonly work: Int = 0,
 }
 
 pub fn Squad.new(seats_per_role: [Int]) -> Squad {
@@ -145,11 +147,13 @@ type End = strongest | weakest
 
 // This lets parties be split. Then no choice beats taking each player in turn who still fits.
 fn Squad.filled_from(edit self, pool: [Prospect], end: End) -> Int? {
-  var strength = @strength, seated = 0
+  var strength = @strength, seated = 0, work = 0
   for nth in 0..pool.size {
     if seated == @open { break }
     party = pool[if end is :strongest { nth } else { pool.size - 1 - nth }]
+    work += 1
     if party.roles.size > @open { continue }
+    work += party.roles.size
     for allowed in party.roles {
       if not @roster.add(allowed) { continue }
       seated += 1
@@ -157,6 +161,7 @@ fn Squad.filled_from(edit self, pool: [Prospect], end: End) -> Int? {
     }
   }
 
+  @work += work
   @roster.remove_latest(seated)
   if seated == @open { strength } else { none }
 }
