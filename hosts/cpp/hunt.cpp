@@ -73,12 +73,12 @@ const Recipe slowest_known[] = {
        {0, 6, 1, 1, 1, 5, 0, 1, 1, 5, 2, 1, 2, 1},
        {6, 1, 1, 5, 6, 3, 2, 1, 4, 3, 1, 0, 3, 0},
        {5, 4, 6, 2, 4, 5, 1, 5, 4, 0, 0, 0, 3, 0}}}},
-    {{647, 1, 4, 3, 5, 1, 0, 1, 2, 3, 2, 5},
-     {{{1, 5, 4, 4, 1, 1, 0, 4, 0, 0, 1, 1, 1, 1},
-       {6, 2, 5, 3, 1, 3, 6, 0, 6, 1, 2, 0, 3, 1},
-       {6, 3, 5, 5, 6, 6, 6, 5, 3, 2, 2, 0, 0, 1},
-       {4, 0, 3, 2, 6, 1, 3, 3, 3, 4, 0, 1, 0, 0},
-       {0, 5, 3, 5, 0, 2, 1, 1, 1, 2, 2, 0, 3, 2}}}},
+    {{647, 1, 5, 3, 5, 1, 0, 1, 2, 0, 2, 5},
+     {{{1, 5, 4, 4, 1, 0, 0, 4, 0, 0, 1, 1, 1, 1},
+       {6, 2, 5, 3, 1, 3, 6, 0, 6, 1, 2, 0, 3, 0},
+       {6, 3, 5, 4, 6, 6, 6, 5, 3, 2, 2, 0, 0, 0},
+       {1, 0, 3, 2, 6, 2, 3, 3, 7, 0, 0, 1, 1, 0},
+       {0, 5, 4, 5, 0, 2, 0, 1, 1, 0, 2, 0, 3, 2}}}},
 };
 
 template <typename T = int>
