@@ -34,7 +34,8 @@
 - Each search that gives up halves `search_limit` in its circle, for the rest of that repair, or of
   that tick's new matches.
 - For two teams of up to six with a team limit, one call's searches in one circle share two or three
-  seconds' worth of work, counted in steps and not by the clock. After that, any hard one gives up.
+  seconds' worth of work, counted in steps and not by the clock. After that, any hard one gives up, and
+  its match is made with the parties found so far, or if it's a repair that has found none, falls through.
 - The assembler is for thin queues and modes of up to 6v6. Larger ones are allowed, with the limits
   that README.md gives.
 - The party gap goes by each party's mean rating, without the premade bonus. So a duo rated 3000 and 0

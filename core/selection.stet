@@ -239,9 +239,15 @@ fn Selector.choose(edit self, take chosen: List<Int>, order: [Int]) -> List<Plac
 
     chosen.push(id)
     if not is_placed(plan, id) {
+      abandoned_before = @abandoned
       plan = @complete(chosen, order[at + 1..]) else {
         _ = chosen.pop()
-        continue
+
+        // With no work to spare, the later parties would mostly give up too, so this settles for
+        // the match that it has.
+        is_spent = @abandoned > abandoned_before and @is_out_of_work(@candidates[id].circle)
+        if chosen.is_empty() or not is_spent { continue }
+        return if plan.is_empty() { none } else { plan }
       }
     }
 
@@ -409,9 +415,13 @@ fn Selector.count_abandoned(edit self, circle: Int) {
 fn Selector.search_limit(self, circle: Int) -> Int {
   full = Int(@rules.search_limit)
   least = min(Int(@rules.team_count) * @rules.team_size(), full)
-  allowance = work_allowance / default_search_limit * max(full, default_search_limit)
-  if @costs[circle].work > allowance { return least }
+  if @is_out_of_work(circle) { return least }
   max(full >> min(@costs[circle].abandoned, 32), least)
+}
+
+fn Selector.is_out_of_work(self, circle: Int) -> Bool {
+  limit = max(Int(@rules.search_limit), default_search_limit)
+  @costs[circle].work > work_allowance / default_search_limit * limit
 }
 
 fn Selector.rating_range(self, ids: [Int]) -> (Int, Int) {

@@ -104,3 +104,11 @@ test "a circle that has used up its work gives up hard searches, and no other ci
   matches = find_matches(rules, tickets, 0, workload, edit abandoned)
   expect (abandoned > 0) == gives_up and matches.size == 5
 }
+
+test "a repair that's out of work stops at the first search that gives up" {
+  (rules, tickets) = odd_one_out()
+  var abandoned: u64 = 0, workload = Map.of_pairs([(PartyId(0), work_allowance + 1)])
+  expect find_replacements(rules, tickets[..1], tickets[1..], 0, edit workload, edit abandoned)
+    is none
+  expect abandoned == 1
+}
