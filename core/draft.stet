@@ -28,6 +28,7 @@ const small_draft_lineups = 3.pow(small_draft_size - 1)
 // Work is counted in steps of about 3 ns, such as a look at one party or player. These take longer.
 const copying_work = 2
 const seating_work = 70
+const setup_work_per_party = 100
 
 // The search recurses for each party that it places, and the lobby leaves it only 1 MiB of stack.
 const max_placed = 1_024
@@ -71,6 +72,7 @@ fn attempt(request: Request, edit work: Int) -> List<Placement>? {
     teams: List.filled(team_count, Squad.new(seats)),
     everyone: Squad.new(seats.map(count => count * team_count)),
     budget: limit * lineup_cost * if is_small { small_draft_factor } else { 1 },
+    work: setup_work_per_party * parties,
   }
 
   var ratings = Span.unbounded()
@@ -134,7 +136,7 @@ type Draft {
   forecast: Forecast? = none,
   required_count: Int = 0,
   placed: Int = 0,
-  work: Int = 0,
+  work: Int,
   budget: Int,
 }
 
