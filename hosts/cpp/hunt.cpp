@@ -9,6 +9,7 @@
 #include <array>
 #include <cassert>
 #include <cstdio>
+#include <ctime>
 #include <map>
 #include <numeric>
 #include <random>
@@ -74,11 +75,17 @@ const Recipe slowest_known[] = {
        {6, 1, 1, 5, 6, 3, 2, 1, 4, 3, 1, 0, 3, 0},
        {5, 4, 6, 2, 4, 5, 1, 5, 4, 0, 0, 0, 3, 0}}}},
     {{647, 1, 5, 3, 5, 1, 0, 1, 2, 0, 2, 5},
-     {{{1, 5, 4, 4, 1, 0, 0, 4, 0, 0, 1, 1, 1, 1},
-       {6, 2, 5, 3, 1, 3, 6, 0, 6, 1, 2, 0, 3, 0},
+     {{{1, 5, 4, 2, 1, 0, 0, 4, 0, 0, 1, 1, 1, 1},
+       {6, 2, 5, 3, 1, 3, 6, 0, 6, 1, 2, 1, 3, 0},
        {6, 3, 5, 4, 6, 6, 6, 5, 3, 2, 2, 0, 0, 0},
        {1, 0, 3, 2, 6, 2, 3, 3, 7, 0, 0, 1, 1, 0},
-       {0, 5, 4, 5, 0, 2, 0, 1, 1, 0, 2, 0, 3, 2}}}},
+       {0, 2, 4, 5, 0, 2, 0, 1, 1, 0, 2, 0, 3, 2}}}},
+    {{394, 4, 2, 0, 2, 1, 0, 2, 1, 2, 0, 2},
+     {{{4, 6, 4, 4, 0, 1, 0, 3, 4, 0, 0, 1, 1, 1},
+       {2, 1, 0, 6, 2, 2, 0, 4, 8, 4, 1, 0, 1, 0},
+       {0, 1, 1, 0, 1, 3, 0, 1, 1, 5, 1, 1, 1, 1},
+       {6, 1, 6, 5, 1, 3, 4, 3, 3, 3, 1, 0, 3, 0},
+       {5, 2, 6, 2, 4, 6, 3, 5, 6, 0, 2, 1, 3, 0}}}},
 };
 
 template <typename T = int>
@@ -109,7 +116,8 @@ Rules rules_of(const Recipe& recipe) {
 std::uint64_t random_roles(const Kind& kind, int role_count, std::mt19937& random) {
   std::uint64_t roles = 0;
   for (int role = 0; role < role_count; role++) {
-    if (int(random() % 100) < pick(kind[odds + role], {0, 3, 15, 30, 50, 80, 100})) roles |= 1 << role;
+    int percent = pick(kind[odds + role], {0, 3, 15, 30, 50, 80, 100});
+    if (int(random() % 100) < percent) roles |= 1 << role;
   }
   if (roles == 0) return 1 << (role_count - 1 - random() % std::min(role_count, 3));
   while (kind[choosiness] == 2) {
@@ -186,7 +194,9 @@ double slowest_tick_ms(const Recipe& recipe) {
   for (auto& [match, invites] : matches) {
     invites.resize(settings[breaks] == 1 ? invites.size() - 1 : 1);
     for (const Invite& invite : invites) {
-      for (PlayerId player : invite.players) assert(!queue.accept(invite.id, player, 200'001).refusal);
+      for (PlayerId player : invite.players) {
+        assert(!queue.accept(invite.id, player, 200'001).refusal);
+      }
     }
   }
   for (const Party& party : late) assert(!queue.join(party, since(party)));
