@@ -1,9 +1,9 @@
 # Notes
 
 ## Open questions
-- **With a team limit, should a tick stay under 5 s, or never give up where it didn't before?** A few
-  queues can't have both, since thousands of searches each stay under `search_limit`. For now the time
-  wins, because of rule 15, and a circle's searches share an allowance of work (see below).
+- **With a team limit, may searches give up to keep a tick under 5 s?** In a few queues, thousands of
+  searches each stay under `search_limit`, and finishing them all can take 15 s. For now the time wins,
+  because of rule 15, and a circle's searches share an allowance of work (see below).
 
 ## Rules that must always hold
 1. My party plays together, on one team, or not at all.

@@ -12,8 +12,8 @@ call returns.
     dist/lobby
 
 That runs [a small lobby](hosts/cpp/lobby.cpp), which prints [this](hosts/cpp/lobby.expected).
-`dist/tests` runs the C++ tests, and `dist/load` times large queues. For a build to ship, write
-`release` in place of `build`.
+`dist/tests` runs the C++ tests, `dist/load` times large queues, and `dist/awkward` and `dist/hunt` time
+hard ones. `slow/hunt.sh` looks for harder. For a build to ship, write `release` in place of `build`.
 
 ## Using it
 
@@ -102,7 +102,8 @@ wait in the match, up to 200. Parties that can't get that close are never matche
   cost nearby parties a match too. A circle is the waiting parties of one build whose ratings link up in
   steps of at most `max_gap`. It always gets just the matches that it would get alone. For two teams of
   up to six with a team limit, one call's searches in a circle also share two or three seconds' worth of
-  work, or more with a higher `search_limit`. After that, any hard one gives up.
+  work, or more with a higher `search_limit`. After that, any hard one gives up, and a match is made with the
+  parties found so far, who may not have the longest waits.
 - **The gap.** A party's rating is its players' mean, rounded down. No two parties in a match are
   further apart than the gap, which grows with the longest wait in that match.
 - **The team limit.** A player's strength is their rating plus `premade_bonus` for each party mate, and
@@ -127,18 +128,32 @@ match, which `abandoned_searches()` counts. In 11v11 with eleven roles and large
 in up to 5 of 100 queues that held just one match. Later ticks will miss it too, until the queue or the
 standards change. A higher `search_limit` misses fewer, and makes a tick slower.
 
-The limit is on each search, and a tick makes many, so a long queue can be slow. The awkward queues
-here are the worst that were found: mostly large parties, with one role scarce.
+The time to answer runs from the time that's passed to the call, so a slow call eats into it. One that
+takes longer than `ready_timeout_ms` gets its own invitees dismissed.
 
-| Mode | Parties waiting | A typical tick | An awkward queue |
-|-|-|-|-|
-| 5v5 | 50 | 2 ms | 40 ms |
-| 5v5 | 500 | 0.1 s | 2.5 s |
-| 6v6 with six roles | 50 | 2 ms | 0.2 s |
-| 6v6 with six roles | 500 | 0.1 s | 14 s |
+For two teams of up to six, with up to 500 parties and the default `search_limit`, every call takes under
+5 s, as far as [a hunt for awkward queues](hosts/cpp/hunt.cpp) can tell. These are a release build's
+times, and the slowest are ticks that also had dozens of matches to repair.
 
-With 2,000 parties, a 5v5 tick typically takes 0.2 s, but 3.5 s if a missing role arrives in a rush. A
-tick for 25 squads of four takes about 0.1 s with 500 parties, and one for 255 squads takes 8 s with 800.
+| Two teams of five or six, with 500 parties | A typical tick | The slowest found |
+|-|-|-|
+| With no team limit | 15 ms | 0.9 s |
+| With a team limit | 30 ms | 3.8 s, or 4.6 s on a busy machine |
+
+With 50 parties, a typical tick takes under 1 ms. A role that too few parties will play costs little in
+any mode.
+
+No time is promised for longer queues or larger modes. With 2,000 parties, a 5v5 tick typically takes
+0.2 s, but 3.5 s if a missing role arrives in a rush. A tick for 25 squads of four takes about 0.1 s with
+500 parties, and one for 255 squads takes 8 s with 800.
+
+The last `accept` of a match settles its seats, which takes longest when players are off role.
+
+| Mode | The last acceptance, with players off role |
+|-|-|
+| Up to twelve seats | under 20 ms |
+| 50v50 | 0.6 s |
+| 100v100 | 6 s |
 
 ### With a team limit
 
@@ -147,7 +162,8 @@ and a call takes under half a second. Such a search may try 3,000 times `search_
 Any other gives up after `search_limit` of them, and is counted. In both, a lineup that only changes the
 last team counts as a quarter. A search also gives up if it has to place over 1,024 parties in one match.
 
-An ordinary 5v5 tick with 60 parties takes under 50 ms.
+An ordinary 5v5 tick with 60 parties takes under 50 ms. These figures are for random queues, except in
+the first row.
 
 | Mode | Parties waiting | A typical tick | The slowest measured | Ticks that gave up a search |
 |-|-|-|-|-|
@@ -193,8 +209,8 @@ returns:
 - **Preferred roles.** Every launched player has a role that they prefer, unless their party has
   waited `off_role_after_ms`.
 - **Abandoned searches (7).** `abandoned_searches()` goes up in a tick, decline, departure or report of
-  a build exactly when one of its searches says that it gave up. That a search always says so is only
-  tested.
+  a build exactly when one of its searches says that it gave up, not counting the quick trials that only
+  look for a shortcut. That a search always says so is only tested.
 - **Refusals.** A refused call changes nothing. A party that passes the checks on its size, players
   and roles may join, unless it or one of its players is queued. Those checks are only tested.
 
@@ -215,12 +231,17 @@ A library that never formed a match would satisfy those proofs. These are only t
   called off when it has lost a party, the balance of the teams, that a tick ends overdue invites, whom
   a dismissal blames and why, and which refusal a call gets. Random sessions compare these with brute
   force, in modes of up to twelve seats, with late and stray replies and a clock that steps back.
+- In the same way, that a launch of up to twelve seats has its best seating (14).
 - In the same way, that the parties who are invited can be seated within the team limit, and that a
   launch may use all of that limit.
 - In the same way, that the team limit (8) and who may go off role are fixed when a match is formed or
   repaired. The proofs would also let time spent in the ready check count toward them.
 - In the same way, that a party is only invited on the build that it last reported, and that equal
   waits are served in the order of joining (10).
+- That a circle gets the matches and the replacements that it would get alone (13). Random crowds are
+  compared alone and together, at limits so low that searches give up.
+- That a call for two teams of up to six takes under 5 s (15), on queues that were made by hand or found
+  by the hunt. A harder queue may exist.
 - That a lobby that never reports a build is unaffected by that call (12). The tests from before it
   was added still pass, with the same answers.
 - That a lobby with no team limit or bonus is unaffected by them (9). Beyond those sessions, 125,000
@@ -235,6 +256,7 @@ A library that never formed a match would satisfy those proofs. These are only t
 ## Where things are
 
 [assembler.stet](assembler.stet) has the calls. In core/, `queue`, `ready_checks` and `kept_waits` hold
-the state, `selection`, `packing`, `footprints` and `seating` find a match, `draft` and `squad` find
-one within a team limit, and `balance` and `lineup` settle its teams. guarantees/ defines the terms that
-the calls' claims use, and tests/ tries the library as a lobby would.
+the state, `selection`, `circles`, `packing`, `footprints` and `seating` find a match, `draft`, `squad`
+and `roster` find one within a team limit, and `balance`, `regroup` and `lineup` settle its teams.
+`fillings`, `windows` and `forecast` spare two small teams most of the searching. guarantees/ defines the
+terms that the calls' claims use, and tests/ tries the library as a lobby would.
