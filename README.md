@@ -98,12 +98,12 @@ wait in the match, up to 200. Parties that can't get that close are never matche
 
 - **Who plays.** Of all the matches that the rules allow, it takes the one with the longest wait, then
   the next longest, and so on. A party that can't be matched holds nobody up, unless a search gives up.
-- **Searches that give up.** Each halves `search_limit` in its circle for the rest of the tick, so it can
+- **Searches that give up.** Each halves `search_limit` for the later ones in its circle, so it can
   cost nearby parties a match too. A circle is the waiting parties of one build whose ratings link up in
   steps of at most `max_gap`. It always gets just the matches that it would get alone. For two teams of
   up to six with a team limit, one call's searches in a circle also share two or three seconds' worth of
-  work, or more with a higher `search_limit`. After that, any hard one gives up, and a match is made with the
-  parties found so far, who may not have the longest waits.
+  work, or more with a higher `search_limit`. After that, any hard one gives up, and a match is made
+  with the parties found so far, who may not have the longest waits.
 - **The gap.** A party's rating is its players' mean, rounded down. No two parties in a match are
   further apart than the gap, which grows with the longest wait in that match.
 - **The team limit.** A player's strength is their rating plus `premade_bonus` for each party mate, and
@@ -140,8 +140,8 @@ times, and the slowest are ticks that also had dozens of matches to repair.
 | With no team limit | 15 ms | 0.9 s |
 | With a team limit | 30 ms | 3.8 s, or 4.6 s on a busy machine |
 
-With 50 parties, a typical tick takes under 1 ms. A role that too few parties will play costs little in
-any mode.
+With 50 parties, a typical tick takes under 1 ms. If too few parties will play a role for each team to
+have its share, a tick sees that without searching, in any mode.
 
 No time is promised for longer queues or larger modes. With 2,000 parties, a 5v5 tick typically takes
 0.2 s, but 3.5 s if a missing role arrives in a rush. A tick for 25 squads of four takes about 0.1 s with
