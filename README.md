@@ -97,13 +97,15 @@ wait in the match, up to 200. Parties that can't get that close are never matche
 ## How it decides
 
 - **Who plays.** Of all the matches that the rules allow, it takes the one with the longest wait, then
-  the next longest, and so on. A party that can't be matched holds nobody up, unless a search gives up.
-- **Searches that give up.** Each halves `search_limit` for the later ones in its circle, so it can
-  cost nearby parties a match too. A circle is the waiting parties of one build whose ratings link up in
+  the next longest, and so on. Equal waits go by the order of joining. A party that can't be matched
+  holds nobody up, unless a search gives up.
+- **Searches that give up.** Each halves `search_limit` in its circle, for the rest of that repair or of
+  that tick's new matches, so it can cost nearby parties a match too. A circle is the waiting parties of one build whose ratings link up in
   steps of at most `max_gap`. It always gets just the matches that it would get alone. For two teams of
   up to six with a team limit, one call's searches in a circle also share two or three seconds' worth of
   work, or more with a higher `search_limit`. After that, any hard one gives up, and a match is made
-  with the parties found so far, who may not have the longest waits.
+  with the parties found so far, who may not have the longest waits. A repair that has found none falls
+  through. The work is counted in steps, and not by the clock.
 - **The gap.** A party's rating is its players' mean, rounded down. No two parties in a match are
   further apart than the gap, which grows with the longest wait in that match.
 - **The team limit.** A player's strength is their rating plus `premade_bonus` for each party mate, and
@@ -146,6 +148,9 @@ have its share, a tick sees that without searching, in any mode.
 No time is promised for longer queues or larger modes. With 2,000 parties, a 5v5 tick typically takes
 0.2 s, but 3.5 s if a missing role arrives in a rush. A tick for 25 squads of four takes about 0.1 s with
 500 parties, and one for 255 squads takes 8 s with 800.
+
+With 1,100 KiB of stack, a tick for 255 teams of ten with 1,275 duos throws, and one for teams of eight
+doesn't.
 
 The last `accept` of a match settles its seats, which takes longest when players are off role.
 
@@ -191,7 +196,7 @@ returns:
   queue. A party that's waiting, has accepted or still has time to answer is never dropped by a tick,
   or by another party's decline, departure or new build. A party that leaves or launches keeps no
   waiting time.
-- **New builds (10 and 11).** A report is taken exactly when the party is queued, and no other call
+- **New builds (3 and 9).** A report is taken exactly when the party is queued, and no other call
   changes a queued party's build. The party stays queued on that build, with its players, its waiting
   time and its place in the order of joining. A change ends any invite that it held, and starts no new
   match. Reporting the same build changes nothing.
@@ -215,7 +220,7 @@ returns:
   and roles may join, unless it or one of its players is queued. Those checks are only tested.
 
 These are checked as the library runs, with a proof that the check can't be skipped:
-- **Whole parties, roles and builds (1, 3 and 11).** In every launch, each party is whole and on one
+- **Whole parties, roles and builds (1 and 3).** In every launch, each party is whole and on one
   team, each team has exactly the required roles, and each party last reported the launch's build. The
   check of parties and roles is itself only tested.
 - **The team limit (8).** No launch has two teams further apart than its longest wait allows. This
@@ -231,21 +236,17 @@ A library that never formed a match would satisfy those proofs. These are only t
   called off when it has lost a party, the balance of the teams, that a tick ends overdue invites, whom
   a dismissal blames and why, and which refusal a call gets. Random sessions compare these with brute
   force, in modes of up to twelve seats, with late and stray replies and a clock that steps back.
-- In the same way, that a launch of up to twelve seats has its best seating (14).
+- In the same way, that a launch of up to twelve seats has its best seating (10).
 - In the same way, that the parties who are invited can be seated within the team limit, and that a
   launch may use all of that limit.
 - In the same way, that the team limit (8) and who may go off role are fixed when a match is formed or
   repaired. The proofs would also let time spent in the ready check count toward them.
 - In the same way, that a party is only invited on the build that it last reported, and that equal
-  waits are served in the order of joining (10).
-- That a circle gets the matches and the replacements that it would get alone (13). Random crowds are
+  waits are served in the order of joining (9).
+- That a circle gets the matches and the replacements that it would get alone (7). Random crowds are
   compared alone and together, at limits so low that searches give up.
-- That a call for two teams of up to six takes under 5 s (15), on queues that were made by hand or found
+- That a call for two teams of up to six takes under 5 s (11), on queues that were made by hand or found
   by the hunt. A harder queue may exist.
-- That a lobby that never reports a build is unaffected by that call (12). The tests from before it
-  was added still pass, with the same answers.
-- That a lobby with no team limit or bonus is unaffected by them (9). Beyond those sessions, 125,000
-  launches were compared once with the version before, and were the same.
 - In larger modes, just that full squads are matched and that `search_limit` soon ends a search, along
   with examples and the load test.
 - That the default `search_limit` is enough for two teams of six. Their open seats have at most 2,080
