@@ -72,10 +72,12 @@ test "a search for a replacement is counted if it's abandoned, and not otherwise
   expect abandoned == 8
 }
 
+const level = TeamLimit { initial: 0, step: 0, max: 0 }
+
 // The teams have to be level, so the one odd rating takes a long draft to rule out. The last four
 // parties are strangers to it.
 fn odd_one_out() -> (Rules, List<Ticket>) {
-  rules = Rules { ..rules_for(2, [2]), team_limit: TeamLimit { initial: 0, step: 0, max: 0 } }
+  rules = Rules { ..rules_for(2, [2]), team_limit: level }
   crowd = List.filled_by(20, id => ticket(id, if id == 0 { 1041 } else { 1000 + 4 * id }))
   (rules, crowd + List.filled_by(4, nth => ticket(20 + nth, 3000)))
 }
@@ -97,8 +99,8 @@ test "a circle that has used up its work gives up hard searches, and no other ci
     (23, work_allowance + 1, 5_000, false),
   )
 
-  (level, tickets) = odd_one_out()
-  rules = Rules { ..level, search_limit: u32(search_limit) }
+  (usual, tickets) = odd_one_out()
+  rules = Rules { ..usual, search_limit: u32(search_limit) }
   var abandoned: u64 = 0
   workload = Map.of_pairs([(PartyId(u64(party)), work)])
   matches = find_matches(rules, tickets, 0, workload, edit abandoned)
@@ -111,4 +113,14 @@ test "a repair that's out of work stops at the first search that gives up" {
   expect find_replacements(rules, tickets[..1], tickets[1..], 0, edit workload, edit abandoned)
     is none
   expect abandoned == 1
+}
+
+test "a circle that's out of work keeps the match in hand" {
+  rules = Rules { ..rules_for(2, [2]), max_gap: 1000, team_limit: level }
+  ratings = [1000, 1041, 1000, 1000, 1000] + List.filled_by(15, nth => 1004 + 4 * nth)
+  tickets = List.filled_by(ratings.size, at => ticket(at + 1, ratings[at]))
+  var abandoned: u64 = 0
+  workload = Map.of_pairs([(PartyId(1), work_allowance + 1)])
+  expect find_matches(rules, tickets, 0, workload, edit abandoned).map(picks => ids(picks))
+    == [[3, 6, 15, 16], [4, 7, 8, 10], [5, 9, 13, 17], [11, 12, 18, 19]]
 }
