@@ -1,11 +1,8 @@
-import ./samples { healer, party_of, tank }
+import ./samples { healer, party_of, party_with, tank }
 
 test "a party's rating is its players' mean, rounded down" {
-  var duo = party_of(1, 1000, [tank, healer])
-  duo.players[1].rating = 1501
-  expect duo.rating() == 1250
-  duo.players[1].rating = -1001
-  expect duo.rating() == -1
+  expect party_with(1, [(1000, tank), (1501, healer)]).rating() == 1250
+  expect party_with(1, [(1000, tank), (-1001, healer)]).rating() == -1
 }
 
 test "a player with no preference wants every role" {

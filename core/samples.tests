@@ -34,16 +34,30 @@ pub fn limited_rules_for(team_count: u8, seats_per_role: [u8]) -> Rules {
   }
 }
 
-// These are the defaults of playtest.hpp, for teams in which each seat has a role of its own.
-pub fn lanes(team_size: Int, team_count: u8 = 2) -> Rules {
-  Rules { ..rules_for(team_count, List.filled(team_size, 1)), max_gap: 1000 }
+// These are the defaults of playtest.hpp.
+pub fn default_rules_for(team_count: u8, seats_per_role: [u8]) -> Rules {
+  Rules { ..rules_for(team_count, seats_per_role), max_gap: 1000, rejoin_window_ms: 300_000 }
 }
 
-// Party 7's players are 700, 701 and so on.
-pub fn party_of(id: Int, rating: Int, roles: [RoleSet]) -> Party {
-  players = List.filled_by(roles.size, at => {
-    Player { id: PlayerId(u64(id * 100 + at)), rating: i32(rating), preferred_roles: roles[at] }
+// Each seat of a team has a role of its own.
+pub fn lanes(team_size: Int, team_count: u8 = 2) -> Rules {
+  default_rules_for(team_count, List.filled(team_size, 1))
+}
+
+// A team limit that never widens.
+pub fn fixed_limit(points: u32) -> TeamLimit { TeamLimit { initial: points, step: 0, max: points } }
+
+// Each player is given as a rating and their roles. Party 7's players are 700, 701 and so on.
+pub fn party_with(id: Int, members: [(Int, RoleSet)], build: u64 = 1) -> Party {
+  players = List.filled_by(members.size, at => {
+    (rating, preferred_roles) = members[at]
+    Player { id: PlayerId(u64(id * 100 + at)), rating: i32(rating), preferred_roles }
   })
 
-  Party { id: PartyId(u64(id)), build: Build(1), players }
+  Party { id: PartyId(u64(id)), build: Build(build), players }
+}
+
+// Its players all have one rating.
+pub fn party_of(id: Int, rating: Int, roles: [RoleSet], build: u64 = 1) -> Party {
+  party_with(id, roles.map(wanted => (rating, wanted)), build)
 }

@@ -1,9 +1,14 @@
-import ./party { Build, PartyId }
-import ./rules { TeamLimit }
-import ./samples { healer, party_of, rules_for, tank }
+import ./party { PartyId }
+import ./samples { default_rules_for, fixed_limit, healer, party_of, rules_for, tank }
 
-fn ticket(id: Int, rating: Int = 1000, roles: [RoleSet] = [0], since: Millis = 0) -> Ticket {
-  Ticket { party: party_of(id, rating, roles), since }
+fn ticket(
+  id: Int,
+  rating: Int = 1000,
+  roles: [RoleSet] = [0],
+  since: Millis = 0,
+  build: u64 = 1,
+) -> Ticket {
+  Ticket { party: party_of(id, rating, roles, build), since }
 }
 
 fn ids(picks: [Pick]) -> List<Int> { picks.map(pick => Int(u64(pick.party.id))).sorted() }
@@ -37,8 +42,7 @@ test "the gap holds between every two parties, and not just from the longest wai
 }
 
 test "builds never mix, however long the wait" {
-  var waiting = [ticket(1), ticket(2), ticket(3)]
-  waiting[1].party.build = Build(2)
+  waiting = [ticket(1), ticket(2, build: 2), ticket(3)]
   expect matched(rules_for(2, [1]), waiting, u64.max_value()) == [[1, 3]]
 }
 
@@ -72,12 +76,10 @@ test "a search for a replacement is counted if it's abandoned, and not otherwise
   expect abandoned == 8
 }
 
-const level = TeamLimit { initial: 0, step: 0, max: 0 }
-
 // The teams have to be level, so the one odd rating takes a long draft to rule out. The last four
 // parties are strangers to it.
 fn odd_one_out() -> (Rules, List<Ticket>) {
-  rules = Rules { ..rules_for(2, [2]), team_limit: level }
+  rules = Rules { ..rules_for(2, [2]), team_limit: fixed_limit(0) }
   crowd = List.filled_by(20, id => ticket(id, if id == 0 { 1041 } else { 1000 + 4 * id }))
   (rules, crowd + List.filled_by(4, nth => ticket(20 + nth, 3000)))
 }
@@ -116,7 +118,7 @@ test "a repair that's out of work stops at the first search that gives up" {
 }
 
 test "a circle that's out of work keeps the match in hand" {
-  rules = Rules { ..rules_for(2, [2]), max_gap: 1000, team_limit: level }
+  rules = Rules { ..default_rules_for(2, [2]), team_limit: fixed_limit(0) }
   ratings = [1000, 1041, 1000, 1000, 1000] + List.filled_by(15, nth => 1004 + 4 * nth)
   tickets = List.filled_by(ratings.size, at => ticket(at + 1, ratings[at]))
   var abandoned: u64 = 0

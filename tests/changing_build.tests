@@ -1,19 +1,15 @@
 import /assembler { Assembler, Instruction, Status }
-import /core/party { Build, Party, PartyId, PlayerId }
+import /core/party { Build, PartyId, PlayerId }
 import /core/ready_checks { MatchId }
 import /core/rules { Millis, Rules }
 import /core/samples { party_of, rules_for, tank }
-import ./helpers { accept_all, invites_in, teams_in, told }
-
-fn party_on(build: u64, id: Int, rating: Int = 1500, size: Int = 1) -> Party {
-  Party { ..party_of(id, rating, List.filled(size, 0)), build: Build(build) }
-}
+import ./helpers { accept_all, invites_in, launch_in, teams_in, told }
 
 // Two teams of one, with a solo on each of these builds. They're numbered from 1, and all join
 // at 0.
 fn solos_on(builds: [u64]) -> Assembler {
   var lobby = Assembler.new(rules_for(2, [1]))
-  for at, build in builds { lobby.join(party_on(build, at + 1), 0) }
+  for at, build in builds { lobby.join(party_of(at + 1, 1500, [0], build), 0) }
   lobby
 }
 
@@ -21,21 +17,16 @@ fn report(edit lobby: Assembler, party: u64, build: u64, now: Millis) -> List<In
   lobby.report_build(PartyId(party), Build(build), now)
 }
 
-fn launched_build(instructions: [Instruction]) -> u64 {
-  [:launch(launch)] = instructions else panic("no launch")
-  u64(launch.build)
-}
-
 test "a party that reports a new build keeps its wait, and plays on that build" {
   var lobby = solos_on([7])
-  lobby.join(party_on(8, 2), 1_000)
+  lobby.join(party_of(2, 1500, [0], build: 8), 1_000)
   expect lobby.tick(2_000) == []
   expect report(edit lobby, 1, 8, 3_000) == []
   expect lobby.status(PartyId(1)) == Status { waiting_since: 0, pending_match: none }
 
   invites = lobby.tick(4_000)
   expect told(invites) == "invite 1 to 1, invite 2 to 1"
-  expect launched_build(accept_all(edit lobby, invites_in(invites), 4_000)) == 8
+  expect launch_in(accept_all(edit lobby, invites_in(invites), 4_000)).build == Build(8)
 }
 
 test "it keeps its place among equal waits" {
@@ -47,7 +38,7 @@ test "it keeps its place among equal waits" {
 
 test "it keeps the gap that its wait has earned" {
   var lobby = solos_on([7])
-  lobby.join(party_on(8, 2, rating: 1700), 15_000)
+  lobby.join(party_of(2, 1700, [0], build: 8), 15_000)
   expect report(edit lobby, 1, 8, 16_000) == []
   expect lobby.tick(19_999) == []
   expect told(lobby.tick(20_000)) == "invite 1 to 1, invite 2 to 1"
@@ -55,8 +46,8 @@ test "it keeps the gap that its wait has earned" {
 
 test "it goes off role as soon as it would have" {
   var lobby = Assembler.new(Rules { ..rules_for(1, [1, 1]), off_role_after_ms: 5_000 })
-  lobby.join(Party { ..party_of(1, 1500, [tank]), build: Build(7) }, 0)
-  lobby.join(Party { ..party_of(2, 1500, [tank]), build: Build(8) }, 3_000)
+  lobby.join(party_of(1, 1500, [tank], build: 7), 0)
+  lobby.join(party_of(2, 1500, [tank], build: 8), 3_000)
   expect report(edit lobby, 1, 8, 4_000) == []
   expect lobby.tick(4_999) == []
   expect told(lobby.tick(5_000)) == "invite 1 to 1, invite 2 to 1"
@@ -71,24 +62,25 @@ test "a party may repeat its build, and go back to an earlier one" {
 
   invites = lobby.tick(3_000)
   expect told(invites) == "invite 1 to 1, invite 2 to 1"
-  expect launched_build(accept_all(edit lobby, invites_in(invites), 3_000)) == 7
+  expect launch_in(accept_all(edit lobby, invites_in(invites), 3_000)).build == Build(7)
 }
 
 test "a whole party changes build together" {
   var lobby = Assembler.new(rules_for(2, [2]))
-  for party in [party_on(7, 1, size: 2), party_on(8, 2), party_on(8, 3)] { lobby.join(party, 0) }
+  lobby.join(party_of(1, 1500, [0, 0], build: 7), 0)
+  for id in [2, 3] { lobby.join(party_of(id, 1500, [0], build: 8), 0) }
   expect report(edit lobby, 1, 8, 1_000) == []
 
   invites = lobby.tick(2_000)
   expect told(invites) == "invite 1 to 1, invite 2 to 1, invite 3 to 1"
   launch = accept_all(edit lobby, invites_in(invites), 2_000)
-  expect launched_build(launch) == 8 and teams_in(launch) == [[1], [2, 3]]
+  expect launch_in(launch).build == Build(8) and teams_in(launch) == [[1], [2, 3]]
 }
 
 test "a party can be a replacement on its new build before any tick" {
   var lobby = solos_on([8, 8])
   invites = invites_in(lobby.tick(0))
-  lobby.join(party_on(7, 3), 1_000)
+  lobby.join(party_of(3, 1500, [0], build: 7), 1_000)
   expect report(edit lobby, 3, 8, 2_000) == []
   expect told(lobby.decline(invites[1].id, PlayerId(200), 3_000))
     == "dismiss 2 for [200], invite 3 to 1"
@@ -112,7 +104,7 @@ test "a party that changes build in a ready check is requeued, and replaced on t
   expect accept_all(edit lobby, invites[..1]) fails :invite_closed
 
   launch = accept_all(edit lobby, invites_in(repair))
-  expect told(launch) == "launch [200, 400]" and launched_build(launch) == 7
+  expect told(launch) == "launch [200, 400]" and launch_in(launch).build == Build(7)
   expect told(lobby.tick(30)) == "invite 1 to 2, invite 3 to 2"
 }
 
@@ -146,10 +138,10 @@ test "reporting the same build leaves a ready check alone" {
 
 test "a party that fills its match alone is requeued, and waits for the next tick" {
   var lobby = Assembler.new(rules_for(1, [2]))
-  lobby.join(party_on(7, 1, size: 2), 5)
+  lobby.join(party_of(1, 1500, [0, 0], build: 7), 5)
   _ = lobby.tick(10)
   expect told(report(edit lobby, 1, 8, 20)) == "requeue 1 since 5"
-  expect launched_build(accept_all(edit lobby, invites_in(lobby.tick(20)))) == 8
+  expect launch_in(accept_all(edit lobby, invites_in(lobby.tick(20)))).build == Build(8)
 }
 
 test "a party whose time is up keeps its wait by changing build, and the others don't" {

@@ -2,7 +2,7 @@ import /assembler { Assembler }
 import /core/party { PartyId, PlayerId }
 import /core/rules { Rules }
 import /core/samples { healer, party_of, rules_for, tank }
-import ./helpers { accept_all, invites_in, lobby_of, told }
+import ./helpers { accept_all, invites_in, launch_in, lobby_of, told }
 
 test "only the replacement has to accept after a decline" {
   var lobby = lobby_of(rules_for(2, [1]), [[0], [0], [0]])
@@ -36,8 +36,7 @@ test "the others change roles to make room for a replacement" {
   var lobby = lobby_of(rules_for(1, [1, 1]), [[tank | healer], [healer], [tank]])
   invites = invites_in(lobby.tick(10))
   repair = lobby.leave(PartyId(2), 20)
-  [:launch(launch)] =
-    accept_all(edit lobby, invites[..1] + invites_in(repair)) else panic("no launch")
+  launch = launch_in(accept_all(edit lobby, invites[..1] + invites_in(repair)))
   expect launch.seats.map(seat => seat.player) == [PlayerId(300), PlayerId(100)]
 }
 

@@ -1,8 +1,9 @@
 import /assembler { Assembler, Instruction }
+import /core/lineup { Launch }
 import /core/party { RoleSet }
 import /core/ready_checks { Invite }
 import /core/rules { Millis, Rules }
-import /core/samples { party_of }
+import /core/samples { party_of, party_with }
 
 // Party n joins at n milliseconds, counting from 1.
 pub fn lobby_of(rules: Rules, parties: [List<RoleSet>]) -> Assembler {
@@ -15,9 +16,7 @@ pub fn lobby_of(rules: Rules, parties: [List<RoleSet>]) -> Assembler {
 pub fn rated_lobby(rules: Rules, parties: [List<Int>]) -> Assembler {
   var lobby = Assembler.new(rules)
   for at, ratings in parties {
-    var party = party_of(at + 1, 0, List.filled(ratings.size, 0))
-    for nth, rating in ratings { party.players[nth].rating = i32(rating) }
-    lobby.join(party, 0)
+    lobby.join(party_with(at + 1, ratings.map(rating => (rating, RoleSet(0)))), 0)
   }
 
   lobby
@@ -54,9 +53,14 @@ pub fn accept_all(edit lobby: Assembler, invites: [Invite], now: Millis = 20) ->
   instructions
 }
 
+// Returns the launch, which has to be the only instruction.
+pub fn launch_in(instructions: [Instruction]) -> Launch {
+  [:launch(launch)] = instructions else panic("no launch")
+  launch
+}
+
 // Lists the parties of each team that's launched, all in ascending order.
 pub fn teams_in(instructions: [Instruction]) -> List<List<Int>> {
-  [:launch(launch)] = instructions else panic("no launch")
-  teams = launch.seats.group_by(seat => seat.team).values()
+  teams = launch_in(instructions).seats.group_by(seat => seat.team).values()
   teams.map(seats => Set.of(seats.map(seat => Int(u64(seat.party)))).keys().sorted()).sorted()
 }

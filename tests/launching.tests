@@ -1,9 +1,9 @@
 import random
 import /assembler { Assembler }
 import /core/party { Build, PartyId, PlayerId, RoleSet }
-import /core/rules { Rules, TeamLimit }
-import /core/samples { lanes, party_of, rules_for, tank }
-import ./helpers { accept_all, invites_in, lobby_of, teams_in, told }
+import /core/rules { Rules }
+import /core/samples { fixed_limit, lanes, party_of, party_with, rules_for, tank }
+import ./helpers { accept_all, invites_in, launch_in, lobby_of, teams_in, told }
 import ./oracle { Waiter, best_seating, prefers, team_gap }
 
 test "the last player to accept launches the match, and its parties are free to queue again" {
@@ -33,7 +33,7 @@ test "the teams that launch are balanced" {
   var lobby = Assembler.new(rules_for(2, [2]))
   for id in 1..=4 { lobby.join(party_of(id, 1000 + 10 * id, [0]), 0) }
   invites = invites_in(lobby.tick(10))
-  [:launch(launch)] = accept_all(edit lobby, invites) else panic("no launch")
+  launch = launch_in(accept_all(edit lobby, invites))
   expect launch.build == Build(1) and launch.match_id == invites[0].match_id
 
   teams = launch.seats.sorted_by(seat => u64(seat.party)).map(seat => seat.team)
@@ -44,7 +44,7 @@ test "a party that has waited long enough launches off role" {
   var lobby = lobby_of(Rules { ..rules_for(1, [1, 1]), off_role_after_ms: 9 }, [[tank], [tank]])
   expect lobby.tick(9) == []
   invites = invites_in(lobby.tick(10))
-  [:launch(launch)] = accept_all(edit lobby, invites) else panic("no launch")
+  launch = launch_in(accept_all(edit lobby, invites))
   expect launch.seats.map(seat => seat.player) == [PlayerId(200), PlayerId(100)]
 }
 
@@ -65,14 +65,10 @@ test "a premade bonus gives a duo a weaker teammate" {
 // given as a rating and their roles.
 fn three_teams_of(parties: [List<(Int, RoleSet)>]) -> List<List<Int>> {
   var lobby = Assembler.new(Rules { ..lanes(3, team_count: 3), off_role_after_ms: 0 })
-  for id, players in parties {
-    var party = party_of(id, 0, players.map(player => player.1))
-    for at, (rating, _) in players { party.players[at].rating = i32(rating) }
-    lobby.join(party, 0)
-  }
+  for id, players in parties { lobby.join(party_with(id, players), 0) }
 
   invites = invites_in(lobby.tick(200_000))
-  [:launch(launch)] = accept_all(edit lobby, invites, 200_000) else panic("no launch")
+  launch = launch_in(accept_all(edit lobby, invites, 200_000))
   var teams = List.filled(3, List<Int>())
   for seat in launch.seats {
     (rating, roles) = parties[Int(u64(seat.party))][Int(u64(seat.player) % 100)]
@@ -124,11 +120,7 @@ fn random_rules(edit rng: random.Rng) -> Rules {
     off_role_after_ms: 1,
     search_limit: 1_000_000,
     premade_bonus: u32(rng.below(50)),
-    team_limit: if rng.below(2) == 0 {
-      none
-    } else {
-      TeamLimit { initial: limit, step: 0, max: limit }
-    },
+    team_limit: if rng.below(2) == 0 { none } else { fixed_limit(limit) },
   }
 }
 
@@ -138,8 +130,7 @@ fn random_waiters(edit rng: random.Rng, rules: Rules) -> List<Waiter> {
   while open > 0 {
     size = min([1, 1, 2][rng.below(3)], 1 + (open - 1) % rules.team_size())
     roles = List.filled_by(size, _ => u64(rng.below(1 << rules.seats_per_role.size)))
-    var party = party_of(waiters.size, 0, roles)
-    for edit player in party.players { player.rating = i32(1100 + rng.below(800)) }
+    party = party_with(waiters.size, roles.map(wanted => (1100 + rng.below(800), wanted)))
     waiters.push(Waiter { party, waited: min(rng.below(5), 1) })
     open -= size
   }

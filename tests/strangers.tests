@@ -2,9 +2,9 @@
 
 import random
 import /assembler { Assembler }
-import /core/party { Build, Party, PartyId, RoleSet }
+import /core/party { Party, PartyId, RoleSet }
 import /core/rules { Rules, TeamLimit }
-import /core/samples { lanes, party_of }
+import /core/samples { fixed_limit, lanes, party_of }
 import ./helpers { matches_in }
 
 // Each team needs one of the duos for role 1, and they're too far apart for any solos to make up.
@@ -20,7 +20,7 @@ fn unmatchable_lobby() -> Assembler {
 
   var lobby = Assembler.new(rules)
   for at, (rating, roles) in solos + scarce {
-    lobby.join(Party { ..party_of(at + 1, rating, roles), build: Build(7) }, 0)
+    lobby.join(party_of(at + 1, rating, roles, build: 7), 0)
   }
 
   lobby
@@ -31,7 +31,7 @@ test "strangers whose searches give up don't hold up a plain match" {
   var lobby = unmatchable_lobby()
   parties: List<List<RoleSet>> = [[0, 0, 0], [0, 0, 0], [1, 2], [1, 2]]
   for at, roles in parties {
-    lobby.join(Party { ..party_of(31 + at, rating, roles), build: Build(u64(build)) }, 600_000)
+    lobby.join(party_of(31 + at, rating, roles, u64(build)), 600_000)
   }
 
   expect matches_in(lobby.tick(600_000)) == [[31, 32, 33, 34]]
@@ -46,11 +46,7 @@ fn hasty_rules(edit rng: random.Rng) -> Rules {
     ..lanes(team_size, u8(team_count)),
     max_gap: 300,
     search_limit: u32(1 << rng.below(8)),
-    team_limit: if rng.below(4) == 0 {
-      none
-    } else {
-      TeamLimit { initial: limit, step: 0, max: limit }
-    },
+    team_limit: if rng.below(4) == 0 { none } else { fixed_limit(limit) },
   }
 }
 
@@ -64,7 +60,7 @@ fn random_crowds(edit rng: random.Rng, rules: Rules, count: Int) -> List<Arrival
     for _ in 0..8 + rng.below(16) {
       roles = List.filled_by([1, 1, 2][rng.below(3)], _ => u64(rng.below(1 << rules.team_size())))
       rating = floor + (rng.below(500) - 50).clamp(0, 400)
-      party = Party { ..party_of(arrivals.size, rating, roles), build: Build(build) }
+      party = party_of(arrivals.size, rating, roles, build)
       arrivals.push(Arrival { crowd, party, since: u64(10_000 * rng.below(6)) })
     }
   }

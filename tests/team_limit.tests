@@ -2,7 +2,7 @@ import /assembler { Assembler }
 import /core/party { PartyId, PlayerId }
 import /core/rules { Rules }
 import /core/samples { healer, limited_rules_for, party_of, tank }
-import ./helpers { accept_all, invites_in, matches_in, rated_lobby, teams_in, told }
+import ./helpers { accept_all, invites_in, launch_in, matches_in, rated_lobby, teams_in, told }
 
 fn first_tick(rules: Rules, parties: [List<Int>], now: u64) -> List<List<Int>> {
   var lobby = rated_lobby(rules, parties)
@@ -91,7 +91,7 @@ test "a launch keeps to the limit of its invite, even if that puts players off r
 test "within the limit, roles come before even teams, even if the clock steps back" {
   var lobby = uneven_tanks()
   invites = invites_in(lobby.tick(20_000))
-  [:launch(launch)] = accept_all(edit lobby, invites, each(21_000, 0)) else panic("no launch")
+  launch = launch_in(accept_all(edit lobby, invites, each(21_000, 0)))
   expect launch.seats.all(seat => (seat.role == 0) == (u64(seat.party) <= 2))
 }
 
