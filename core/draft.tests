@@ -99,7 +99,7 @@ fn random_puzzle(edit rng: random.Rng) -> Puzzle {
   Puzzle { team_count, seats, standards, parties, required: 1 + rng.below(3) }
 }
 
-test "it finds a match exactly when trying everything does" (seed: u64) {
+test "a draft finds a match exactly when trying everything does" (seed: u64) {
   var rng = random.new(seed)
   for _ in 0..10 {
     var puzzle = random_puzzle(edit rng)
@@ -139,7 +139,7 @@ test "a hopeless draft of 16 parties is finished at the default limit" {
   expect hopeless(6, 16).solve() is none
 }
 
-test "a larger one gives up, and so does that one at a low limit" {
+test "a hopeless draft gives up if it has 60 parties, or 16 and a low limit" {
   expect hopeless(each(5, 6, 12), 60).solve() fails LimitReached {}
   expect hopeless(6, 16).solve(limit: 1) fails LimitReached {}
 }

@@ -37,7 +37,7 @@ fn fillings_of(layout: Layout, parties: [List<RoleSet>], required: Int) -> Filli
 
 const modes: List<List<Int>> = [[1], [3], [1, 0, 2], [1, 1, 1, 1], [1, 2, 3], [1, 1, 1, 1, 1, 1]]
 
-test "it fills just the seats that trying everything does" (seed: u64) {
+test "a table fills just the seats that trying everything does" (seed: u64) {
   var rng = random.new(seed)
   seats = modes[rng.below(modes.size)]
   layout = Layout.of(2, seats) else panic("the mode is small")

@@ -53,7 +53,7 @@ fn fills_both(seats: [u8], parties: [List<RoleSet>], teams: [Int?]) -> Bool {
   })
 }
 
-test "it finds a packing exactly when trying everything does" (seed: u64) {
+test "a packing is found exactly when trying everything finds one" (seed: u64) {
   var rng = random.new(seed)
   seats: [u8; 3] = [1, 1, 2]
   parties = List.filled_by(7, _ => List.filled_by(1 + rng.below(3), _ => u64(1 + rng.below(6))))

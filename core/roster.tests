@@ -1,6 +1,6 @@
 import random
 
-test "it has room exactly when a seating has, as players come and go" (seed: u64) {
+test "a roster has room exactly when a seating has, as players come and go" (seed: u64) {
   var rng = random.new(seed)
   seats = List.filled_by(1 + rng.below(7), _ => rng.below(6))
   var roster = Roster.new(seats), seating = Seating.new(seats), size = 0

@@ -7,7 +7,7 @@ test "the gap widens in steps, up to its limit" {
   expect rules.allowed_gap(80_000) == 500 and rules.allowed_gap(u64.max_value()) == 500
 }
 
-test "the team limit widens in steps too, and is off by default" {
+test "the team limit widens in steps, and is off by default" {
   rules = limited_rules_for(2, [1, 2])
   expect rules.allowed_lead(each(0, 9_999)) == 3 * 50
   expect rules.allowed_lead(10_000) == 3 * 75 and rules.allowed_lead(59_999) == 3 * 175

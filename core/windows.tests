@@ -15,7 +15,7 @@ fn fits_one_by_one(layout: Layout, parties: [Rated], gap: Int, low: Int, high: I
   false
 }
 
-test "it fits exactly when some window does" (seed: u64) {
+test "one pass finds a window that fits exactly when trying each of them does" (seed: u64) {
   var rng = random.new(seed)
   seats = List.filled_by(1 + rng.below(3), _ => 1 + rng.below(2))
   layout = Layout.of(2, seats) else panic("the mode is small")

@@ -29,14 +29,14 @@ test "a party that reports a new build keeps its wait, and plays on that build" 
   expect launch_in(accept_all(edit lobby, invites_in(invites), 4_000)).build == Build(8)
 }
 
-test "it keeps its place among equal waits" {
+test "a party that changes build keeps its place among equal waits" {
   var lobby = solos_on([7, 8, 8])
   expect report(edit lobby, 1, 8, 500) == []
   expect told(lobby.tick(1_000)) == "invite 1 to 1, invite 2 to 1"
   expect lobby.status(PartyId(3)) == Status { waiting_since: 0, pending_match: none }
 }
 
-test "it keeps the gap that its wait has earned" {
+test "a party that changes build keeps the gap that its wait has earned" {
   var lobby = solos_on([7])
   lobby.join(party_of(2, 1700, [0], build: 8), 15_000)
   expect report(edit lobby, 1, 8, 16_000) == []
@@ -44,7 +44,7 @@ test "it keeps the gap that its wait has earned" {
   expect told(lobby.tick(20_000)) == "invite 1 to 1, invite 2 to 1"
 }
 
-test "it goes off role as soon as it would have" {
+test "a party that changes build goes off role as soon as it would have" {
   var lobby = Assembler.new(Rules { ..rules_for(1, [1, 1]), off_role_after_ms: 5_000 })
   lobby.join(party_of(1, 1500, [tank], build: 7), 0)
   lobby.join(party_of(2, 1500, [tank], build: 8), 3_000)
@@ -108,7 +108,7 @@ test "a party that changes build in a ready check is requeued, and replaced on t
   expect told(lobby.tick(30)) == "invite 1 to 2, invite 3 to 2"
 }
 
-test "with no replacement, the others are requeued too, and all keep their places" {
+test "if a party that changes build has no replacement, all are requeued in their places" {
   var lobby = solos_on([7, 7, 8])
   _ = lobby.tick(10)
   expect told(report(edit lobby, 2, 8, 20)) == "requeue 2 since 0, requeue 1 since 0"

@@ -33,7 +33,7 @@ type Session {
   rng: random.Rng,
   // Where ratings are close, replacements are common. Where they're far apart, the gap matters.
   rating_step: Int,
-  reports_builds: Bool = false,
+  reports_builds: Bool,
   now: Int = 60_000,
   entries: Map<PartyId, Entry> = Map(),
   // When each blameless player's wait began, and when their party was dismissed.
@@ -352,43 +352,36 @@ const large_modes: List<Mode> = [
   (2, [1, 1, 1, 1, 1, 1]),
 ]
 
-fn start(modes: [Mode], seed: u64) -> Session {
+// With `new_builds`, parties report them, and half of the sessions have a team limit too.
+type Extra = nothing | team_limit | new_builds
+
+fn Session.new(modes: [Mode], extra: Extra, seed: u64) -> Session {
   var rng = random.new(seed)
   (teams, seats) = modes[rng.below(modes.size)]
   off_role_after_ms: u64? = if rng.below(2) == 0 { none } else { 30_000 }
-  rules = Rules { ..rules_for(teams, seats), off_role_after_ms, rejoin_window_ms: 10_000 }
+  var rules = Rules { ..rules_for(teams, seats), off_role_after_ms, rejoin_window_ms: 10_000 }
 
   rating_step = [5, 10, 25][rng.below(3)]
-  Session { rules, lobby: Assembler.new(rules), rng, rating_step }
-}
-
-// The limit is tight enough to rule out many matches, and is sometimes 0.
-fn start_with_limit(modes: [Mode], seed: u64) -> Session {
-  var session = start(modes, seed)
-  unit = session.rating_step
-  initial = u32(session.rng.below(3) * unit)
-  limit = TeamLimit {
-    initial,
-    step: u32(unit / 2),
-    max: initial + u32(session.rng.below(4) * unit),
+  reports_builds = extra is :new_builds
+  if extra is :team_limit or (reports_builds and seed % 2 == 1) {
+    add_team_limit(edit rules, rating_step, edit rng)
   }
 
-  session.rules.premade_bonus = u32(session.rng.below(3) * unit)
-  if session.rng.below(8) > 0 { session.rules.team_limit = limit }
-  session.rules.search_limit = 1_000_000  // The model has no excuse for a missed match.
-  session.lobby = Assembler.new(session.rules)
-  session
+  Session { rules, lobby: Assembler.new(rules), rng, rating_step, reports_builds }
 }
 
-fn play(modes: [Mode], seed: u64) -> Session { play_on(start(modes, seed), 1000) }
-
-fn play_with_reports(modes: [Mode], seed: u64) -> Session {
-  var session = if seed % 2 == 0 { start(modes, seed) } else { start_with_limit(modes, seed) }
-  session.reports_builds = true
-  play_on(session, 500)
+// The limit is tight enough to rule out many matches, and is sometimes 0. It usually comes with a
+// premade bonus, and now and then there's just the bonus.
+fn add_team_limit(edit rules: Rules, unit: Int, edit rng: random.Rng) {
+  initial = u32(rng.below(3) * unit)
+  limit = TeamLimit { initial, step: u32(unit / 2), max: initial + u32(rng.below(4) * unit) }
+  rules.premade_bonus = u32(rng.below(3) * unit)
+  if rng.below(8) > 0 { rules.team_limit = limit }
+  rules.search_limit = 1_000_000  // The model has no excuse for a missed match.
 }
 
-fn play_on(take session: Session, turns: Int) -> Session {
+fn play(modes: [Mode], extra: Extra, seed: u64, turns: Int) -> Session {
+  var session = Session.new(modes, extra, seed)
   may_step_back = session.rng.below(2) == 0
 
   // A large match needs more joins and more answers, or it would nearly always fall through.
@@ -415,31 +408,28 @@ fn play_on(take session: Session, turns: Int) -> Session {
   session
 }
 
-test "every instruction of a random session is the one that the rules call for" (seed: u64) {
-  _ = play(small_modes, seed)
+test "sessions in small modes follow the rules" (seed: u64) {
+  _ = play(small_modes, :nothing, seed, turns: 1000)
 }
 
-test "the same holds in sessions of up to twelve seats" (seed: u64) { _ = play(large_modes, seed) }
-
-test "the same holds with a team limit and a premade bonus" (seed: u64) {
-  _ = play_on(start_with_limit(small_modes, seed), 1000)
+test "sessions of up to twelve seats follow the rules" (seed: u64) {
+  _ = play(large_modes, :nothing, seed, turns: 1000)
 }
 
-test "and with those, in sessions of up to twelve seats" (seed: u64) {
-  _ = play_on(start_with_limit(large_modes, seed), 300)
+test "sessions in small modes follow the rules with a team limit and a bonus" (seed: u64) {
+  _ = play(small_modes, :team_limit, seed, turns: 1000)
 }
 
-test "the same holds when parties report new builds" (seed: u64) {
-  _ = play_with_reports(each(small_modes, large_modes), seed)
+test "sessions of up to twelve seats follow the rules with a team limit and a bonus" (seed: u64) {
+  _ = play(large_modes, :team_limit, seed, turns: 300)
 }
 
-test "the same holds when several ready checks run out at once" (seed: u64) {
-  var session = if each(false, true) {
-    start_with_limit(small_modes, seed)
-  } else {
-    start(small_modes, seed)
-  }
+test "sessions follow the rules when parties report new builds" (seed: u64) {
+  _ = play(each(small_modes, large_modes), :new_builds, seed, turns: 500)
+}
 
+test "sessions follow the rules when several ready checks run out at once" (seed: u64) {
+  var session = Session.new(small_modes, each(Extra.nothing, Extra.team_limit), seed)
   for _ in 0..40 {
     for _ in 0..session.rng.below(20) {
       session.join()
@@ -453,34 +443,33 @@ test "the same holds when several ready checks run out at once" (seed: u64) {
   }
 }
 
-test "the random sessions reach launches, replacements and requeues" {
-  sessions = List.filled_by(30, seed => play(small_modes, u64(seed)))
-  expect sessions.sum(session => session.launches) > 100
-  expect sessions.sum(session => session.replacements) > 100
-  expect sessions.sum(session => session.requeues) > 100
+// Sessions in which little happens would follow the rules too.
+fn expect_more_than(sessions: [Session], launches: Int, replacements: Int, requeues: Int) {
+  expect sessions.sum(session => session.launches) > launches
+  expect sessions.sum(session => session.replacements) > replacements
+  expect sessions.sum(session => session.requeues) > requeues
 }
 
-test "they reach those in each of the large modes too" {
+test "sessions in small modes reach launches, replacements and requeues" {
+  sessions = List.filled_by(30, seed => play(small_modes, :nothing, u64(seed), turns: 1000))
+  expect_more_than(sessions, launches: 100, replacements: 100, requeues: 100)
+}
+
+test "sessions in each large mode reach launches, replacements and requeues" {
   mode = each(large_modes)
-  sessions = List.filled_by(8, seed => play([mode], u64(seed)))
-  expect sessions.sum(session => session.launches) > 20
-  expect sessions.sum(session => session.replacements) > 10
-  expect sessions.sum(session => session.requeues) > 20
+  sessions = List.filled_by(8, seed => play([mode], :nothing, u64(seed), turns: 1000))
+  expect_more_than(sessions, launches: 20, replacements: 10, requeues: 20)
 }
 
-test "they reach those with a team limit too" {
+test "sessions with a team limit reach launches, replacements and requeues" {
   modes = each(small_modes, large_modes)
-  sessions = List.filled_by(20, seed => play_on(start_with_limit(modes, u64(seed)), 300))
-  expect sessions.sum(session => session.launches) > 20
-  expect sessions.sum(session => session.replacements) > 10
-  expect sessions.sum(session => session.requeues) > 20
+  sessions = List.filled_by(20, seed => play(modes, :team_limit, u64(seed), turns: 300))
+  expect_more_than(sessions, launches: 20, replacements: 10, requeues: 20)
 }
 
-test "they reach those with new builds too, and change some during a ready check" {
+test "sessions with new builds reach launches, repairs and changes during a ready check" {
   modes = each(small_modes, large_modes)
-  sessions = List.filled_by(20, seed => play_with_reports(modes, u64(seed)))
-  expect sessions.sum(session => session.launches) > 20
-  expect sessions.sum(session => session.replacements) > 10
-  expect sessions.sum(session => session.requeues) > 20
+  sessions = List.filled_by(20, seed => play(modes, :new_builds, u64(seed), turns: 500))
+  expect_more_than(sessions, launches: 20, replacements: 10, requeues: 20)
   expect sessions.sum(session => session.changes_in_ready_checks) > 20
 }
