@@ -1,8 +1,8 @@
-import /assembler { Assembler }
+import /assembler { Assembler, Status }
 import /core/party { PartyId, PlayerId }
 import /core/rules { Rules }
-import /core/samples { healer, party_of, rules_for, tank }
-import ./helpers { accept_all, invites_in, launch_in, lobby_of, told }
+import /core/samples { default_rules_for, healer, party_of, rules_for, tank }
+import ./helpers { accept_all, invites_in, launch_in, lobby_of, rated_lobby, told }
 
 test "only the replacement has to accept after a decline" {
   var lobby = lobby_of(rules_for(2, [1]), [[0], [0], [0]])
@@ -50,6 +50,20 @@ test "a wide gap goes with the long wait that earned it" {
   invites = invites_in(lobby.tick(90_000))
   expect told(lobby.decline(invites[0].id, PlayerId(100), 90_001))
     == "dismiss 1 for [100], requeue 2 since 90000, requeue 3 since 90000"
+}
+
+test "a repair goes ahead of a longer wait" {
+  var lobby = rated_lobby(default_rules_for(2, [1]), [[2550]])
+  for id in [2, 3] { lobby.join(party_of(id, 1500, [0]), 600_000) }
+  invites = lobby.tick(600_000)
+  expect told(invites) == "invite 2 to 1, invite 3 to 1"
+
+  lobby.join(party_of(4, 1560, [0]), 600_100)
+  expect told(lobby.decline(invites_in(invites)[0].id, PlayerId(200), 600_200))
+    == "dismiss 2 for [200], invite 4 to 1"
+
+  expect lobby.tick(601_000) == []
+  expect lobby.status(PartyId(1)) == Status { waiting_since: 0, pending_match: none }
 }
 
 test "a player who accepted can change their mind" {

@@ -1,7 +1,7 @@
 import /assembler { Assembler }
 import /core/party { Party, PartyId }
 import /core/rules { Rules }
-import /core/samples { damage, healer, party_of, rules_for, tank }
+import /core/samples { damage, default_rules_for, healer, party_of, rules_for, tank }
 
 test "bad rules are refused" { expect Assembler.new(rules_for(0, [1])) fails :no_seats }
 
@@ -44,6 +44,16 @@ test "roles that clash are allowed if waiting will widen them" {
   var lobby = Assembler.new(Rules { ..rules_for(2, [1, 1]), off_role_after_ms: 1000 })
   lobby.join(party_of(1, 1000, [tank, tank]), 0)
   expect lobby.status(PartyId(1)) is not none
+}
+
+test "a player who only plays a role with no seats is refused, unless they may go off role" {
+  rules = default_rules_for(2, [1, 0, 1])
+  var strict = Assembler.new(rules)
+  expect strict.join(party_of(1, 1500, [healer]), 0) fails :roles_clash
+  expect strict.join(party_of(2, 1500, [healer | damage]), 0) succeeds
+
+  var lenient = Assembler.new(Rules { ..rules, off_role_after_ms: 5_000 })
+  expect lenient.join(party_of(1, 1500, [healer]), 0) succeeds
 }
 
 test "all 64 roles can be named" {

@@ -2,8 +2,10 @@ import random
 import /assembler { Assembler }
 import /core/party { Build, PartyId, PlayerId, RoleSet }
 import /core/rules { Rules }
-import /core/samples { fixed_limit, lanes, party_of, party_with, rules_for, tank }
-import ./helpers { accept_all, invites_in, launch_in, lobby_of, teams_in, told }
+import /core/samples {
+  default_rules_for, fixed_limit, lanes, party_of, party_with, rules_for, tank,
+}
+import ./helpers { accept_all, invites_in, launch_in, lobby_of, rated_lobby, teams_in, told }
 import ./oracle { Waiter, best_seating, prefers, team_gap }
 
 test "the last player to accept launches the match, and its parties are free to queue again" {
@@ -48,6 +50,16 @@ test "a party that has waited long enough launches off role" {
   expect launch.seats.map(seat => seat.player) == [PlayerId(200), PlayerId(100)]
 }
 
+test "going off role is settled at the invite, even if the clock steps back" {
+  var lobby = Assembler.new(Rules { ..default_rules_for(1, [1, 1]), off_role_after_ms: 5_000 })
+  lobby.join(party_of(1, 1500, [tank]), 0)
+  lobby.join(party_of(2, 1500, [tank]), 1_000)
+  expect lobby.tick(4_999) == []
+  launch = launch_in(accept_all(edit lobby, invites_in(lobby.tick(5_000)), 2_000))
+  expect launch.seats.map(seat => (seat.party, Int(seat.role)))
+    == [(PartyId(2), 0), (PartyId(1), 1)]
+}
+
 test "a premade bonus gives a duo a weaker teammate" {
   (premade_bonus, teammates) = each((100, [1400]), (0, [1500]))
   rules = Rules { ..rules_for(2, [3]), initial_gap: 500, premade_bonus: u32(premade_bonus) }
@@ -59,6 +71,15 @@ test "a premade bonus gives a duo a weaker teammate" {
   invites = invites_in(lobby.tick(0))
   with_the_duo = teams_in(accept_all(edit lobby, invites))[0]
   expect with_the_duo[1..].map(id => solos[id - 2]) == teammates
+}
+
+test "a premade bonus gives a duo a weaker teammate among three teams" {
+  (premade_bonus, teammate) = each((100, 1400), (0, 1500))
+  rules = Rules { ..default_rules_for(3, [3]), premade_bonus: u32(premade_bonus) }
+  parties: List<List<Int>> = [[1500, 1500], [1400], [1600], [1500], [1500], [1500], [1500], [1500]]
+  var lobby = rated_lobby(rules, parties)
+  with_the_duo = teams_in(accept_all(edit lobby, invites_in(lobby.tick(20_000)), 20_000))[0]
+  expect with_the_duo.map(id => parties[id - 1]) == [[1500, 1500], [teammate]]
 }
 
 // Launches three teams of three, with nobody off role, and lists their ratings. Each player is

@@ -1,8 +1,8 @@
 import /assembler { Assembler }
 import /core/party { Party, PartyId, PlayerId }
 import /core/rules { Millis }
-import /core/samples { party_of, rules_for }
-import ./helpers { invites_in, lobby_of }
+import /core/samples { default_rules_for, party_of, rules_for }
+import ./helpers { invites_in, lobby_of, rated_lobby }
 
 // Players 100 and 101 joined at 1. The first accepted, and the second got them dismissed at 15,010.
 fn after_dismissal(did_time_out: Bool = false) -> Assembler {
@@ -56,4 +56,12 @@ test "a new party gets the longest of its members' kept waits" {
 test "a kept wait doesn't start in the future when the clock has stepped back" {
   var lobby = after_dismissal()
   expect rejoin(edit lobby, [0], 0) == 0
+}
+
+test "a kept wait that a tick found to be over doesn't come back when the clock steps back" {
+  (ticked_at, since) = each((301_000, 2_000), (300_999, 0))
+  var lobby = rated_lobby(default_rules_for(1, [2]), [[1500, 1500]])
+  _ = lobby.decline(invites_in(lobby.tick(1_000))[0].id, PlayerId(101), 1_000)
+  _ = lobby.tick(u64(ticked_at))
+  expect rejoin(edit lobby, [0], 2_000) == u64(since)
 }

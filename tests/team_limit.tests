@@ -1,7 +1,7 @@
 import /assembler { Assembler }
-import /core/party { PartyId, PlayerId }
+import /core/party { PartyId, PlayerId, only }
 import /core/rules { Rules }
-import /core/samples { healer, limited_rules_for, party_of, tank }
+import /core/samples { fixed_limit, healer, lanes, limited_rules_for, party_of, tank }
 import ./helpers { accept_all, invites_in, launch_in, matches_in, rated_lobby, teams_in, told }
 
 fn first_tick(rules: Rules, parties: [List<Int>], now: u64) -> List<List<Int>> {
@@ -25,6 +25,18 @@ test "half a point over the limit is too much" {
   expect first_tick(rules, [[1551, 1550], [1500, 1500]], 9_999) == []
   expect first_tick(rules, [[1551, 1550], [1500, 1500]], 10_000) == [[1, 2]]
   expect first_tick(rules, [[1701, 1700], [1500, 1500]], u64.max_value()) == []
+}
+
+// The two who play role 0 are on opposite teams, so 70 points between them is 10 between the teams.
+test "in 7v7, a longer wait plays only if the teams are then within the limit" {
+  (limit, left_out) = each((9, 2), (10, 3))
+  var lobby = Assembler.new(Rules { ..lanes(7), team_limit: fixed_limit(u32(limit)) })
+  for at, rating in [1500, 1570, 1500] { lobby.join(party_of(at + 1, rating, [only(0)]), 0) }
+  for nth in 0..12 { lobby.join(party_of(4 + nth, 1500, [only(1 + nth / 2)]), 0) }
+
+  expect matches_in(lobby.tick(0))
+    == [List.filled_by(15, at => at + 1).filter(id => id != left_out)]
+  expect lobby.abandoned_searches() == 0
 }
 
 test "the bonus counts toward the team limit, but not the party gap" {

@@ -1,7 +1,7 @@
-import /assembler { Assembler }
-import /core/party { PlayerId }
-import /core/samples { party_of, rules_for }
-import ./helpers { accept_all, invites_in, lobby_of, told }
+import /assembler { Assembler, Status }
+import /core/party { PartyId, PlayerId }
+import /core/samples { default_rules_for, party_of, rules_for }
+import ./helpers { accept_all, invites_in, lobby_of, rated_lobby, told }
 
 test "a party that doesn't answer in time is replaced, and only its silent players are blamed" {
   var lobby = lobby_of(rules_for(2, [2]), [[0, 0], [0, 0], [0, 0]])
@@ -63,4 +63,12 @@ test "a clock that steps back ends no invite" {
   invites = invites_in(lobby.tick(u64.max_value()))
   expect lobby.tick(0) == []
   expect told(accept_all(edit lobby, invites, 0)) == "launch [100, 200]"
+}
+
+test "a repair goes ahead of a new match" {
+  var lobby = rated_lobby(default_rules_for(2, [1]), [[1500], [1500]])
+  _ = accept_all(edit lobby, invites_in(lobby.tick(0))[..1], 0)
+  for id in [3, 4] { lobby.join(party_of(id, 1500, [0]), 1_000) }
+  expect told(lobby.tick(15_000)) == "dismiss 2 for [200], invite 3 to 1"
+  expect lobby.status(PartyId(4)) == Status { waiting_since: 1_000, pending_match: none }
 }
