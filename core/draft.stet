@@ -8,7 +8,8 @@ import ./fillings { Layout }
 import ./forecast { Forecast }
 import ./packing { LimitReached, Placement }
 import ./rules { Role, max_roles }
-import ./squad { Prospect, Span, Squad, strongest_first }
+import ./span { Span }
+import ./squad { Prospect, Squad, strongest_first }
 
 // How far apart two parties' ratings may be, and two teams' total strengths.
 pub data Standards { gap: Int, lead: Int }

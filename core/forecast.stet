@@ -3,7 +3,8 @@
 // whole, and lets each be used any number of times instead.
 
 import ./fillings { Layout, Ways, nobody, remainders, set_count }
-import ./squad { Prospect, Span }
+import ./span { Span }
+import ./squad { Prospect }
 
 // A team's strength so far, the ways that its players could sit, and where its total could end up.
 data Outlook { strength: Int, taken: Ways, reach: Span? }
@@ -17,18 +18,9 @@ pub type Forecast {
   teams: List<List<Outlook>> = [],
 }
 
-// It has nothing, so joining it to a span gives that span.
-const nothing = Span { low: Int.max_value(), high: Int.min_value() }
-
-fn joined(a: Span, b: Span) -> Span { Span { low: min(a.low, b.low), high: max(a.high, b.high) } }
-
-fn sum_of(a: Span, b: Span) -> Span { Span { low: a.low + b.low, high: a.high + b.high } }
-
-fn just(value: Int) -> Span { Span { low: value, high: value } }
-
 pub fn Forecast.new(layout: Layout, pool: [Prospect]) -> Forecast {
-  var forecast = Forecast { layout, strengths: [nothing; set_count] }
-  forecast.strengths[0] = just(0)
+  var forecast = Forecast { layout, strengths: [Span.empty(); set_count] }
+  forecast.strengths[0] = Span.just(0)
   for party in pool { forecast.count_on(party) }
   for seats in 1..=layout.whole_team() { forecast.combine(seats) }
 
@@ -42,7 +34,7 @@ fn Forecast.count_on(edit self, party: Prospect) {
   @fillable |= left
   while left != 0 {
     seats = left.trailing_zeros()
-    @strengths[seats] = joined(@strengths[seats], just(party.strength))
+    @strengths[seats] = @strengths[seats].joined(Span.just(party.strength))
     left &= left - 1
   }
 }
@@ -54,7 +46,7 @@ fn Forecast.combine(edit self, seats: Int) {
     rest = seats - part
     if ((@fillable >> part) & (@fillable >> rest) & 1) == 1 {
       @fillable |= u64(1) << seats
-      @strengths[seats] = joined(@strengths[seats], sum_of(@strengths[part], @strengths[rest]))
+      @strengths[seats] = @strengths[seats].joined(@strengths[part].plus(@strengths[rest]))
     }
 
     part = (part - 1) & seats
@@ -74,18 +66,18 @@ pub fn Forecast.remove_latest(edit self, team: Int) { _ = @teams[team].pop() }
 pub fn Forecast.allows(self, lead: Int) -> Bool {
   @outlook(0).reach is some(first)
     and @outlook(1).reach is some(second)
-    and first.meets(sum_of(second, Span { low: -lead, high: lead }))
+    and first.meets(second.plus(Span { low: -lead, high: lead }))
 }
 
 fn Forecast.outlook(self, team: Int) -> Outlook { @teams[team][@teams[team].size - 1] }
 
 fn Forecast.outlook_for(self, strength: Int, taken: Ways) -> Outlook {
-  var left = remainders(taken, @layout.whole_team()) & @fillable, rest = nothing
+  var left = remainders(taken, @layout.whole_team()) & @fillable, rest = Span.empty()
   if left == 0 { return Outlook { strength, taken, reach: none } }
   while left != 0 {
-    rest = joined(rest, @strengths[left.trailing_zeros()])
+    rest = rest.joined(@strengths[left.trailing_zeros()])
     left &= left - 1
   }
 
-  Outlook { strength, taken, reach: sum_of(just(strength), rest) }
+  Outlook { strength, taken, reach: rest.plus(Span.just(strength)) }
 }

@@ -3,6 +3,7 @@
 import ./party { RoleSet, has_role }
 import ./roster { Roster }
 import ./rules { Role }
+import ./span { Span }
 
 // A party, as a draft sees it.
 pub type Prospect {
@@ -57,28 +58,6 @@ pub fn Prospect.is_ahead_of(self, other: Prospect) -> Bool {
 pub fn strongest_first(take parties: List<Prospect>) -> List<Prospect> {
   parties.sort_with((a, b) => a.is_ahead_of(b))
   parties
-}
-
-// Both ends are included.
-pub data Span { low: Int, high: Int }
-
-pub fn Span.unbounded() -> Span { Span { low: Int.min_value(), high: Int.max_value() } }
-
-pub fn Span.has(self, value: Int) -> Bool { @low <= value <= @high }
-
-pub fn Span.meets(self, other: Span) -> Bool { @low <= other.high and other.low <= @high }
-
-pub fn Span.middle(self) -> Int { (@low + @high) / 2 }
-
-pub fn Span.nearest(self, value: Int) -> Int { value.clamp(@low, @high) }
-
-pub fn Span.within(self, other: Span) -> Span {
-  Span { low: max(@low, other.low), high: min(@high, other.high) }
-}
-
-// Returns the part that's within `distance` of `center`.
-pub fn Span.near(self, center: Int, distance: Int) -> Span {
-  @within(Span { low: center - distance, high: center + distance })
 }
 
 pub type Squad {
