@@ -2,42 +2,29 @@
 // six has at most 64 sets of seats, so every pair of sets has a bit in one small table.
 
 import ./party { RoleSet, only }
-
-const max_team_size = 6
-pub const set_count = 1 << max_team_size
+import ./subsets {
+  Subset, Subsets, apart_from, max_members, remainders, subset_count, with_members,
+}
 
 // Bit n stands for a team's nth seat.
-pub type SeatSet = Int where 0 <= it < set_count
+pub type SeatSet = Subset
 
 // The sets of seats that a party could take in one team. Bit n stands for the SeatSet n.
-pub type Ways = u64
+pub type Ways = Subsets
 
 // Only the empty set.
 pub const nobody: Ways = 1
 
-// For each set of seats, all the sets that have none of them.
-const apart_from: List<Ways> = List.filled_by(set_count, seats => {
-  var sets: Ways = 0
-  for other in 0..set_count {
-    if (other & seats) == 0 { sets |= u64(1) << other }
-  }
-
-  sets
-})
-
-// Adds `seats` to each of these sets that has them free, and drops the others.
-fn with_seats(sets: Ways, seats: SeatSet) -> Ways { (sets & apart_from[seats]) << seats }
-
 pub type Layout {
   pub readonly team_size: Int,
   // Each seat's one role, in ascending order. Those past the team's size have none.
-  roles: [RoleSet; max_team_size],
+  roles: [RoleSet; max_members],
 }
 
 // Returns none unless the mode is two teams of up to six.
 pub fn Layout.of(team_count: Int, seats_per_role: [Int]) -> Layout? {
-  if team_count != 2 or seats_per_role.sum() > max_team_size { return none }
-  var layout = Layout { team_size: 0, roles: [0; max_team_size] }
+  if team_count != 2 or seats_per_role.sum() > max_members { return none }
+  var layout = Layout { team_size: 0, roles: [0; max_members] }
   for role, seats in seats_per_role {
     for _ in 0..seats {
       layout.roles[layout.team_size] = only(role)
@@ -57,7 +44,7 @@ pub fn Layout.ways(self, players: [RoleSet], taken: Ways = nobody) -> Ways {
   for allowed in players {
     var next: Ways = 0
     for seat, role in @roles {
-      next |= with_seats(ways, 1 << seat) * u64((allowed & role) != 0)
+      next |= with_members(ways, 1 << seat) * u64((allowed & role) != 0)
     }
 
     ways = next
@@ -80,7 +67,7 @@ pub fn Layout.seats(self, counts: [Int]) -> SeatSet {
 pub type Fillings {
   whole_team: SeatSet,
   // For each set of the first team's seats, the sets of the second's that can be filled with it.
-  rows: [Ways; set_count],
+  rows: [Ways; subset_count],
   // One more party in any of these ways would fill nothing new. That stays true as parties are
   // added, since their order doesn't matter, so most of a long queue costs next to nothing.
   spent: Ways = 0,
@@ -88,14 +75,14 @@ pub type Fillings {
 
 // With nobody, only the empty sets are filled.
 pub fn Fillings.new(layout: Layout) -> Fillings {
-  var rows = [Ways(0); set_count]
+  var rows = [Ways(0); subset_count]
   rows[0] = nobody
   Fillings { whole_team: layout.whole_team(), rows }
 }
 
 // Adds a party that has to play.
 pub fn Fillings.insist_on(edit self, ways: Ways) {
-  earlier = replace(edit @rows, [Ways(0); set_count])
+  earlier = replace(edit @rows, [Ways(0); subset_count])
   var left = ways
   while left != 0 {
     _ = @add_way(earlier, left.trailing_zeros())
@@ -120,7 +107,7 @@ pub fn Fillings.offer(edit self, ways: Ways) -> Bool {
 
 // Adds all that `earlier` fills with `seats` of either team, and returns whether `earlier` lacks
 // any of that.
-fn Fillings.add_way(edit self, earlier: [Ways; set_count], seats: SeatSet) -> Bool {
+fn Fillings.add_way(edit self, earlier: [Ways; subset_count], seats: SeatSet) -> Bool {
   var gained: Ways = 0
   free = apart_from[seats]
   for first in 0..=@whole_team {
@@ -155,10 +142,4 @@ pub fn Fillings.completes(self, others: Fillings) -> Bool {
   }
 
   false
-}
-
-// Returns what each of these sets that's within `seats` leaves of them.
-pub fn remainders(sets: Ways, seats: SeatSet) -> Ways {
-  outside = set_count - 1 - seats
-  (sets & apart_from[outside]).reverse_bits() >> outside
 }

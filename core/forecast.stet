@@ -2,9 +2,10 @@
 // it can't see that no party of the right size plays the roles that are left. This keeps them
 // whole, and lets each be used any number of times instead.
 
-import ./fillings { Layout, Ways, nobody, remainders, set_count }
+import ./fillings { Layout, Ways, nobody }
 import ./span { Span }
 import ./squad { Prospect }
+import ./subsets { remainders, subset_count }
 
 // A team's strength so far, the ways that its players could sit, and where its total could end up.
 data Outlook { strength: Int, taken: Ways, reach: Span? }
@@ -13,13 +14,13 @@ pub type Forecast {
   layout: Layout,
   // The sets of seats that the pool can fill, and how much strength they could put in each.
   fillable: Ways = nobody,
-  strengths: [Span; set_count],
+  strengths: [Span; subset_count],
   // For each team, its outlook at first and after each party that has been added.
   teams: List<List<Outlook>> = [],
 }
 
 pub fn Forecast.new(layout: Layout, pool: [Prospect]) -> Forecast {
-  var forecast = Forecast { layout, strengths: [Span.empty(); set_count] }
+  var forecast = Forecast { layout, strengths: [Span.empty(); subset_count] }
   forecast.strengths[0] = Span.just(0)
   for party in pool { forecast.count_on(party) }
   for seats in 1..=layout.whole_team() { forecast.combine(seats) }
