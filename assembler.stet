@@ -7,13 +7,12 @@ import ./core/circles { Workload }
 import ./core/kept_waits { KeptWaits }
 import ./core/lineup { Launch, line_up }
 import ./core/party { Build, Party, PartyId, PlayerId }
+import ./core/pick { Pick }
 import ./core/queue { Queue, Ticket, order_is_kept_through }
 import ./core/ready_checks { Invite, InviteId, MatchId, ReadyChecks }
 import ./core/rules { BadRules, Millis, Rules, elapsed, max_roles }
 import ./core/seating { assign_roles, role_choices }
-import ./core/selection {
-  Pick, counts_abandoned, find_matches, find_replacements, is_fair, is_picked,
-}
+import ./core/selection { counts_abandoned, find_matches, find_replacements, is_fair, is_picked }
 
 // What the lobby has to do. Carry out a call's instructions in order.
 pub type Instruction = invite(Invite) | launch(Launch) | requeue(Requeue) | dismiss(Dismiss)

@@ -1,9 +1,12 @@
-// Evens out the teams of a match, by trading whole parties between two teams at a time.
+// Evens out the teams of a match. With three teams or more and up to twelve seats, it starts from
+// the best seating, which `regroup` finds. Then, in any mode, it trades whole parties between two
+// teams at a time.
 
+import ./lead { lead_of }
+import ./pick { Pick, settled_lead }
 import ./regroup { best_teams, max_regrouped_seats }
 import ./rules { Rules }
 import ./seating { RoleChoice, off_role_count, role_choices }
-import ./selection { Pick, settled_lead }
 
 // Every trade among this many parties from each of two teams is tried, so the work is exponential
 // in it. A team with more parties offers them a hand at a time.
@@ -16,9 +19,9 @@ spec fn has_same_parties(picks: [Pick], earlier: [Pick]) -> Bool {
   }
 }
 
-// Trades until no trade helps. Roles come before strength: a trade helps if it puts fewer players
-// off role, or else the same number with closer teams. The teams start within the team limit, and
-// no trade takes them outside it.
+// Roles come before strength: a change helps if it puts fewer players off role, or else the same
+// number with closer teams. The teams start within the team limit, and no change takes them outside
+// it.
 pub fn balance(rules: Rules, edit picks: List<Pick>) {
   claim has_same_parties(picks, old picks)
 
@@ -93,7 +96,10 @@ fn best_trade(
     if players_moved != 0 or (best_off_role == 0 and difference >= best_difference) { continue }
     off_role = off_role_after(rules, picks, pair, movers) else continue
     if (off_role, difference) >= (best_off_role, best_difference) { continue }
-    if max_lead is some(most) and lead_after(rules, picks, pair, movers) > most { continue }
+    if max_lead is some(most) and lead_of(totals_after(rules, picks, pair, movers)) > most {
+      continue
+    }
+
     (best, best_off_role, best_difference) = (movers, off_role, difference)
   }
 
@@ -119,17 +125,15 @@ fn off_role_after(rules: Rules, picks: [Pick], pair: Pair, movers: [Int]) -> Int
   count
 }
 
-// Returns the strongest team's total less the weakest's, of all the teams, once `movers` change
-// sides.
-fn lead_after(rules: Rules, picks: [Pick], pair: Pair, movers: [Int]) -> Int {
+// Returns every team's total strength once `movers` change sides.
+fn totals_after(rules: Rules, picks: [Pick], pair: Pair, movers: [Int]) -> List<Int> {
   var totals = List.filled(rules.team_count, 0)
   for at, pick in picks {
     team = if movers.has(at) { pair.other(pick.team) } else { pick.team }
     totals[team] += pick.party.total_strength(rules.premade_bonus)
   }
 
-  totals.sort()
-  totals[totals.size - 1] - totals[0]
+  totals
 }
 
 fn members(picks: [Pick], team: Int) -> List<Int> {

@@ -2,10 +2,10 @@
 
 import ./balance { balance }
 import ./party { Build, Party, PartyId, PlayerId }
+import ./pick { Pick, settled_lead }
 import ./ready_checks { MatchId }
 import ./rules { Role, Rules }
 import ./seating { assign_roles, role_choices }
-import ./selection { Pick, settled_lead }
 
 // Teams are numbered from 0.
 pub data Seat { player: PlayerId, party: PartyId, team: Int, role: Role }

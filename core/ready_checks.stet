@@ -2,8 +2,8 @@
 // invitations that share its id. A party has at most one, so it can't be in two matches.
 
 import ./party { Party, PartyId, PlayerId }
+import ./pick { Pick }
 import ./rules { Millis }
-import ./selection { Pick }
 
 pub type MatchId = distinct u64
 

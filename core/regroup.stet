@@ -1,9 +1,10 @@
 // Finds the best seating of a small match by trying them all. With three teams or more, that may
 // take a change to several at once, which no trade between two would lead to.
 
+import ./lead { lead_of }
+import ./pick { Pick }
 import ./rules { Rules }
 import ./seating { off_role_count, role_choices }
-import ./selection { Pick }
 
 // Twelve players can be seated in at most 15,400 ways, which is as four teams of three.
 pub const max_regrouped_seats = 12
@@ -54,7 +55,9 @@ type Regrouping {
   max_lead: Int?,
   // Every possible team, under the first of its picks.
   led_by: List<List<Team>>,
+  // The teams so far, and the strength of each.
   chosen: List<Team> = [],
+  totals: List<Int> = [],
   best: List<Team> = [],
   best_score: (Int, Int)? = none,
 }
@@ -63,7 +66,7 @@ type Regrouping {
 fn Regrouping.seat(edit self, left: Members) {
   // Neither of these can shrink as teams are added.
   off_role = @chosen.sum(team => team.off_role)
-  lead = lead_of(@chosen)
+  lead = lead_of(@totals)
   if @max_lead is some(most) and lead > most { return }
   if @best_score is some(score) and (off_role, lead) >= score { return }
 
@@ -77,13 +80,9 @@ fn Regrouping.seat(edit self, left: Members) {
     team = @led_by[first][nth]
     if (team.members & ~left) != 0 { continue }
     @chosen.push(team)
+    @totals.push(team.strength)
     @seat(left & ~team.members)
     _ = @chosen.pop()
+    _ = @totals.pop()
   }
-}
-
-fn lead_of(teams: [Team]) -> Int {
-  strongest = teams.max_by(team => team.strength) else return 0
-  weakest = teams.min_by(team => team.strength) else return 0
-  strongest.strength - weakest.strength
 }

@@ -4,33 +4,15 @@
 import ./circles { Workload, circles_of }
 import ./draft { Request, Standards, draft, is_hopeless }
 import ./fillings { Layout }
+import ./lead { lead_of }
 import ./packing { Entrant, LimitReached, Placement, pack, places }
 import ./party { Party, RoleSet }
+import ./pick { Pick }
 import ./queue { Ticket }
 import ./rules { Millis, Rules, elapsed }
 import ./seating { role_choices }
 import ./squad { Prospect }
 import ./windows { Rated, fits_some_window }
-
-// A party that was chosen, with a team that has room for it.
-pub data Pick {
-  party: Party,
-  team: Int,
-  // Whether it has waited long enough for its players to be given any role.
-  is_flexible: Bool,
-  // How long it had waited when it was chosen.
-  waited: Millis,
-}
-
-// Returns how far one team's total strength may exceed another's in this match, if there's a limit.
-pub fn settled_lead(rules: Rules, picks: [Pick]) -> Int? {
-  claim if rules.team_limit is some(limit) {
-    result is some(lead) and any pick in picks { lead == rules.earned_lead(limit, pick.waited) }
-  }
-
-  longest = picks.max_by(pick => pick.waited) else panic("a match isn't empty")
-  rules.allowed_lead(longest.waited)
-}
 
 // Each pick is a party of `tickets`, has its true wait, and is flexible only if that wait has
 // earned that. No two are further apart than the gap that one of them has earned.
@@ -293,9 +275,7 @@ fn Selector.complete(edit self, required: [Int], others: [Int]) -> List<Placemen
 fn Selector.lead_in(self, placements: [Placement]) -> Int {
   var totals = List.filled(@rules.team_count, 0)
   for placement in placements { totals[placement.team] += @candidates[placement.id].strength }
-
-  totals.sort()
-  totals[totals.size - 1] - totals[0]
+  lead_of(totals)
 }
 
 fn Selector.rules_out(edit self, required: [Int], others: [Int], standards: Standards) -> Bool {
