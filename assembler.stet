@@ -3,8 +3,8 @@
 
 part guarantees/fairness, guarantees/instructions, guarantees/replies, guarantees/waits
 
-import ./core/circles { Workload }
 import ./core/kept_waits { KeptWaits }
+import ./core/ledger { Ledger, usual_search_limit }
 import ./core/lineup { Launch, line_up }
 import ./core/party { Build, Party, PartyId, PlayerId }
 import ./core/pick { Pick }
@@ -13,6 +13,9 @@ import ./core/ready_checks { Invite, InviteId, MatchId, ReadyChecks }
 import ./core/rules { BadRules, Millis, Rules, elapsed, max_roles }
 import ./core/seating { assign_roles, role_choices }
 import ./core/selection { counts_abandoned, find_matches, find_replacements, is_fair, is_picked }
+
+// playtest.hpp takes its default from here, since a circle's allowance of work is scaled to it.
+export const default_search_limit: u32 = usual_search_limit
 
 // What the lobby has to do. Carry out a call's instructions in order.
 pub type Instruction = invite(Invite) | launch(Launch) | requeue(Requeue) | dismiss(Dismiss)
@@ -181,8 +184,7 @@ export fn Assembler.leave(edit self, party: PartyId, now: Millis) -> List<Instru
   }
 
   match_id = status.pending_match else return []
-  var workload = Workload()
-  @repair(match_id, now, edit workload)
+  @repair_alone(match_id, now)
 }
 
 // Moves a queued party to another build, with its waiting time and its place in line. A match is on
@@ -233,8 +235,7 @@ export fn Assembler.report_build(
   @checks.withdraw(party)
   requeue = Requeue { match_id, party, waiting_since: status.waiting_since }
   spec moved = @queue
-  var workload = Workload()
-  instructions = [Instruction.requeue(requeue)] + @repair(match_id, now, edit workload)
+  instructions = [Instruction.requeue(requeue)] + @repair_alone(match_id, now)
   proof order_is_kept_through(old @queue, moved, @queue)
   instructions
 }
@@ -386,8 +387,7 @@ export fn Assembler.decline(
   // The player is an outsider by now, so the repair won't keep a wait for them.
   prove not @queue.has_player(player) and not @kept_waits.waits.has(player)
   spec dismissed = self
-  var workload = Workload()
-  instructions = [dismissal] + @repair(match_id, now, edit workload)
+  instructions = [dismissal] + @repair_alone(match_id, now)
   prove every id, ticket in old @queue.tickets {
     if id != party { @honors_acceptances(ticket, old self, now) }
   } by {
@@ -426,7 +426,7 @@ export fn Assembler.tick(edit self, now: Millis) -> List<Instruction> {
 
   @kept_waits.forget_expired(now)
 
-  var instructions = List<Instruction>(), workload = Workload()
+  var instructions = List<Instruction>(), ledger = Ledger.new(@rules)
   for match_id in @overdue_matches(now) {
     invariant @matches_fairly(old self, now)
     invariant @checks.keeps_answers_of(old @checks) and @checks.dates_new_invites(old @checks, now)
@@ -435,11 +435,11 @@ export fn Assembler.tick(edit self, now: Millis) -> List<Instruction> {
     invariant @queue.is_part_of(old @queue) and @spares_good_standing(old self, now)
 
     spec earlier = self
-    instructions.append(@repair(match_id, now, edit workload))
+    instructions.append(@repair(match_id, now, edit ledger))
     proof a_match_left_alone_stays_fair(self, earlier, now)
   }
 
-  for picks in find_matches(@rules, @waiting(), now, workload, edit @abandoned) {
+  for picks in find_matches(@rules, @waiting(), now, edit ledger) {
     invariant @matches_fairly(old self, now)
     invariant @is_told_by(instructions, old self)
 
@@ -449,6 +449,9 @@ export fn Assembler.tick(edit self, now: Millis) -> List<Instruction> {
     proof a_match_left_alone_stays_fair(self, earlier, now)
   }
 
+  spec invited = self
+  @abandoned += ledger.abandoned
+  proof a_match_left_alone_stays_fair(self, invited, now)
   instructions
 }
 
@@ -468,15 +471,33 @@ export fn Assembler.status(self, party: PartyId) -> Status? {
 // Counts the searches that have given up. While it's 0, no match has been missed.
 export fn Assembler.abandoned_searches(self) -> u64 { @abandoned }
 
+// Makes a call's only repair, which has a ledger to itself.
+fn Assembler.repair_alone(edit self, match_id: MatchId, now: Millis) -> List<Instruction> {
+  claim counts_abandoned(old @abandoned, @abandoned)
+  claim @settles_only(match_id, old self, now)
+  claim @is_told_by(result, old self)
+  claim @spares_good_standing(old self, now) and @queue.is_part_of(old @queue)
+  claim @queue.keeps_order_of(old @queue) and @checks.last_match == old @checks.last_match
+  claim @ignores_outsiders(old self)
+  claim every _, ticket in old @queue.tickets { @honors_acceptances(ticket, old self, now) }
+
+  var ledger = Ledger.new(@rules)
+  instructions = @repair(match_id, now, edit ledger)
+  spec repaired = self
+  @abandoned += ledger.abandoned
+  proof a_match_left_alone_stays_fair(self, repaired, now)
+  instructions
+}
+
 // Overdue parties go first, so that no replacement is invited to a match that's about to break
 // again.
 fn Assembler.repair(
   edit self,
   match_id: MatchId,
   now: Millis,
-  edit workload: Workload,
+  edit ledger: Ledger,
 ) -> List<Instruction> {
-  claim counts_abandoned(old @abandoned, @abandoned)
+  claim counts_abandoned(old ledger.abandoned, ledger.abandoned)
   claim @settles_only(match_id, old self, now)
   claim @is_told_by(result, old self)
   claim @spares_good_standing(old self, now) and @queue.is_part_of(old @queue)
@@ -505,7 +526,7 @@ fn Assembler.repair(
     proof order_is_kept_through(old @queue, earlier, @queue)
   }
 
-  instructions + @refill(match_id, now, edit workload)
+  instructions + @refill(match_id, now, edit ledger)
 }
 
 // Fills a match that has lost a party. If the queue can't do that now, the rest are requeued, since
@@ -514,9 +535,9 @@ fn Assembler.refill(
   edit self,
   match_id: MatchId,
   now: Millis,
-  edit workload: Workload,
+  edit ledger: Ledger,
 ) -> List<Instruction> {
-  claim counts_abandoned(old @abandoned, @abandoned)
+  claim counts_abandoned(old ledger.abandoned, ledger.abandoned)
   claim @settles_only(match_id, old self, now)
   claim @is_told_by(result, old self)
   claim identical(@queue, old @queue) and @spares_good_standing(old self, now)
@@ -524,8 +545,8 @@ fn Assembler.refill(
 
   held = @members(match_id)
   if held.is_empty() { return [] }
-  picks = find_replacements(@rules, held, @waiting(), now, edit workload, edit @abandoned)
-    else return @requeue(match_id)
+  picks =
+    find_replacements(@rules, held, @waiting(), now, edit ledger) else return @requeue(match_id)
 
   @invite(match_id, picks, now)
 }

@@ -1,11 +1,13 @@
 // Sorts parties into circles. Two are in one circle if they're on one build and within the largest
 // gap of each other, or are linked by others who are. So no match has parties from two circles.
 
-import ./party { PartyId }
 import ./queue { Ticket }
 
-// Returns a number for each party's circle, which is less than the number of parties.
-pub fn circles_of(tickets: [Ticket], max_gap: Int) -> List<Int> {
+// A circle's number is less than the number of parties.
+pub type Circle = Int
+
+// Returns each party's circle.
+pub fn circles_of(tickets: [Ticket], max_gap: Int) -> List<Circle> {
   places = tickets.map(ticket => (u64(ticket.party.build), ticket.party.rating()))
   in_order = List.filled_by(tickets.size, at => at).sorted_by(at => places[at])
 
@@ -18,7 +20,3 @@ pub fn circles_of(tickets: [Ticket], max_gap: Int) -> List<Int> {
 
   circles
 }
-
-// The work that one call's drafts have done so far in each party's circle. A tick keeps it by
-// party, because each of its repairs sees other circles.
-pub type Workload = Map<PartyId, Int>

@@ -1,10 +1,11 @@
 // Chooses who plays. Of all the matches that the rules allow, it takes the one with the longest
 // wait, and among those the one with the next longest, and so on.
 
-import ./circles { Workload, circles_of }
+import ./circles { Circle, circles_of }
 import ./draft { Request, Standards, draft, is_hopeless }
 import ./fillings { Layout }
 import ./lead { lead_of }
+import ./ledger { Ledger }
 import ./packing { Entrant, LimitReached, Placement, pack, places }
 import ./party { Party, RoleSet }
 import ./pick { Pick }
@@ -43,21 +44,20 @@ pub spec fn counts_abandoned(earlier: u64, later: u64) -> Bool {
 }
 
 // Forms matches until no other is possible. Equal waits are taken in the order given.
-// A search that reaches its limit is treated as finding nothing, and is counted in `abandoned`.
+// A search that reaches its limit is treated as finding nothing, and is counted in the ledger.
 pub fn find_matches(
   rules: Rules,
   waiting: [Ticket],
   now: Millis,
-  workload: Workload,
-  edit abandoned: u64,
+  edit ledger: Ledger,
 ) -> List<List<Pick>> {
   claim every picks in result { is_fair(picks, rules, waiting, now) }
-  claim counts_abandoned(old abandoned, abandoned)
+  claim counts_abandoned(old ledger.abandoned, ledger.abandoned)
 
-  var selector = Selector.new(rules, waiting, now, workload)
+  var selector = Selector.new(rules, waiting, now, edit ledger)
   var matches = List<List<Pick>>(), order = selector.longest_wait_first(from: 0)
-  while selector.choose([], order) is some(placements) {
-    invariant counts_abandoned(0, selector.abandoned)
+  while selector.choose([], order, edit ledger) is some(placements) {
+    invariant counts_abandoned(old ledger.abandoned, ledger.abandoned)
 
     matches.push(selector.picks(placements))
 
@@ -66,7 +66,6 @@ pub fn find_matches(
     order = order[first..].filter(id => not is_placed(placements, id))
   }
 
-  abandoned += selector.abandoned
   matches
 }
 
@@ -77,21 +76,18 @@ pub fn find_replacements(
   held: [Ticket],
   waiting: [Ticket],
   now: Millis,
-  edit workload: Workload,
-  edit abandoned: u64,
+  edit ledger: Ledger,
 ) -> List<Pick>? {
   claim if result is some(picks) {
     is_fair(picks, rules, held + waiting, now) and every ticket in held { is_picked(picks, ticket) }
   }
 
-  claim counts_abandoned(old abandoned, abandoned)
+  claim counts_abandoned(old ledger.abandoned, ledger.abandoned)
 
   tickets = held + waiting
-  var selector = Selector.new(rules, tickets, now, workload)
+  var selector = Selector.new(rules, tickets, now, edit ledger)
   order = selector.longest_wait_first(from: held.size)
-  placements = selector.choose(List.filled_by(held.size, id => id), order)
-  abandoned += selector.abandoned
-  selector.record_work(edit workload)
+  placements = selector.choose(List.filled_by(held.size, id => id), order, edit ledger)
   selector.picks(try placements)
 }
 
@@ -103,18 +99,8 @@ type Candidate {
   strength: Int,
   is_flexible: Bool,
   roles: List<RoleSet>,
-  circle: Int,
+  circle: Circle,
 }
-
-// How many of one circle's searches have reached their limit, and the work that its drafts have
-// done.
-data Cost { abandoned: Int = 0, work: Int = 0 }
-
-// Thousands of drafts can each stay under their limit, and add up to longer than an invite lasts.
-// So one call's drafts in one circle get this much work, which takes two or three seconds, or more
-// in proportion if `search_limit` is above its default.
-const work_allowance = 800_000_000
-const default_search_limit = 5_000
 
 // An id here is a position in `candidates`.
 type Selector {
@@ -122,9 +108,6 @@ type Selector {
   // Only two teams of up to six have one.
   layout: Layout?,
   candidates: List<Candidate>,
-  // These are by circle.
-  costs: List<Cost>,
-  abandoned: u64 = 0,
   // This only chooses which search to try first, and changes no result.
   was_draft_hopeless: Bool = false,
 }
@@ -158,17 +141,12 @@ spec fn Selector.keeps_gap(self, placements: [Placement]) -> Bool {
   }
 }
 
-fn Selector.new(rules: Rules, tickets: [Ticket], now: Millis, workload: Workload) -> Selector {
+fn Selector.new(rules: Rules, tickets: [Ticket], now: Millis, edit ledger: Ledger) -> Selector {
   from rules, tickets
   claim result.describes(rules, tickets, now)
 
   circles = circles_of(tickets, rules.max_gap)
-  var costs = List.filled(tickets.size, Cost {})
-  for at, circle in circles {
-    if workload.get(tickets[at].party.id) is some(work) {
-      costs[circle].work = max(costs[circle].work, work)
-    }
-  }
+  ledger.open(tickets, circles)
 
   var candidates = List<Candidate>()
   for at, ticket in tickets {
@@ -188,14 +166,7 @@ fn Selector.new(rules: Rules, tickets: [Ticket], now: Millis, workload: Workload
   }
 
   layout = Layout.of(rules.team_count, rules.seats_per_role.map(count => Int(count)))
-  Selector { rules, layout, candidates, costs }
-}
-
-fn Selector.record_work(self, edit workload: Workload) {
-  for candidate in @candidates {
-    work = @costs[candidate.circle].work
-    if work > 0 { workload[candidate.party.id] = work }
-  }
+  Selector { rules, layout, candidates }
 }
 
 fn Selector.longest_wait_first(self, from: Int) -> List<Int> {
@@ -205,13 +176,18 @@ fn Selector.longest_wait_first(self, from: Int) -> List<Int> {
 }
 
 // Goes down `order`, and adds each party to `chosen` if the later ones could still complete a
-// match.
-fn Selector.choose(edit self, take chosen: List<Int>, order: [Int]) -> List<Placement>? {
+// match. `plan` is the match in hand, which has all of those who have been chosen.
+fn Selector.choose(
+  edit self,
+  take chosen: List<Int>,
+  order: [Int],
+  edit ledger: Ledger,
+) -> List<Placement>? {
   claim if result is some(found) {
     @keeps_gap(found) and every id in old chosen { places(found, id) }
   }
 
-  claim counts_abandoned(old @abandoned, @abandoned)
+  claim counts_abandoned(old ledger.abandoned, ledger.abandoned)
 
   var plan = List<Placement>()
   for at, id in order {
@@ -219,34 +195,64 @@ fn Selector.choose(edit self, take chosen: List<Int>, order: [Int]) -> List<Plac
     invariant plan.is_empty()
       or (@keeps_gap(plan) and every held in old chosen { places(plan, held) })
 
-    chosen.push(id)
     if not is_placed(plan, id) {
-      abandoned_before = @abandoned
-      plan = @complete(chosen, order[at + 1..]) else {
-        _ = chosen.pop()
-
-        // With no work to spare, the later parties would mostly give up too, so this settles for
-        // the match that it has.
-        is_spent = @abandoned > abandoned_before and @is_out_of_work(@candidates[id].circle)
-        if chosen.is_empty() or not is_spent { continue }
-        return if plan.is_empty() { none } else { plan }
+      plan = match take @consider(id, chosen, order[at + 1..], edit ledger) {
+        :plays(with_it) => with_it
+        :passed_over => continue
+        :out_of_work => break
       }
     }
 
-    if plan.size == chosen.size { return plan }
+    chosen.push(id)
+    if plan.size == chosen.size { break }
   }
 
-  none
+  if plan.is_empty() { none } else { plan }
+}
+
+type Verdict =
+  // This match has the party, and those who were chosen before it.
+  | plays(List<Placement>)
+  | passed_over
+  // Its search gave up, in a circle that's out of work. Most later searches there would give up
+  // too, so the match in hand will have to do.
+  | out_of_work
+
+// Decides whether a party can join those who are `chosen`, with `later` ones to fill the match.
+fn Selector.consider(
+  edit self,
+  id: Int,
+  chosen: [Int],
+  later: [Int],
+  edit ledger: Ledger,
+) -> Verdict {
+  claim if result is :plays(found) {
+    @keeps_gap(found) and every held in chosen { places(found, held) }
+  }
+
+  claim counts_abandoned(old ledger.abandoned, ledger.abandoned)
+
+  abandoned_before = ledger.abandoned
+  if @complete(chosen + [id], later, edit ledger) is some(found) { return :plays(found) }
+
+  // Until somebody is chosen, the next party may be in a circle that has work to spare.
+  if chosen.is_empty() or ledger.abandoned == abandoned_before { return :passed_over }
+  if ledger.is_out_of_work(@candidates[id].circle) { :out_of_work } else { :passed_over }
 }
 
 // Finds any match that has all of `required`, and takes the rest from `others`. The gap is the one
 // that the longest wait in `required` allows, so nobody in `others` should have waited longer.
-fn Selector.complete(edit self, required: [Int], others: [Int]) -> List<Placement>? {
+fn Selector.complete(
+  edit self,
+  required: [Int],
+  others: [Int],
+  edit ledger: Ledger,
+) -> List<Placement>? {
   claim if result is some(found) {
     @keeps_gap(found) and every id in required { places(found, id) }
   }
 
-  claim counts_abandoned(old @abandoned, @abandoned)
+  claim counts_abandoned(old ledger.abandoned, ledger.abandoned)
 
   longest = required.max_by(id => @candidates[id].waited) else panic("somebody is required")
   build = @candidates[longest].party.build
@@ -262,14 +268,14 @@ fn Selector.complete(edit self, required: [Int], others: [Int]) -> List<Placemen
   // Hopeless drafts come in long runs, and packing before each of them would be wasted.
   if @was_draft_hopeless and @layout is not none and max_lead is some(most) {
     if not @may_fit_some_window(required, same_build, gap, strongest - gap, weakest) { return none }
-    if @rules_out(required, same_build, Standards { gap, lead: most }) { return none }
+    if @rules_out(required, same_build, Standards { gap, lead: most }, edit ledger) { return none }
   }
 
   // Packing ignores strength, but it's much the quicker way to learn that there's no match at all.
-  packed = try @pack_within_gap(required, same_build, gap, strongest - gap, weakest)
+  packed = try @pack_within_gap(required, same_build, gap, strongest - gap, weakest, edit ledger)
   lead = max_lead else return packed
   if @lead_in(packed) <= lead { return packed }
-  @draft_within(required, same_build, Standards { gap, lead })
+  @draft_within(required, same_build, Standards { gap, lead }, edit ledger)
 }
 
 fn Selector.lead_in(self, placements: [Placement]) -> Int {
@@ -278,10 +284,16 @@ fn Selector.lead_in(self, placements: [Placement]) -> Int {
   lead_of(totals)
 }
 
-fn Selector.rules_out(edit self, required: [Int], others: [Int], standards: Standards) -> Bool {
-  var work = 0
-  @was_draft_hopeless = is_hopeless(@request(required, others, standards), edit work)
-  @costs[@candidates[required[0]].circle].work += work
+fn Selector.rules_out(
+  edit self,
+  required: [Int],
+  others: [Int],
+  standards: Standards,
+  edit ledger: Ledger,
+) -> Bool {
+  circle = @candidates[required[0]].circle
+  request = @request(required, others, standards, ledger.lineup_limit(circle))
+  @was_draft_hopeless = is_hopeless(request, edit ledger.work(circle))
   @was_draft_hopeless
 }
 
@@ -290,22 +302,21 @@ fn Selector.draft_within(
   required: [Int],
   others: [Int],
   standards: Standards,
+  edit ledger: Ledger,
 ) -> List<Placement>? {
   claim if result is some(plan) {
     @is_within(plan, standards.gap) and every id in required { places(plan, id) }
   }
 
-  claim counts_abandoned(old @abandoned, @abandoned)
+  claim counts_abandoned(old ledger.abandoned, ledger.abandoned)
 
   circle = @candidates[required[0]].circle
-  var work = 0
-  found = draft(@request(required, others, standards), edit work) catch LimitReached(_) {
-    @costs[circle].work += work
-    @count_abandoned(circle)
+  request = @request(required, others, standards, ledger.lineup_limit(circle))
+  found = draft(request, edit ledger.work(circle)) catch LimitReached(_) {
+    ledger.count_abandoned(circle)
     return none
   }
 
-  @costs[circle].work += work
   @was_draft_hopeless = found is none
 
   // The draft isn't proved, so nobody is invited without this check.
@@ -322,18 +333,19 @@ fn Selector.draft_within(
 // A match's ratings all lie in `floor..=floor + gap`, for some floor in `low..=high`. This first
 // tries all of those floors at once, and only splits them up if that gives too wide a match.
 fn Selector.pack_within_gap(
-  edit self,
+  self,
   required: [Int],
   others: [Int],
   gap: Int,
   low: Int,
   high: Int,
+  edit ledger: Ledger,
 ) -> List<Placement>? {
   claim if result is some(plan) {
     @is_within(plan, gap) and every id in required { places(plan, id) }
   }
 
-  claim counts_abandoned(old @abandoned, @abandoned)
+  claim counts_abandoned(old ledger.abandoned, ledger.abandoned)
 
   circle = @candidates[required[0]].circle
   near = others.filter(id => low <= @candidates[id].rating <= high + gap)
@@ -342,9 +354,9 @@ fn Selector.pack_within_gap(
     @rules.seats_per_role,
     @entrants(required),
     @entrants(near),
-    @search_limit(circle),
+    ledger.lineup_limit(circle),
   ) catch LimitReached(_) {
-    @count_abandoned(circle)
+    ledger.count_abandoned(circle)
     return none
   }
 
@@ -354,8 +366,8 @@ fn Selector.pack_within_gap(
 
   if not @may_fit_some_window(required, near, gap, low, high) { return none }
   middle = (low + high).floor_div(2)
-  @pack_within_gap(required, near, gap, low, middle)
-    else @pack_within_gap(required, near, gap, middle + 1, high)
+  @pack_within_gap(required, near, gap, low, middle, edit ledger)
+    else @pack_within_gap(required, near, gap, middle + 1, high, edit ledger)
 }
 
 // This is exact for two teams of up to six, and otherwise rules nothing out.
@@ -371,7 +383,13 @@ fn Selector.may_fit_some_window(
   fits_some_window(layout, @rated(required), @rated(others), gap, low, high)
 }
 
-fn Selector.request(self, required: [Int], others: [Int], standards: Standards) -> Request {
+fn Selector.request(
+  self,
+  required: [Int],
+  others: [Int],
+  standards: Standards,
+  limit: Int,
+) -> Request {
   circle = @candidates[required[0]].circle
   neighbors = others.filter(id => @candidates[id].circle == circle)
   Request {
@@ -380,28 +398,9 @@ fn Selector.request(self, required: [Int], others: [Int], standards: Standards) 
     standards,
     required: @prospects(required),
     optional: @prospects(neighbors),
-    limit: @search_limit(circle),
+    limit,
     strangers: others.size - neighbors.size,
   }
-}
-
-fn Selector.count_abandoned(edit self, circle: Int) {
-  @abandoned += 1
-  @costs[circle].abandoned += 1
-}
-
-// One hard search means that there are more to come in its circle, so each halves the limit there.
-// A state for each seat is still enough for a search that takes few wrong turns.
-fn Selector.search_limit(self, circle: Int) -> Int {
-  full = Int(@rules.search_limit)
-  least = min(Int(@rules.team_count) * @rules.team_size(), full)
-  if @is_out_of_work(circle) { return least }
-  max(full >> min(@costs[circle].abandoned, 32), least)
-}
-
-fn Selector.is_out_of_work(self, circle: Int) -> Bool {
-  limit = max(Int(@rules.search_limit), default_search_limit)
-  @costs[circle].work > work_allowance / default_search_limit * limit
 }
 
 fn Selector.rating_range(self, ids: [Int]) -> (Int, Int) {

@@ -1,3 +1,4 @@
+import ./ledger { work_allowance }
 import ./party { PartyId }
 import ./samples { default_rules_for, fixed_limit, healer, party_of, rules_for, tank }
 
@@ -14,9 +15,9 @@ fn ticket(
 fn ids(picks: [Pick]) -> List<Int> { picks.map(pick => Int(u64(pick.party.id))).sorted() }
 
 fn matched(rules: Rules, waiting: [Ticket], now: Millis = 100) -> List<List<Int>> {
-  var abandoned: u64 = 0
-  matches = find_matches(rules, waiting, now, Workload(), edit abandoned)
-  expect abandoned == 0
+  var ledger = Ledger.new(rules)
+  matches = find_matches(rules, waiting, now, edit ledger)
+  expect ledger.abandoned == 0
   matches.map(picks => ids(picks))
 }
 
@@ -65,15 +66,17 @@ test "only a party's own wait can put it off role" {
 test "a search for a replacement is counted if it's abandoned, and not otherwise" {
   held = [ticket(1, roles: [0, 0]), ticket(2)]
   rules = rules_for(2, [2])
-  var abandoned: u64 = 7, workload = Workload()
-  expect find_replacements(rules, held, [ticket(3)], 100, edit workload, edit abandoned) is not none
-  expect find_replacements(rules, held, [ticket(3, 3000)], 100, edit workload, edit abandoned)
-    is none
-  expect abandoned == 7
+  var ledger = Ledger.new(rules)
+  expect find_replacements(rules, held, [ticket(3)], 100, edit ledger) is not none
+  expect find_replacements(rules, held, [ticket(3, 3000)], 100, edit ledger) is none
+  expect ledger.abandoned == 0
 
   hasty = Rules { ..rules, search_limit: 1 }
-  expect find_replacements(hasty, held, [ticket(3)], 100, edit workload, edit abandoned) is none
-  expect abandoned == 8
+  ledger = Ledger.new(hasty)
+  for count in 1..=2 {
+    expect find_replacements(hasty, held, [ticket(3)], 100, edit ledger) is none
+    expect ledger.abandoned == count
+  }
 }
 
 // The teams have to be level, so the one odd rating takes a long draft to rule out. The last four
@@ -86,11 +89,20 @@ fn odd_one_out() -> (Rules, List<Ticket>) {
 
 test "repairs add up their work, for each party of their own circle" {
   (rules, tickets) = odd_one_out()
-  var abandoned: u64 = 0, workload = Workload()
-  _ = find_replacements(rules, tickets[..1], tickets[1..], 0, edit workload, edit abandoned)
-  once = workload[PartyId(0)]
-  _ = find_replacements(rules, tickets[..1], tickets[1..], 0, edit workload, edit abandoned)
-  expect once > 0 and workload.values() == List.filled(20, 2 * once) and abandoned == 0
+  var ledger = Ledger.new(rules)
+  _ = find_replacements(rules, tickets[..1], tickets[1..], 0, edit ledger)
+  once = ledger.work_by_party()[PartyId(0)]
+  _ = find_replacements(rules, tickets[..1], tickets[1..], 0, edit ledger)
+  expect once > 0 and ledger.work_by_party().values() == List.filled(20, 2 * once)
+  expect ledger.abandoned == 0
+}
+
+// An earlier repair has done this much work in the party's circle.
+fn ledger_with(rules: Rules, party: Int, work: Int) -> Ledger {
+  var ledger = Ledger.new(rules)
+  ledger.open([ticket(party)], [0])
+  ledger.work(0) += work
+  ledger
 }
 
 test "a circle that has used up its work gives up hard searches, and no other circle does" {
@@ -103,26 +115,23 @@ test "a circle that has used up its work gives up hard searches, and no other ci
 
   (usual, tickets) = odd_one_out()
   rules = Rules { ..usual, search_limit: u32(search_limit) }
-  var abandoned: u64 = 0
-  workload = Map.of_pairs([(PartyId(u64(party)), work)])
-  matches = find_matches(rules, tickets, 0, workload, edit abandoned)
-  expect (abandoned > 0) == gives_up and matches.size == 5
+  var ledger = ledger_with(rules, party, work)
+  matches = find_matches(rules, tickets, 0, edit ledger)
+  expect (ledger.abandoned > 0) == gives_up and matches.size == 5
 }
 
 test "a repair that's out of work stops at the first search that gives up" {
   (rules, tickets) = odd_one_out()
-  var abandoned: u64 = 0, workload = Map.of_pairs([(PartyId(0), work_allowance + 1)])
-  expect find_replacements(rules, tickets[..1], tickets[1..], 0, edit workload, edit abandoned)
-    is none
-  expect abandoned == 1
+  var ledger = ledger_with(rules, 0, work_allowance + 1)
+  expect find_replacements(rules, tickets[..1], tickets[1..], 0, edit ledger) is none
+  expect ledger.abandoned == 1
 }
 
 test "a circle that's out of work keeps the match in hand" {
   rules = Rules { ..default_rules_for(2, [2]), team_limit: fixed_limit(0) }
   ratings = [1000, 1041, 1000, 1000, 1000] + List.filled_by(15, nth => 1004 + 4 * nth)
   tickets = List.filled_by(ratings.size, at => ticket(at + 1, ratings[at]))
-  var abandoned: u64 = 0
-  workload = Map.of_pairs([(PartyId(1), work_allowance + 1)])
-  expect find_matches(rules, tickets, 0, workload, edit abandoned).map(picks => ids(picks))
+  var ledger = ledger_with(rules, 1, work_allowance + 1)
+  expect find_matches(rules, tickets, 0, edit ledger).map(picks => ids(picks))
     == [[3, 6, 15, 16], [4, 7, 8, 10], [5, 9, 13, 17], [11, 12, 18, 19]]
 }

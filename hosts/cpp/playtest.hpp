@@ -36,8 +36,9 @@ struct Rules {
   std::optional<Millis> off_role_after_ms;  // If it's empty, nobody is ever put off role.
   Millis ready_timeout_ms = 15'000;
   Millis rejoin_window_ms = 300'000;
-  std::uint32_t search_limit = 5'000;  // The most partial lineups that one search may try.
-  std::uint32_t premade_bonus = 0;     // What each party mate adds to a player's strength.
+  // The most partial lineups that one search may try.
+  std::uint32_t search_limit = assembler_default_search_limit;
+  std::uint32_t premade_bonus = 0;  // What each party mate adds to a player's strength.
   std::optional<TeamLimit> team_limit = std::nullopt;  // If it's empty, there's no limit.
 };
 
