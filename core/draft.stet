@@ -4,10 +4,10 @@
 // Here it matters which team a solo joins, so unlike `packing` this branches on every party. It
 // places the required ones, and then completes one team at a time.
 
-import ./fillings { Layout }
 import ./forecast { Forecast }
+import ./mode { Mode, Shape }
 import ./packing { LimitReached, Placement }
-import ./rules { Role, max_roles }
+import ./rules { Role }
 import ./span { Span }
 import ./squad { Prospect, Squad, strongest_first }
 
@@ -37,8 +37,7 @@ const max_placed = 1_024
 // Asks for all of `required`, and as many of `optional` as it takes to fill each team exactly,
 // within the standards.
 pub data Request {
-  team_count: u8,
-  seats_per_role: [u8],
+  mode: read Mode,
   standards: Standards,
   required: List<Prospect>,
   optional: List<Prospect>,
@@ -46,7 +45,7 @@ pub data Request {
   // How many more parties the build has, out of everyone's reach. They never decide whether there's
   // a result, but can decide which, and so which of two equally good seatings launches.
   strangers: Int = 0,
-} where seats_per_role.size <= max_roles
+}
 
 // Returns none if the request can't be met, and fails if it reaches its limit first. Either way, it
 // adds what it did to `work`.
@@ -62,16 +61,14 @@ pub fn is_hopeless(request: Request, edit work: Int) -> Bool {
 }
 
 fn attempt(request: Request, edit work: Int) -> List<Placement>? {
-  Request { team_count, seats_per_role, standards, required, optional, limit, strangers } = request
-  seats = seats_per_role.map(count => Int(count))
-  layout = Layout.of(team_count, seats)
+  Request { mode, standards, required, optional, limit, strangers } = request
   parties = required.size + optional.size
-  is_small = layout is not none and parties <= small_draft_size
+  is_small = mode.shape is :two_small_teams(_) and parties <= small_draft_size
   var search = Draft {
     standards,
-    layout,
-    teams: List.filled(team_count, Squad.new(seats)),
-    everyone: Squad.new(seats.map(count => count * team_count)),
+    shape: mode.shape,
+    teams: List.filled(mode.team_count, Squad.new(mode.seats_per_role)),
+    everyone: Squad.new(mode.pooled_seats()),
     budget: limit * lineup_cost * if is_small { small_draft_factor } else { 1 },
     work: setup_work_per_party * parties,
   }
@@ -88,10 +85,10 @@ fn attempt(request: Request, edit work: Int) -> List<Placement>? {
   // The order of a search matters to its success, unless it's sure to finish.
   is_sure = limit * small_draft_factor >= small_draft_lineups
   is_crowded = not is_small or (is_sure and parties + strangers > small_draft_size)
-  shortage = if is_crowded { worst_shortage(team_count, seats, required, near) } else { none }
+  shortage = if is_crowded { worst_shortage(mode, required, near) } else { none }
 
   // Only two small teams are promised a time, and a small draft is promised an answer.
-  is_charged = layout is not none and not is_small
+  is_charged = mode.shape is :two_small_teams(_) and not is_small
   found = search.run(shortage, required, pool) catch reached {
     if is_charged { work += search.total_work() }
     fail reached
@@ -107,15 +104,10 @@ data Shortage { role: Role, seats: Int }
 // A role is scarce if no more than this many optional parties can play it.
 const scarce_supply = 6
 
-fn worst_shortage(
-  team_count: u8,
-  seats: [Int],
-  required: [Prospect],
-  pool: [Prospect],
-) -> Shortage? {
+fn worst_shortage(mode: Mode, required: [Prospect], pool: [Prospect]) -> Shortage? {
   var worst: Shortage? = none, least = scarce_supply + 1
-  for role, count in seats {
-    lacking = count * team_count - required.sum(party => party.players_for(role))
+  for role, count in mode.seats_per_role {
+    lacking = count * mode.team_count - required.sum(party => party.players_for(role))
     if lacking <= 0 { continue }
     supply = pool.count(party => party.players_for(role) > 0)
     if supply < least { (worst, least) = (Shortage { role, seats: lacking }, supply) }
@@ -131,9 +123,9 @@ type Draft {
   teams: List<Squad>,
   // The whole match as one squad. It has the required parties even before they have teams.
   everyone: Squad,
-  // Only two teams of up to six have these. The forecast leaves out the required parties, so it
-  // says nothing until they're all placed.
-  layout: Layout?,
+  shape: Shape,
+  // Only two small teams have this. It leaves out the required parties, so it says nothing until
+  // they're all placed.
   forecast: Forecast? = none,
   required_count: Int = 0,
   placed: Int = 0,
@@ -178,7 +170,7 @@ fn Draft.begin(edit self, required: [Prospect], take pool: List<Prospect>) -> Li
   average = try @average_reach(pool)
   par = average.middle() / @teams[0].size
   hardest_first = required.sorted_by(party => (-party.roles.size, -party.distance_from(par)))
-  @forecast = @layout.map(layout => Forecast.new(layout, pool))
+  if @shape is :two_small_teams(layout) { @forecast = Forecast.new(layout, pool) }
   @required_count = required.size
 
   for party in reverse required {

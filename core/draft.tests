@@ -20,11 +20,11 @@ fn Puzzle.solve(self, limit: Int = 5_000, strangers: Int = 0) -> List<Int?>? {
     all.push(Prospect.new(id, party.roles, party.rating, party.strength))
   }
 
+  mode = Mode.new(@team_count, @seats)
   var work = 0
   found = try draft(
     Request {
-      team_count: @team_count,
-      seats_per_role: @seats,
+      mode,
       standards: @standards,
       required: all[..@required],
       optional: all[@required..],

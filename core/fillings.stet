@@ -15,15 +15,16 @@ pub type Ways = Subsets
 // Only the empty set.
 pub const nobody: Ways = 1
 
+// The seats of one team of up to six.
 pub type Layout {
   pub readonly team_size: Int,
   // Each seat's one role, in ascending order. Those past the team's size have none.
   roles: [RoleSet; max_members],
 }
 
-// Returns none unless the mode is two teams of up to six.
-pub fn Layout.of(team_count: Int, seats_per_role: [Int]) -> Layout? {
-  if team_count != 2 or seats_per_role.sum() > max_members { return none }
+pub fn Layout.new(seats_per_role: [Int]) -> Layout {
+  require seats_per_role.sum() <= max_members
+
   var layout = Layout { team_size: 0, roles: [0; max_members] }
   for role, seats in seats_per_role {
     for _ in 0..seats {

@@ -40,7 +40,7 @@ const modes: List<List<Int>> = [[1], [3], [1, 0, 2], [1, 1, 1, 1], [1, 2, 3], [1
 test "a table fills just the seats that trying everything does" (seed: u64) {
   var rng = random.new(seed)
   seats = modes[rng.below(modes.size)]
-  layout = Layout.of(2, seats) else panic("the mode is small")
+  layout = Layout.new(seats)
   parties = List.filled_by(1 + rng.below(7), _ => List.filled_by(1 + rng.below(3), _ => {
     u64((1 << rng.below(seats.size)) | (1 << rng.below(seats.size)))
   }))
@@ -60,9 +60,4 @@ test "a table fills just the seats that trying everything does" (seed: u64) {
   later = fillings_of(layout, parties[cut..], required - cut)
   expect fillings_of(layout, parties[..cut], required).completes(later)
     == can_fill([seats, seats], parties, required)
-}
-
-test "only two teams of up to six have a layout" {
-  expect Layout.of(2, [1, 2, 3]) is not none
-  expect Layout.of(2, [1, 3, 3]) is none and Layout.of(each(1, 3), [1]) is none
 }

@@ -13,7 +13,7 @@ fn teams_of(
   for id, roles in parties { entrants.push(Entrant { id, roles }) }
 
   var teams = List<Int?>.filled(parties.size, none)
-  for placement in try pack(2, seats, entrants[..required], entrants[required..], limit) {
+  for placement in try pack(Mode.new(2, seats), entrants[..required], entrants[required..], limit) {
     expect teams[placement.id] is none
     teams[placement.id] = placement.team
   }
@@ -106,7 +106,7 @@ test "a role that too few parties play is ruled out at once, in any mode" (seed:
   rng.shuffle(edit parties)
 
   entrants = List.filled_by(parties.size, id => Entrant { id, roles: parties[id] })
-  expect pack(u8(teams), seats, entrants[..1], entrants[1..], 1) is none
+  expect pack(Mode.new(u8(teams), seats), entrants[..1], entrants[1..], 1) is none
 }
 
 // A tick can make thousands of searches, so it's only quick if none of them wanders. Two teams of

@@ -3,9 +3,9 @@
 
 import ./circles { Circle, circles_of }
 import ./draft { Request, Standards, draft, is_hopeless }
-import ./fillings { Layout }
 import ./lead { lead_of }
 import ./ledger { Ledger }
+import ./mode { Mode }
 import ./packing { Entrant, LimitReached, Placement, pack, places }
 import ./party { Party, RoleSet }
 import ./pick { Pick }
@@ -105,8 +105,7 @@ type Candidate {
 // An id here is a position in `candidates`.
 type Selector {
   rules: read Rules,
-  // Only two teams of up to six have one.
-  layout: Layout?,
+  mode: Mode,
   candidates: List<Candidate>,
   // This only chooses which search to try first, and changes no result.
   was_draft_hopeless: Bool = false,
@@ -165,8 +164,7 @@ fn Selector.new(rules: Rules, tickets: [Ticket], now: Millis, edit ledger: Ledge
     })
   }
 
-  layout = Layout.of(rules.team_count, rules.seats_per_role.map(count => Int(count)))
-  Selector { rules, layout, candidates }
+  Selector { rules, mode: Mode.new(rules.team_count, rules.seats_per_role), candidates }
 }
 
 fn Selector.longest_wait_first(self, from: Int) -> List<Int> {
@@ -266,7 +264,7 @@ fn Selector.complete(
   max_lead = @rules.allowed_lead(@candidates[longest].waited)
 
   // Hopeless drafts come in long runs, and packing before each of them would be wasted.
-  if @was_draft_hopeless and @layout is not none and max_lead is some(most) {
+  if @was_draft_hopeless and @mode.shape is :two_small_teams(_) and max_lead is some(most) {
     if not @may_fit_some_window(required, same_build, gap, strongest - gap, weakest) { return none }
     if @rules_out(required, same_build, Standards { gap, lead: most }, edit ledger) { return none }
   }
@@ -350,8 +348,7 @@ fn Selector.pack_within_gap(
   circle = @candidates[required[0]].circle
   near = others.filter(id => low <= @candidates[id].rating <= high + gap)
   found = pack(
-    @rules.team_count,
-    @rules.seats_per_role,
+    @mode,
     @entrants(required),
     @entrants(near),
     ledger.lineup_limit(circle),
@@ -379,7 +376,7 @@ fn Selector.may_fit_some_window(
   low: Int,
   high: Int,
 ) -> Bool {
-  layout = @layout else return true
+  :two_small_teams(layout) = @mode.shape else return true
   fits_some_window(layout, @rated(required), @rated(others), gap, low, high)
 }
 
@@ -393,8 +390,7 @@ fn Selector.request(
   circle = @candidates[required[0]].circle
   neighbors = others.filter(id => @candidates[id].circle == circle)
   Request {
-    team_count: @rules.team_count,
-    seats_per_role: @rules.seats_per_role,
+    mode: @mode,
     standards,
     required: @prospects(required),
     optional: @prospects(neighbors),

@@ -18,7 +18,7 @@ fn fits_one_by_one(layout: Layout, parties: [Rated], gap: Int, low: Int, high: I
 test "one pass finds a window that fits exactly when trying each of them does" (seed: u64) {
   var rng = random.new(seed)
   seats = List.filled_by(1 + rng.below(3), _ => 1 + rng.below(2))
-  layout = Layout.of(2, seats) else panic("the mode is small")
+  layout = Layout.new(seats)
   roles = List.filled_by(1 + rng.below(24), _ => {
     List.filled_by(1 + rng.below(3), _ => u64(1 + rng.below((1 << seats.size) - 1)))
   })
