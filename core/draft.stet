@@ -4,12 +4,13 @@
 // Here it matters which team a solo joins, so unlike `packing` this branches on every party. It
 // places the required ones, and then completes one team at a time.
 
+import ./candidate { Candidate, strongest_first }
 import ./forecast { Forecast }
 import ./mode { Mode, Shape }
 import ./packing { LimitReached, Placement }
 import ./rules { Role }
 import ./span { Span }
-import ./squad { Prospect, Squad, strongest_first }
+import ./squad { Squad }
 
 // How far apart two parties' ratings may be, and two teams' total strengths.
 pub data Standards { gap: Int, lead: Int }
@@ -39,8 +40,8 @@ const max_placed = 1_024
 pub data Request {
   mode: read Mode,
   standards: Standards,
-  required: List<Prospect>,
-  optional: List<Prospect>,
+  required: List<read Candidate>,
+  optional: List<read Candidate>,
   limit: Int,
   // How many more parties the build has, out of everyone's reach. They never decide whether there's
   // a result, but can decide which, and so which of two equally good seatings launches.
@@ -104,7 +105,7 @@ data Shortage { role: Role, seats: Int }
 // A role is scarce if no more than this many optional parties can play it.
 const scarce_supply = 6
 
-fn worst_shortage(mode: Mode, required: [Prospect], pool: [Prospect]) -> Shortage? {
+fn worst_shortage(mode: Mode, required: [read Candidate], pool: [read Candidate]) -> Shortage? {
   var worst: Shortage? = none, least = scarce_supply + 1
   for role, count in mode.seats_per_role {
     lacking = count * mode.team_count - required.sum(party => party.players_for(role))
@@ -136,8 +137,8 @@ type Draft {
 fn Draft.run(
   edit self,
   shortage: Shortage?,
-  required: [Prospect],
-  take pool: List<Prospect>,
+  required: [read Candidate],
+  take pool: List<read Candidate>,
 ) -> List<Placement>? {
   if shortage is some(scarce) { @cover(scarce, required, pool) } else { @begin(required, pool) }
 }
@@ -149,8 +150,8 @@ fn Draft.total_work(self) -> Int { @work + @everyone.work + @teams.sum(team => t
 fn Draft.cover(
   edit self,
   shortage: Shortage,
-  required: [Prospect],
-  take pool: List<Prospect>,
+  required: [read Candidate],
+  take pool: List<read Candidate>,
 ) -> List<Placement>? {
   if shortage.seats <= 0 { return @begin(required, pool) }
   while pool.find_where(party => party.players_for(shortage.role) > 0) is some(at) {
@@ -166,7 +167,11 @@ fn Draft.cover(
   none
 }
 
-fn Draft.begin(edit self, required: [Prospect], take pool: List<Prospect>) -> List<Placement>? {
+fn Draft.begin(
+  edit self,
+  required: [read Candidate],
+  take pool: List<read Candidate>,
+) -> List<Placement>? {
   average = try @average_reach(pool)
   par = average.middle() / @teams[0].size
   hardest_first = required.sorted_by(party => (-party.roles.size, -party.distance_from(par)))
@@ -183,8 +188,8 @@ fn Draft.begin(edit self, required: [Prospect], take pool: List<Prospect>) -> Li
 // Tries the first of `required` in each team, beginning with the one that it would even out most.
 fn Draft.place(
   edit self,
-  required: [Prospect],
-  pool: [Prospect],
+  required: [read Candidate],
+  pool: [read Candidate],
   average: Span,
 ) -> List<Placement>? {
   party = required.first() else return @fill_teams(pool)
@@ -211,7 +216,7 @@ fn Draft.place(
 }
 
 // The team with the fewest open seats goes first, since it has the fewest ways to be filled.
-fn Draft.fill_teams(edit self, pool: [Prospect]) -> List<Placement>? {
+fn Draft.fill_teams(edit self, pool: [read Candidate]) -> List<Placement>? {
   team = @teams.find_min_by(squad => (squad.open == 0, squad.open)) else panic("there's a team")
   if @teams.count(squad => squad.open > 0) > 1 { return @fill(team, pool, pool) }
 
@@ -231,8 +236,8 @@ fn Draft.fill_teams(edit self, pool: [Prospect]) -> List<Placement>? {
 fn Draft.fill(
   edit self,
   team: Int,
-  take offers: List<Prospect>,
-  take pool: List<Prospect>,
+  take offers: List<read Candidate>,
+  take pool: List<read Candidate>,
 ) -> List<Placement>? {
   if @teams[team].open == 0 { return @fill_teams(pool) }
   reach = try @teams[team].reach(offers)
@@ -263,18 +268,18 @@ fn Draft.fill(
 
 fn Draft.fill_with(
   edit self,
-  party: Prospect,
+  party: Candidate,
   team: Int,
-  offers: [Prospect],
+  offers: [read Candidate],
   is_passed_over: [Bool],
-  pool: [Prospect],
+  pool: [read Candidate],
 ) -> List<Placement>? {
   if not @seat(party, team, lineup_cost) { return none }
   if not @everyone.add(party) { panic("the match has its teams' seats") }
 
   @work += copying_work * pool.size
   gap = @standards.gap
-  var later = List<Prospect>()
+  var later = List<read Candidate>()
   if @teams[team].open > 0 {
     later.reserve(offers.size)
     for at, other in offers {
@@ -296,7 +301,7 @@ fn Draft.fill_with(
 fn Draft.fill_last(
   edit self,
   team: Int,
-  pool: [Prospect],
+  pool: [read Candidate],
   goal: Span,
   ratings: Span,
 ) -> List<Placement>? {
@@ -328,13 +333,13 @@ fn Draft.fill_last(
 }
 
 // Bounds the mean of the teams' final totals.
-fn Draft.average_reach(edit self, pool: [Prospect]) -> Span? {
+fn Draft.average_reach(edit self, pool: [read Candidate]) -> Span? {
   total = try @everyone.reach(pool)
   Span { low: total.low.floor_div(@teams.size), high: -(-total.high).floor_div(@teams.size) }
 }
 
 // Returns the span in which every team's total has to end up, or none if some team can't reach it.
-fn Draft.goal(edit self, pool: [Prospect], average: Span) -> Span? {
+fn Draft.goal(edit self, pool: [read Candidate], average: Span) -> Span? {
   // The strongest team will have at least `floor`, and the weakest at most `ceiling`.
   var floor = average.low, ceiling = average.high
   for edit team in @teams {
@@ -353,7 +358,7 @@ fn Draft.goal(edit self, pool: [Prospect], average: Span) -> Span? {
 }
 
 // Returns false if the party doesn't fit in this team, or the forecast rules out a match with it.
-fn Draft.seat(edit self, party: Prospect, team: Int, cost: Int) -> Bool {
+fn Draft.seat(edit self, party: Candidate, team: Int, cost: Int) -> Bool {
   if not @teams[team].add(party) { return false }
   @placed += 1
   @budget -= cost
@@ -367,7 +372,7 @@ fn Draft.seat(edit self, party: Prospect, team: Int, cost: Int) -> Bool {
   false
 }
 
-fn Draft.unseat(edit self, party: Prospect, team: Int) {
+fn Draft.unseat(edit self, party: Candidate, team: Int) {
   @teams[team].remove_latest(party)
   if edit @forecast is some(forecast) { forecast.remove_latest(team) }
   @placed -= 1

@@ -1,4 +1,5 @@
 import random
+import ./candidate { borrow_each }
 import ./party { RoleSet, any_role }
 import ./seating { RoleChoice, assign_roles }
 
@@ -15,11 +16,12 @@ data Puzzle {
 
 // Returns each party's team.
 fn Puzzle.solve(self, limit: Int = 5_000, strangers: Int = 0) -> List<Int?>? {
-  var all = List<Prospect>()
+  var candidates = List<Candidate>()
   for id, party in @parties {
-    all.push(Prospect.new(id, party.roles, party.rating, party.strength))
+    candidates.push(Candidate.new(id, party.roles, party.rating, party.strength))
   }
 
+  all = borrow_each(candidates)
   mode = Mode.new(@team_count, @seats)
   var work = 0
   found = try draft(

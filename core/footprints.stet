@@ -22,7 +22,7 @@ pub fn Footprints.new(open: [Int], players: [RoleSet]) -> Footprints {
 // They come in descending order. If the players can fill the seats taken so far, and would all fit
 // in those and the later roles' seats, then one matching does both, so no step is ever undone.
 pub Footprints is Iterator {
-  fn next(edit self) -> List<Int>? {
+  inline fn next(edit self) -> List<Int>? {
     if not @taken.is_empty() and not @give_up_a_seat() { return none }
 
     for role in @taken.size..@open.size {

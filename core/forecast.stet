@@ -2,9 +2,9 @@
 // it can't see that no party of the right size plays the roles that are left. This keeps them
 // whole, and lets each be used any number of times instead.
 
+import ./candidate { Candidate }
 import ./fillings { Layout, Ways, nobody }
 import ./span { Span }
-import ./squad { Prospect }
 import ./subsets { remainders, subset_count }
 
 // A team's strength so far, the ways that its players could sit, and where its total could end up.
@@ -19,7 +19,7 @@ pub type Forecast {
   teams: List<List<Outlook>> = [],
 }
 
-pub fn Forecast.new(layout: Layout, pool: [Prospect]) -> Forecast {
+pub fn Forecast.new(layout: Layout, pool: [read Candidate]) -> Forecast {
   var forecast = Forecast { layout, strengths: [Span.empty(); subset_count] }
   forecast.strengths[0] = Span.just(0)
   for party in pool { forecast.count_on(party) }
@@ -30,7 +30,7 @@ pub fn Forecast.new(layout: Layout, pool: [Prospect]) -> Forecast {
   forecast
 }
 
-fn Forecast.count_on(edit self, party: Prospect) {
+fn Forecast.count_on(edit self, party: Candidate) {
   var left = @layout.ways(party.roles)
   @fillable |= left
   while left != 0 {
@@ -54,7 +54,7 @@ fn Forecast.combine(edit self, seats: Int) {
   }
 }
 
-pub fn Forecast.add(edit self, party: Prospect, team: Int) {
+pub fn Forecast.add(edit self, party: Candidate, team: Int) {
   before = @outlook(team)
   @teams[team].push(
     @outlook_for(before.strength + party.strength, @layout.ways(party.roles, before.taken))

@@ -7,19 +7,13 @@
 
 part packing/backtracking, packing/guided
 
+import ./candidate { Candidate, borrow_each }
 import ./fillings { Fillings, Layout, Ways }
 import ./footprints { Footprints }
 import ./mode { Mode }
-import ./party { RoleSet, any_role, has_role }
+import ./party { RoleSet, any_role }
 import ./rules { Role }
 import ./seating { Seating }
-
-pub data Entrant {
-  // The caller's own number for this party.
-  id: Int,
-  // The roles that each of its players may take.
-  roles: [RoleSet],
-} where not roles.is_empty()
 
 pub data Placement { id: Int, team: Int }
 
@@ -37,18 +31,18 @@ type OpenSeats = List<Int>
 // Returns none if that can't be done. Each state of the teams' open seats counts as one lineup.
 pub fn pack(
   mode: Mode,
-  required: [Entrant],
-  optional: [Entrant],
+  required: [read Candidate],
+  optional: [read Candidate],
   lineup_limit: Int,
 ) -> List<Placement>? {
   claim if succeeds and result is some(found) {
-    every entrant in required { places(found, entrant.id) }
+    every party in required { places(found, party.id) }
   }
 
-  if required.any(entrant => entrant.roles.size > mode.team_size) { return none }
-  room = mode.team_count * mode.team_size - required.sum(entrant => entrant.roles.size)
-  small_enough = optional.filter(entrant => entrant.roles.size <= min(room, mode.team_size))
-  if small_enough.sum(entrant => entrant.roles.size) < room { return none }
+  if required.any(party => party.roles.size > mode.team_size) { return none }
+  room = mode.team_count * mode.team_size - required.sum(party => party.roles.size)
+  small_enough = optional.filter(party => party.roles.size <= min(room, mode.team_size))
+  if small_enough.sum(party => party.roles.size) < room { return none }
 
   teams = List<OpenSeats>.filled(mode.team_count, mode.seats_per_role)
   match mode.shape {
@@ -64,27 +58,27 @@ pub fn pack(
 // The parties that a search may place.
 type Pool {
   // The required groups come first. Of the rest, those with the same roles are next to each other.
-  groups: List<Entrant>,
+  groups: List<read Candidate>,
   required_groups: Int,
-  required_solos: List<Entrant>,
-  optional_solos: List<Entrant>,
+  required_solos: List<read Candidate>,
+  optional_solos: List<read Candidate>,
 }
   claim 0 <= @required_groups <= @groups.size
 
-fn Pool.new(required: [Entrant], optional: [Entrant]) -> Pool {
+fn Pool.new(required: [read Candidate], optional: [read Candidate]) -> Pool {
   Pool {
     groups: largest_groups_first(required) + largest_groups_first(optional),
     required_groups: required.count(is_group),
-    required_solos: required.filter(entrant => not is_group(entrant)),
-    optional_solos: optional.filter(entrant => not is_group(entrant)),
+    required_solos: required.filter(party => not is_group(party)),
+    optional_solos: optional.filter(party => not is_group(party)),
   }
 }
 
-fn largest_groups_first(entrants: [Entrant]) -> List<Entrant> {
-  entrants.filter(is_group).sorted_by(group => (-group.roles.size, group.roles))
+fn largest_groups_first(parties: [read Candidate]) -> List<read Candidate> {
+  parties.filter(is_group).sorted_by(group => (-group.roles.size, group.roles[..]))
 }
 
-fn is_group(entrant: Entrant) -> Bool { entrant.roles.size > 1 }
+fn is_group(party: Candidate) -> Bool { party.roles.size > 1 }
 
 // These place the required solos, and the required groups in `groups[from..]`.
 spec fn Pool.is_met_by(self, placements: [Placement], from: Int) -> Bool {
@@ -93,22 +87,8 @@ spec fn Pool.is_met_by(self, placements: [Placement], from: Int) -> Bool {
   }
 }
 
-// Seats the required solos, and the required groups in `groups[from..]`, as if teams didn't matter.
-// That's exact for solos, and hopeful for groups.
-fn Pool.seat_required(self, teams: [OpenSeats], from: Int) -> Seating? {
-  claim if result is some(seated) { seated.size() >= @required_solos.size }
-
-  var seating = pooled_seating(teams)
-  if not seat_all(edit seating, @required_solos) { return none }
-  if not seat_all(edit seating, @groups[min(from, @required_groups)..@required_groups]) {
-    return none
-  }
-
-  seating
-}
-
 // Adds each optional solo who still fits, and lists all the solos who are then seated.
-fn Pool.seat_optional_solos(self, edit seating: Seating) -> List<Entrant> {
+inline fn Pool.seat_optional_solos(self, edit seating: Seating) -> List<read Candidate> {
   claim @required_solos.is_prefix_of(result) and seating.size() >= (old seating).size()
 
   var solos = copy @required_solos
@@ -124,13 +104,13 @@ fn pooled_seating(teams: [OpenSeats]) -> Seating {
 }
 
 // Seats as many of these parties' players as fit, and returns whether that was all of them.
-fn seat_all(edit seating: Seating, entrants: [Entrant]) -> Bool {
+fn seat_all(edit seating: Seating, parties: [read Candidate]) -> Bool {
   claim seating.size() >= (old seating).size()
-  claim if result { seating.size() >= (old seating).size() + entrants.size }
+  claim if result { seating.size() >= (old seating).size() + parties.size }
 
   var did_all_fit = true
-  for at, entrant in entrants {
-    for nth, allowed in entrant.roles {
+  for at, party in parties {
+    for nth, allowed in party.roles {
       invariant if did_all_fit { seating.size() >= (old seating).size() + at + nth }
 
       if not seating.add(allowed) { did_all_fit = false }
@@ -141,7 +121,11 @@ fn seat_all(edit seating: Seating, entrants: [Entrant]) -> Bool {
 }
 
 // Sends each solo to a team that has an open seat for the role that they got.
-fn place_solos(solos: [Entrant], seating: Seating, take teams: List<OpenSeats>) -> List<Placement> {
+inline fn place_solos(
+  solos: [read Candidate],
+  seating: Seating,
+  take teams: List<OpenSeats>,
+) -> List<Placement> {
   claim every at, solo in solos {
     if at < seating.size() { places(result, solo.id) }
   }

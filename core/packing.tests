@@ -2,6 +2,10 @@ import random
 import ./samples { damage, healer, tank }
 import ./seating { RoleChoice, assign_roles }
 
+fn candidates_of(parties: [List<RoleSet>]) -> List<Candidate> {
+  List.filled_by(parties.size, id => Candidate.new(id, parties[id]))
+}
+
 // Packs two teams, and returns each party's team. The first `required` parties have to be in.
 fn teams_of(
   seats: [u8],
@@ -9,11 +13,10 @@ fn teams_of(
   required: Int = 0,
   limit: Int = 1000,
 ) -> List<Int?>? {
-  var entrants = List<Entrant>()
-  for id, roles in parties { entrants.push(Entrant { id, roles }) }
-
+  candidates = candidates_of(parties)
+  all = borrow_each(candidates)
   var teams = List<Int?>.filled(parties.size, none)
-  for placement in try pack(Mode.new(2, seats), entrants[..required], entrants[required..], limit) {
+  for placement in try pack(Mode.new(2, seats), all[..required], all[required..], limit) {
     expect teams[placement.id] is none
     teams[placement.id] = placement.team
   }
@@ -105,8 +108,9 @@ test "a role that too few parties play is ruled out at once, in any mode" (seed:
   parties.append(sized([teams * seats[scarce]] + List.filled((teams - 1) * seats[scarce] - 1, 1)))
   rng.shuffle(edit parties)
 
-  entrants = List.filled_by(parties.size, id => Entrant { id, roles: parties[id] })
-  expect pack(Mode.new(u8(teams), seats), entrants[..1], entrants[1..], 1) is none
+  candidates = candidates_of(parties)
+  all = borrow_each(candidates)
+  expect pack(Mode.new(u8(teams), seats), all[..1], all[1..], 1) is none
 }
 
 // A tick can make thousands of searches, so it's only quick if none of them wanders. Two teams of

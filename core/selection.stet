@@ -1,19 +1,18 @@
 // Chooses who plays. Of all the matches that the rules allow, it takes the one with the longest
 // wait, and among those the one with the next longest, and so on.
 
-import ./circles { Circle, circles_of }
+import ./candidate { Candidate }
+import ./circles { circles_of }
 import ./draft { Request, Standards, draft, is_hopeless }
 import ./lead { lead_of }
 import ./ledger { Ledger }
 import ./mode { Mode }
-import ./packing { Entrant, LimitReached, Placement, pack, places }
-import ./party { Party, RoleSet }
+import ./packing { LimitReached, Placement, pack, places }
 import ./pick { Pick }
 import ./queue { Ticket }
 import ./rules { Millis, Rules, elapsed }
 import ./seating { role_choices }
-import ./squad { Prospect }
-import ./windows { Rated, fits_some_window }
+import ./windows { fits_some_window }
 
 // Each pick is a party of `tickets`, has its true wait, and is flexible only if that wait has
 // earned that. No two are further apart than the gap that one of them has earned.
@@ -91,36 +90,28 @@ pub fn find_replacements(
   selector.picks(try placements)
 }
 
-// A ticket, with what the search needs to know of it at this moment.
-type Candidate {
-  party: read Party,
-  waited: Millis,
-  rating: Int,
-  strength: Int,
-  is_flexible: Bool,
-  roles: List<RoleSet>,
-  circle: Circle,
-}
-
-// An id here is a position in `candidates`.
+// An id here is a position in both `tickets` and `candidates`.
 type Selector {
   rules: read Rules,
   mode: Mode,
+  now: Millis,
+  tickets: [Ticket],
   candidates: List<Candidate>,
   // This only chooses which search to try first, and changes no result.
   was_draft_hopeless: Bool = false,
 }
   claim every method {
-    identical(@rules, old @rules) and identical(@candidates, old @candidates)
+    identical(self, Selector { ..old self, was_draft_hopeless: @was_draft_hopeless })
   }
 
 spec fn Selector.describes(self, rules: Rules, tickets: [Ticket], now: Millis) -> Bool {
-  @rules == rules and @candidates.size == tickets.size and every id, candidate in @candidates {
-    candidate.party == tickets[id].party
-      and candidate.waited == max(now - tickets[id].since, 0)
-      and candidate.rating == tickets[id].party.mean_rating()
-      and candidate.is_flexible == rules.may_put_off_role(tickets[id].since, now)
-  }
+  @rules == rules
+    and @tickets == tickets
+    and @now == now
+    and @candidates.size == tickets.size
+    and every id, candidate in @candidates {
+      candidate.id == id and candidate.rating == tickets[id].party.mean_rating()
+    }
 }
 
 spec fn Selector.is_within(self, placements: [Placement], gap: Int) -> Bool {
@@ -135,8 +126,8 @@ spec fn Selector.is_within(self, placements: [Placement], gap: Int) -> Bool {
 
 spec fn Selector.keeps_gap(self, placements: [Placement]) -> Bool {
   any placement in placements {
-    @candidates.get(placement.id) is some(candidate)
-      and @is_within(placements, @rules.earned_gap(0, candidate.waited))
+    @tickets.get(placement.id) is some(ticket)
+      and @is_within(placements, @rules.earned_gap(ticket.since, @now))
   }
 }
 
@@ -148,28 +139,28 @@ fn Selector.new(rules: Rules, tickets: [Ticket], now: Millis, edit ledger: Ledge
   ledger.open(tickets, circles)
 
   var candidates = List<Candidate>()
-  for at, ticket in tickets {
+  for id, ticket in tickets {
     party = ticket.party
-    waited = elapsed(ticket.since, now)
-    is_flexible = rules.allows_off_role(waited)
+    is_flexible = rules.allows_off_role(elapsed(ticket.since, now))
     roles = role_choices(party.players, is_flexible).map(choice => choice.allowed())
-    candidates.push(Candidate {
-      party,
-      waited,
-      rating: party.rating(),
-      strength: party.total_strength(rules.premade_bonus),
-      is_flexible,
-      roles,
-      circle: circles[at],
-    })
+    strength = party.total_strength(rules.premade_bonus)
+    candidates.push(Candidate.new(id, roles, party.rating(), strength, circles[id]))
   }
 
-  Selector { rules, mode: Mode.new(rules.team_count, rules.seats_per_role), candidates }
+  Selector {
+    rules,
+    mode: Mode.new(rules.team_count, rules.seats_per_role),
+    now,
+    tickets,
+    candidates,
+  }
 }
+
+fn Selector.waited(self, id: Int) -> Millis { elapsed(@tickets[id].since, @now) }
 
 fn Selector.longest_wait_first(self, from: Int) -> List<Int> {
   var ids = List.filled_by(@candidates.size - from, nth => from + nth)
-  ids.sort_with((a, b) => @candidates[a].waited > @candidates[b].waited)
+  ids.sort_with((a, b) => @waited(a) > @waited(b))
   ids
 }
 
@@ -252,16 +243,16 @@ fn Selector.complete(
 
   claim counts_abandoned(old ledger.abandoned, ledger.abandoned)
 
-  longest = required.max_by(id => @candidates[id].waited) else panic("somebody is required")
-  build = @candidates[longest].party.build
-  gap = @rules.allowed_gap(@candidates[longest].waited)
+  longest = required.max_by(id => @waited(id)) else panic("somebody is required")
+  build = @tickets[longest].party.build
+  gap = @rules.allowed_gap(@waited(longest))
   (weakest, strongest) = @rating_range(required)
-  if strongest - weakest > gap or required.any(id => @candidates[id].party.build != build) {
+  if strongest - weakest > gap or required.any(id => @tickets[id].party.build != build) {
     return none
   }
 
-  same_build = others.filter(id => @candidates[id].party.build == build)
-  max_lead = @rules.allowed_lead(@candidates[longest].waited)
+  same_build = others.filter(id => @tickets[id].party.build == build)
+  max_lead = @rules.allowed_lead(@waited(longest))
 
   // Hopeless drafts come in long runs, and packing before each of them would be wasted.
   if @was_draft_hopeless and @mode.shape is :two_small_teams(_) and max_lead is some(most) {
@@ -349,8 +340,8 @@ fn Selector.pack_within_gap(
   near = others.filter(id => low <= @candidates[id].rating <= high + gap)
   found = pack(
     @mode,
-    @entrants(required),
-    @entrants(near),
+    @parties(required),
+    @parties(near),
     ledger.lineup_limit(circle),
   ) catch LimitReached(_) {
     ledger.count_abandoned(circle)
@@ -377,7 +368,7 @@ fn Selector.may_fit_some_window(
   high: Int,
 ) -> Bool {
   :two_small_teams(layout) = @mode.shape else return true
-  fits_some_window(layout, @rated(required), @rated(others), gap, low, high)
+  fits_some_window(layout, @parties(required), @parties(others), gap, low, high)
 }
 
 fn Selector.request(
@@ -392,8 +383,8 @@ fn Selector.request(
   Request {
     mode: @mode,
     standards,
-    required: @prospects(required),
-    optional: @prospects(neighbors),
+    required: @parties(required),
+    optional: @parties(neighbors),
     limit,
     strangers: others.size - neighbors.size,
   }
@@ -413,28 +404,17 @@ fn Selector.rating_range(self, ids: [Int]) -> (Int, Int) {
   (weakest, strongest)
 }
 
-fn Selector.entrants(self, ids: [Int]) -> List<Entrant> {
-  ids.map(id => Entrant { id, roles: @candidates[id].roles })
-}
-
-fn Selector.rated(self, ids: [Int]) -> List<Rated> {
-  ids.map(id => Rated { rating: @candidates[id].rating, roles: @candidates[id].roles })
-}
-
-fn Selector.prospects(self, ids: [Int]) -> List<Prospect> {
+fn Selector.parties(self, ids: [Int]) -> List<read Candidate> {
   from self
 
-  ids.map(id => {
-    candidate = @candidates[id]
-    Prospect.new(id, candidate.roles, candidate.rating, candidate.strength)
-  })
+  List<read Candidate>.filled_by(ids.size, at => @candidates[ids[at]])
 }
 
 spec fn Selector.is_pick_of(self, pick: Pick, placement: Placement) -> Bool {
-  @candidates.get(placement.id) is some(candidate)
-    and pick.party == candidate.party
-    and pick.is_flexible == candidate.is_flexible
-    and pick.waited == candidate.waited
+  @tickets.get(placement.id) is some(ticket)
+    and pick.party == ticket.party
+    and pick.is_flexible == @rules.may_put_off_role(ticket.since, @now)
+    and pick.waited == max(@now - ticket.since, 0)
 }
 
 spec fn Selector.are_picks_of(self, picks: [Pick], placements: [Placement]) -> Bool {
@@ -450,12 +430,12 @@ fn Selector.picks(self, placements: [Placement]) -> List<Pick> {
   claim @are_picks_of(result, placements)
 
   placements.sorted_by(placement => placement.id).map(placement => {
-    candidate = @candidates[placement.id]
+    waited = @waited(placement.id)
     Pick {
-      party: candidate.party,
+      party: @tickets[placement.id].party,
       team: placement.team,
-      is_flexible: candidate.is_flexible,
-      waited: candidate.waited,
+      is_flexible: @rules.allows_off_role(waited),
+      waited,
     }
   })
 }

@@ -1,5 +1,5 @@
 import ./ledger { work_allowance }
-import ./party { PartyId }
+import ./party { PartyId, RoleSet }
 import ./samples { default_rules_for, fixed_limit, healer, party_of, rules_for, tank }
 
 fn ticket(

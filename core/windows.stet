@@ -1,10 +1,8 @@
 // Tells whether two small teams can be filled by parties whose ratings are close enough. It takes
 // one pass, however many windows of ratings there are to try.
 
+import ./candidate { Candidate }
 import ./fillings { Fillings, Layout }
-import ./party { RoleSet }
-
-pub data Rated { rating: Int, roles: [RoleSet] }
 
 // What the parties of up to some rating can fill.
 data Ceiling { rating: Int, fillings: Fillings }
@@ -13,8 +11,8 @@ data Ceiling { rating: Int, fillings: Fillings }
 // have to lie in `floor..=floor + gap` for some floor in `low..=high`.
 pub fn fits_some_window(
   layout: Layout,
-  required: [Rated],
-  optional: [Rated],
+  required: [read Candidate],
+  optional: [read Candidate],
   gap: Int,
   low: Int,
   high: Int,

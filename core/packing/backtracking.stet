@@ -27,13 +27,17 @@ fn Pool.fill(self, teams: [OpenSeats], from: Int, edit tried: Tried) -> List<Pla
   if tried.dead_ends.size > tried.lineup_limit { fail LimitReached {} }
   if not @has_enough_solos(teams, from) { return none }
 
-  var seating = try @seat_required(teams, from)
+  // Seat everyone as if teams didn't matter. That's exact for solos, and hopeful for groups.
+  var seating = pooled_seating(teams)
+  first_optional = max(from, @required_groups)
+  if not seat_all(edit seating, @required_solos) { return none }
+  if not seat_all(edit seating, @groups[from..first_optional]) { return none }
+
   solos = @seat_optional_solos(edit seating)
   is_required = from < @required_groups
   if not is_required and seating.is_full() { return place_solos(solos, seating, teams) }
 
-  // If the other groups can't fill the seats when they're split up, they can't when they're whole.
-  _ = seat_all(edit seating, @groups[max(from, @required_groups)..])
+  _ = seat_all(edit seating, @groups[first_optional..])
   if not seating.is_full() { return none }
 
   end = if is_required { from + 1 } else { min(tried_from, @groups.size) }
@@ -80,8 +84,8 @@ fn Pool.fill_with_group(self, teams: [OpenSeats], at: Int, edit tried: Tried) ->
 // It's failing that takes long, and one of these tests usually fails too, far sooner.
 fn passes_looser_tests(
   mode: Mode,
-  required: [Entrant],
-  optional: [Entrant],
+  required: [read Candidate],
+  optional: [read Candidate],
   lineup_limit: Int,
 ) -> Bool {
   for role, seats in mode.seats_per_role {
@@ -95,41 +99,49 @@ fn passes_looser_tests(
 
 // Bounds how many seats of a role these parties could fill. A party is in just one team, so it
 // can't fill more than the `seats` that a team has.
-fn supply_of(role: Role, seats: Int, entrants: [Entrant]) -> Int {
-  entrants.sum(entrant => min(entrant.roles.count(allowed => has_role(allowed, role)), seats))
+fn supply_of(role: Role, seats: Int, parties: [read Candidate]) -> Int {
+  parties.sum(party => min(party.players_for(role), seats))
 }
 
 fn may_fit_ignoring_teams(
   mode: Mode,
-  required: [Entrant],
-  optional: [Entrant],
+  required: [read Candidate],
+  optional: [read Candidate],
   lineup_limit: Int,
 ) -> Bool {
   // With only one team, a required group is no different from that many solos.
-  var solos = List<Entrant>()
-  for entrant in required {
-    for roles in entrant.roles.chunks(1) { solos.push(Entrant { id: entrant.id, roles }) }
+  var solos = List<Candidate>()
+  for party in required {
+    for allowed in party.roles { solos.push(Candidate.new(party.id, [allowed])) }
   }
 
-  may_fit([mode.pooled_seats()], solos, optional, lineup_limit)
+  may_fit([mode.pooled_seats()], borrow_each(solos), optional, lineup_limit)
 }
 
 fn may_fit_ignoring_roles(
   mode: Mode,
-  required: [Entrant],
-  optional: [Entrant],
+  required: [read Candidate],
+  optional: [read Candidate],
   lineup_limit: Int,
 ) -> Bool {
-  anyone = List.filled(mode.team_size, any_role)
-  teams = List<OpenSeats>.filled(mode.team_count, [anyone.size])
-  may_fit(teams, with_roles(required, anyone), with_roles(optional, anyone), lineup_limit)
+  // Only a party's size matters here, so one stand-in serves for all the parties of each size.
+  largest = (required + optional).max_by(party => party.roles.size)?.roles.size else 0
+  stand_ins = List.filled_by(largest, at => Candidate.new(at, List.filled(at + 1, any_role)))
+  teams = List<OpenSeats>.filled(mode.team_count, [mode.team_size])
+  may_fit(teams, by_size(stand_ins, required), by_size(stand_ins, optional), lineup_limit)
+}
+
+fn by_size(stand_ins: [Candidate], parties: [read Candidate]) -> List<read Candidate> {
+  from stand_ins
+
+  List<read Candidate>.filled_by(parties.size, at => stand_ins[parties[at].roles.size - 1])
 }
 
 // A looser search can have more states than the real one, so reaching the limit rules nothing out.
 fn may_fit(
   teams: [OpenSeats],
-  required: [Entrant],
-  optional: [Entrant],
+  required: [read Candidate],
+  optional: [read Candidate],
   lineup_limit: Int,
 ) -> Bool {
   found = backtrack(teams, Pool.new(required, optional), lineup_limit) catch LimitReached(_) {
@@ -137,8 +149,4 @@ fn may_fit(
   }
 
   found is not none
-}
-
-fn with_roles(entrants: [Entrant], roles: [RoleSet]) -> List<Entrant> {
-  entrants.map(entrant => Entrant { id: entrant.id, roles: roles[..entrant.roles.size] })
 }

@@ -19,7 +19,8 @@ fn follow_guide(
 fn Pool.fill_with_solos(self, teams: [OpenSeats]) -> List<Placement>? {
   claim if result is some(found) { @is_met_by(found, @required_groups) }
 
-  var seating = try @seat_required(teams, @required_groups)
+  var seating = pooled_seating(teams)
+  if not seat_all(edit seating, @required_solos) { return none }
   solos = @seat_optional_solos(edit seating)
   if seating.is_full() { place_solos(solos, seating, teams) } else { none }
 }
