@@ -1,8 +1,11 @@
 // Fills every seat of a match with whole parties, so that the teams are close in strength. Up to
-// its limit the search is exhaustive.
+// its lineup limit the search is exhaustive.
 //
 // Here it matters which team a solo joins, so unlike `packing` this branches on every party. It
 // places the required ones, and then completes one team at a time.
+//
+// It keeps two meters. Lineups bound this one draft, which gives up when they run out. Work never
+// stops a draft, but the ledger adds it up, to bound all of a circle's drafts together.
 
 import ./candidate { Candidate, strongest_first }
 import ./forecast { Forecast }
@@ -15,17 +18,10 @@ import ./squad { Squad }
 // How far apart two parties' ratings may be, and two teams' total strengths.
 pub data Standards { gap: Int, lead: Int }
 
-// What a partial lineup takes from the budget. Those that differ only in the last team are far
+// A draft's lineups are counted in quarters. Those that differ only in the last team are far
 // quicker to try.
-const lineup_cost = 4
-const last_team_cost = 1
-
-// Two teams of up to six are drafted from up to 16 parties without fail. The first party is in the
-// first team, and each other is in either or neither, so there are at most 3^15 partial lineups.
-// Even with the few that `cover` tries twice, this many times the default limit is enough.
-const small_draft_size = 16
-const small_draft_factor = 3_000
-const small_draft_lineups = 3.pow(small_draft_size - 1)
+const quarters_per_lineup = 4
+const quarters_per_last_team = 1
 
 // Work is counted in steps of about 3 ns, such as a look at one party or player. These take longer.
 const copying_work = 2
@@ -35,68 +31,72 @@ const setup_work_per_party = 100
 // The search recurses for each party that it places, and the lobby leaves it only 1 MiB of stack.
 const max_placed = 1_024
 
+// Two small teams are drafted from up to 16 parties without fail. The first party is in the first
+// team, and each other is in either or neither, so there are at most 3^15 partial lineups. Even
+// with the few that `cover` tries twice, 3,000 times the default limit is enough.
+const thin_circle_size = 16
+const thin_circle_lineups = 3.pow(thin_circle_size - 1)
+
+// What the lobby is promised of a draft. Two small teams get an answer in a thin circle, however
+// much work it takes, and otherwise a time. Other modes get neither.
+table Promise | limit_factor: Int | does_work_count: Bool {
+  answer      | 3_000             | false
+  time        | 1                 | true
+  nothing     | 1                 | false
+}
+
 // Asks for all of `required`, and as many of `optional` as it takes to fill each team exactly,
 // within the standards.
 pub data Request {
   mode: read Mode,
   standards: Standards,
   required: List<read Candidate>,
+  // These may include strangers, who are on the same build but in another circle.
   optional: List<read Candidate>,
-  limit: Int,
-  // How many more parties the build has, out of everyone's reach. They never decide whether there's
-  // a result, but can decide which, and so which of two equally good seatings launches.
-  strangers: Int = 0,
+  lineup_limit: Int,
+} where not required.is_empty()
+
+// Counts the parties that aren't strangers.
+fn Request.circle_size(self) -> Int {
+  @required.size + @optional.count(party => party.circle == @required[0].circle)
 }
 
-// Returns none if the request can't be met, and fails if it reaches its limit first. Either way, it
-// adds what it did to `work`.
-pub fn draft(request: Request, edit work: Int) -> List<Placement>? { attempt(request, edit work) }
-
-// Returns true if a draft would return none, and then adds the same to `work`. Reaching the limit
-// here rules nothing out.
-pub fn is_hopeless(request: Request, edit work: Int) -> Bool {
-  var after = work
-  found = attempt(request, edit after) catch LimitReached(_) { return false }
-  if found is none { work = after }
-  found is none
+fn Request.promise(self) -> Promise {
+  if @mode.shape is :other { return :nothing }
+  if @circle_size() <= thin_circle_size { :answer } else { :time }
 }
 
-fn attempt(request: Request, edit work: Int) -> List<Placement>? {
-  Request { mode, standards, required, optional, limit, strangers } = request
-  parties = required.size + optional.size
-  is_small = mode.shape is :two_small_teams(_) and parties <= small_draft_size
-  var search = Draft {
-    standards,
-    shape: mode.shape,
-    teams: List.filled(mode.team_count, Squad.new(mode.seats_per_role)),
-    everyone: Squad.new(mode.pooled_seats()),
-    budget: limit * lineup_cost * if is_small { small_draft_factor } else { 1 },
-    work: setup_work_per_party * parties,
-  }
+// With more than a few parties, it's quicker to begin with a scarce role. The order also decides
+// which teams are found, and so which of two equally good seatings launches.
+//
+// For that reason strangers count as parties here, and only here, so long as the draft is sure to
+// finish in either order. If it weren't, they could cost the circle a match.
+fn Request.begins_with_scarce_role(self, promise: Promise) -> Bool {
+  if promise is not :answer { return true }
+  is_sure_to_finish = @lineup_limit * promise.limit_factor >= thin_circle_lineups
+  is_sure_to_finish and @required.size + @optional.size > thin_circle_size
+}
 
-  var ratings = Span.unbounded()
-  for party in required {
-    if not ratings.has(party.rating) or not search.everyone.add(party) { return none }
-    ratings = ratings.near(party.rating, standards.gap)
-  }
-
-  near = optional.filter(party => ratings.has(party.rating))
-  pool = strongest_first(near.filter(party => party.roles.size <= search.everyone.open))
-
-  // The order of a search matters to its success, unless it's sure to finish.
-  is_sure = limit * small_draft_factor >= small_draft_lineups
-  is_crowded = not is_small or (is_sure and parties + strangers > small_draft_size)
-  shortage = if is_crowded { worst_shortage(mode, required, near) } else { none }
-
-  // Only two small teams are promised a time, and a small draft is promised an answer.
-  is_charged = mode.shape is :two_small_teams(_) and not is_small
-  found = search.run(shortage, required, pool) catch reached {
-    if is_charged { work += search.total_work() }
+// Returns none if the request can't be met, and fails if it reaches its lineup limit first. Either
+// way, it adds what it did to `work`.
+pub fn draft(request: Request, edit work: Int) -> List<Placement>? {
+  var search = Draft.new(request)
+  found = search.run(request) catch reached {
+    work += search.counted_work()
     fail reached
   }
 
-  if is_charged { work += search.total_work() }
+  work += search.counted_work()
   found
+}
+
+// Returns true if `draft` would return none, and then adds the same to `work`. This is only a
+// trial, so reaching the limit rules nothing out, and doesn't count as giving up.
+pub fn is_hopeless(request: Request, edit work: Int) -> Bool {
+  var search = Draft.new(request)
+  found = search.run(request) catch LimitReached(_) { return false }
+  if found is none { work += search.counted_work() }
+  found is none
 }
 
 // The required parties leave this many seats of a role to others.
@@ -121,6 +121,7 @@ fn worst_shortage(mode: Mode, required: [read Candidate], pool: [read Candidate]
 // method that finds nothing leaves the squads as they were.
 type Draft {
   standards: Standards,
+  promise: Promise,
   teams: List<Squad>,
   // The whole match as one squad. It has the required parties even before they have teams.
   everyone: Squad,
@@ -130,20 +131,56 @@ type Draft {
   forecast: Forecast? = none,
   required_count: Int = 0,
   placed: Int = 0,
-  work: Int,
-  budget: Int,
+  // The two meters: what's left of the lineup limit, and the work done apart from the squads'.
+  quarters_left: Int,
+  work: Int = 0,
 }
 
-fn Draft.run(
-  edit self,
-  shortage: Shortage?,
-  required: [read Candidate],
-  take pool: List<read Candidate>,
-) -> List<Placement>? {
-  if shortage is some(scarce) { @cover(scarce, required, pool) } else { @begin(required, pool) }
+fn Draft.new(request: Request) -> Draft {
+  Request { mode, standards, lineup_limit, .. } = request
+  promise = request.promise()
+  Draft {
+    standards,
+    promise,
+    shape: mode.shape,
+    teams: List.filled(mode.team_count, Squad.new(mode.seats_per_role)),
+    everyone: Squad.new(mode.pooled_seats()),
+    quarters_left: lineup_limit * promise.limit_factor * quarters_per_lineup,
+  }
 }
 
-fn Draft.total_work(self) -> Int { @work + @everyone.work + @teams.sum(team => team.work) }
+fn Draft.run(edit self, request: Request) -> List<Placement>? {
+  Request { mode, required, optional, .. } = request
+  ratings = try @admit(required)
+  @work += setup_work_per_party * request.circle_size()
+
+  near = optional.filter(party => ratings.has(party.rating))
+  pool = strongest_first(near.filter(party => party.roles.size <= @everyone.open))
+  if request.begins_with_scarce_role(@promise)
+      and worst_shortage(mode, required, near) is some(shortage) {
+    return @cover(shortage, required, pool)
+  }
+
+  @begin(required, pool)
+}
+
+// Adds the required parties to `everyone`, and returns the ratings that could play with them all.
+// Returns none if they can't play with each other.
+fn Draft.admit(edit self, required: [read Candidate]) -> Span? {
+  var ratings = Span.unbounded()
+  for party in required {
+    if not ratings.has(party.rating) or not @everyone.add(party) { return none }
+    ratings = ratings.near(party.rating, @standards.gap)
+  }
+
+  ratings
+}
+
+// Returns the work that counts toward the circle's allowance.
+fn Draft.counted_work(self) -> Int {
+  if not @promise.does_work_count { return 0 }
+  @work + @everyone.work + @teams.sum(team => team.work)
+}
 
 // Tries each choice of parties for a scarce role, as if they were required. Otherwise the bounds
 // would count on those players without their party mates, and find out late that they don't fit.
@@ -204,7 +241,7 @@ fn Draft.place(
 
   rest = pool.filter(other => other.id != party.id)
   for team in in_order {
-    if not @seat(party, team, lineup_cost) { continue }
+    if not @seat(party, team, quarters_per_lineup) { continue }
     if @place(required[1..], rest, average) is some(found) {
       return found + [Placement { id: party.id, team }]
     }
@@ -274,7 +311,7 @@ fn Draft.fill_with(
   is_passed_over: [Bool],
   pool: [read Candidate],
 ) -> List<Placement>? {
-  if not @seat(party, team, lineup_cost) { return none }
+  if not @seat(party, team, quarters_per_lineup) { return none }
   if not @everyone.add(party) { panic("the match has its teams' seats") }
 
   @work += copying_work * pool.size
@@ -318,7 +355,7 @@ fn Draft.fill_last(
     later = Span { low: weakest, high: party.mean_rounded_up }
     if not ratings.has(party.rating) or not @teams[team].could_meet(goal, party, later) { continue }
     if at > 0 and party.is_like(pool[at - 1]) { continue }
-    if not @seat(party, team, last_team_cost) { continue }
+    if not @seat(party, team, quarters_per_last_team) { continue }
 
     narrower = ratings.near(party.rating, @standards.gap)
     can_meet = @teams[team].reach(pool[at + 1..]) is some(reach) and reach.meets(goal)
@@ -358,12 +395,12 @@ fn Draft.goal(edit self, pool: [read Candidate], average: Span) -> Span? {
 }
 
 // Returns false if the party doesn't fit in this team, or the forecast rules out a match with it.
-fn Draft.seat(edit self, party: Candidate, team: Int, cost: Int) -> Bool {
+fn Draft.seat(edit self, party: Candidate, team: Int, quarters: Int) -> Bool {
   if not @teams[team].add(party) { return false }
   @placed += 1
-  @budget -= cost
+  @quarters_left -= quarters
   @work += seating_work
-  if @budget < 0 or @placed > max_placed { fail LimitReached {} }
+  if @quarters_left < 0 or @placed > max_placed { fail LimitReached {} }
 
   edit forecast = @forecast else return true
   forecast.add(party, team)

@@ -3,7 +3,7 @@ import ./candidate { borrow_each }
 import ./party { RoleSet, any_role }
 import ./seating { RoleChoice, assign_roles }
 
-data Sample { roles: List<RoleSet> = [any_role], rating: Int = 0, strength: Int }
+data Sample { roles: List<RoleSet> = [any_role], rating: Int = 0, strength: Int, circle: Int = 0 }
 
 // The first `required` parties have to be in.
 data Puzzle {
@@ -15,10 +15,10 @@ data Puzzle {
 }
 
 // Returns each party's team.
-fn Puzzle.solve(self, limit: Int = 5_000, strangers: Int = 0) -> List<Int?>? {
+fn Puzzle.solve(self, lineup_limit: Int = 5_000) -> List<Int?>? {
   var candidates = List<Candidate>()
   for id, party in @parties {
-    candidates.push(Candidate.new(id, party.roles, party.rating, party.strength))
+    candidates.push(Candidate.new(id, party.roles, party.rating, party.strength, party.circle))
   }
 
   all = borrow_each(candidates)
@@ -30,8 +30,7 @@ fn Puzzle.solve(self, limit: Int = 5_000, strangers: Int = 0) -> List<Int?>? {
       standards: @standards,
       required: all[..@required],
       optional: all[@required..],
-      limit,
-      strangers,
+      lineup_limit,
     },
     edit work,
   )
@@ -108,7 +107,7 @@ test "a draft finds a match exactly when trying everything does" (seed: u64) {
     exists = puzzle.has_solution([])
 
     // Parties that are far outside the gap change nothing, except that the draft is no longer
-    // small.
+    // in a thin circle.
     for outsiders in [0, 10] {
       puzzle.parties.grow_by(outsiders, Sample { rating: 100, strength: 0 })
       found = puzzle.solve()
@@ -119,13 +118,16 @@ test "a draft finds a match exactly when trying everything does" (seed: u64) {
 }
 
 // Launches break ties by the teams that a draft found, so this keeps their seats as they've been.
-test "strangers who are only counted give the same teams as if they were passed in" (seed: u64) {
+test "strangers give the same teams as parties of the circle who are out of reach" (seed: u64) {
   var rng = random.new(seed)
   for _ in 0..10 {
-    var puzzle = random_puzzle(edit rng)
-    counted = puzzle.solve(strangers: 10)
-    puzzle.parties.grow_by(10, Sample { rating: 100, strength: 0 })
-    expect puzzle.solve().map(teams => copy teams[..teams.size - 10]) == counted
+    puzzle = random_puzzle(edit rng)
+    answers = [0, 1].map(circle => {
+      outsiders = List.filled(10, Sample { rating: 100, strength: 0, circle })
+      Puzzle { ..puzzle, parties: puzzle.parties + outsiders }.solve()
+    })
+
+    expect answers[0] == answers[1]
   }
 }
 
@@ -143,7 +145,7 @@ test "a hopeless draft of 16 parties is finished at the default limit" {
 
 test "a hopeless draft gives up if it has 60 parties, or 16 and a low limit" {
   expect hopeless(each(5, 6, 12), 60).solve() fails LimitReached {}
-  expect hopeless(6, 16).solve(limit: 1) fails LimitReached {}
+  expect hopeless(6, 16).solve(lineup_limit: 1) fails LimitReached {}
 }
 
 test "a role that only a far weaker party can fill is soon found to rule out a match" {
@@ -152,7 +154,7 @@ test "a role that only a far weaker party can fill is soon found to rule out a m
   parties.push(Sample { roles: [1], strength: 1500 })
   parties.push(Sample { roles: [1, 2, 4], strength: 3 * 500 })
   puzzle = Puzzle { seats: [1, 1, 1, 1, 1], standards: Standards { gap: 0, lead: 250 }, parties }
-  expect puzzle.solve(limit: 20) is none
+  expect puzzle.solve(lineup_limit: 20) is none
 }
 
 // Split up, the duos would have players for every seat, and strengths to match the first party's.
@@ -161,7 +163,7 @@ test "a team that only a far weaker solo can complete is soon found to rule out 
   squad = Sample { roles: List.filled(5, any_role), strength: 7_500 }
   parties = [squad] + duos + [Sample { strength: 500 }]
   puzzle = Puzzle { seats: [5], standards: Standards { gap: 0, lead: 250 }, parties }
-  expect puzzle.solve(limit: 1) is none
+  expect puzzle.solve(lineup_limit: 1) is none
 }
 
 test "a draft of thousands gives up before it runs out of stack" {

@@ -11,12 +11,12 @@ fn teams_of(
   seats: [u8],
   parties: [List<RoleSet>],
   required: Int = 0,
-  limit: Int = 1000,
+  lineup_limit: Int = 1000,
 ) -> List<Int?>? {
   candidates = candidates_of(parties)
   all = borrow_each(candidates)
   var teams = List<Int?>.filled(parties.size, none)
-  for placement in try pack(Mode.new(2, seats), all[..required], all[required..], limit) {
+  for placement in try pack(Mode.new(2, seats), all[..required], all[required..], lineup_limit) {
     expect teams[placement.id] is none
     teams[placement.id] = placement.team
   }
@@ -88,7 +88,12 @@ test "a search soon answers or gives up, however large the parties are" (seed: u
   }))
 
   with_solos = parties + sized(List.filled(rng.below(seats.size), 1))
-  found = teams_of(seats, with_solos, required: rng.below(3), limit: 4) catch LimitReached(_) {
+  found = teams_of(
+    seats,
+    with_solos,
+    required: rng.below(3),
+    lineup_limit: 4,
+  ) catch LimitReached(_) {
     return
   }
 
@@ -127,7 +132,7 @@ test "for two teams of up to six, a search never takes a wrong turn" (seed: u64)
     u64([0, 1, 2, 3, 4, 5].sum(role => Int(rng.below(odds[role]) == 0) << role))
   }))
 
-  if teams_of(seats, parties, required: rng.below(4), limit: 7) is some(teams) {
+  if teams_of(seats, parties, required: rng.below(4), lineup_limit: 7) is some(teams) {
     expect fills_both(seats, parties, teams)
   }
 }

@@ -376,17 +376,14 @@ fn Selector.request(
   required: [Int],
   others: [Int],
   standards: Standards,
-  limit: Int,
+  lineup_limit: Int,
 ) -> Request {
-  circle = @candidates[required[0]].circle
-  neighbors = others.filter(id => @candidates[id].circle == circle)
   Request {
     mode: @mode,
     standards,
     required: @parties(required),
-    optional: @parties(neighbors),
-    limit,
-    strangers: others.size - neighbors.size,
+    optional: @parties(others),
+    lineup_limit,
   }
 }
 
