@@ -100,6 +100,7 @@ type Selector {
   // This only chooses which search to try first, and changes no result.
   was_draft_hopeless: Bool = false,
 }
+  claim every id, candidate in @candidates { candidate.id == id }
   claim every method {
     identical(self, Selector { ..old self, was_draft_hopeless: @was_draft_hopeless })
   }
@@ -109,9 +110,7 @@ spec fn Selector.describes(self, rules: Rules, tickets: [Ticket], now: Millis) -
     and @tickets == tickets
     and @now == now
     and @candidates.size == tickets.size
-    and every id, candidate in @candidates {
-      candidate.id == id and candidate.rating == tickets[id].party.mean_rating()
-    }
+    and every id, candidate in @candidates { candidate.rating == tickets[id].party.mean_rating() }
 }
 
 spec fn Selector.is_within(self, placements: [Placement], gap: Int) -> Bool {
