@@ -7,7 +7,7 @@ CXXFLAGS = -std=c++17 -O2 -Wall -Wextra -Werror
 
 all: $(PROGRAMS)
 
-$(PROGRAMS): $(DIST)/%: %.cpp playtest.hpp stopwatch.hpp $(LIBRARY)
+$(PROGRAMS): $(DIST)/%: %.cpp $(wildcard *.hpp) $(LIBRARY)
 	$(CXX) $(CXXFLAGS) -iquote $(DIST)/c $< $(LIBRARY) -pthread -o $@
 
 $(DIST)/%.o: $(DIST)/c/%.c $(DIST)/c/assembler.h

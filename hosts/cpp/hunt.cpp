@@ -16,7 +16,7 @@
 #include <string>
 
 #include "playtest.hpp"
-#include "stopwatch.hpp"
+#include "timed_queue.hpp"
 
 using namespace playtest;
 
@@ -167,7 +167,7 @@ double slowest_tick_ms(const Recipe& recipe) {
   const auto& settings = recipe.settings;
   std::mt19937 random(settings[seed]);
   Rules rules = rules_of(recipe);
-  Assembler queue(rules), waiting_room(rules);
+  TimedQueue queue(rules), waiting_room(rules);
   std::vector<Party> late;
   auto since = [&](const Party& party) { return party.id * pick(settings[waits], {0, 1, 390}); };
 
@@ -183,25 +183,19 @@ double slowest_tick_ms(const Recipe& recipe) {
     id++;
   }
 
-  Stopwatch ticks;
   std::map<MatchId, std::vector<Invite>> matches;
-  for (const auto& instruction : ticks.time([&] { return queue.tick(200'000); })) {
-    const auto& invite = std::get<Invite>(instruction);
+  for (const Invite& invite : as_invites(queue.tick(200'000))) {
     matches[invite.match].push_back(invite);
   }
-  if (settings[breaks] == 0) return ticks.worst_ms;
+  if (settings[breaks] == 0) return queue.worst_tick_ms();
 
   for (auto& [match, invites] : matches) {
     invites.resize(settings[breaks] == 1 ? invites.size() - 1 : 1);
-    for (const Invite& invite : invites) {
-      for (PlayerId player : invite.players) {
-        assert(!queue.accept(invite.id, player, 200'001).refusal);
-      }
-    }
+    for (const Invite& invite : invites) queue.accept(invite, 200'001);
   }
   for (const Party& party : late) assert(!queue.join(party, since(party)));
-  ticks.time([&] { return queue.tick(220'000); });
-  return ticks.worst_ms;
+  queue.tick(220'000);
+  return queue.worst_tick_ms();
 }
 
 Recipe changed(Recipe recipe, int changes, std::mt19937& random) {

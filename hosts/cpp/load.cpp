@@ -11,7 +11,7 @@
 #include <string>
 
 #include "playtest.hpp"
-#include "stopwatch.hpp"
+#include "timed_queue.hpp"
 
 using namespace playtest;
 
@@ -90,7 +90,7 @@ void run(const Scenario& scenario) {
   rules.seats_per_role = scenario.seats_per_role;
   rules.team_limit = scenario.team_limit;
   if (scenario.team_limit) rules.premade_bonus = 30;
-  Assembler queue(rules);
+  TimedQueue queue(rules);
 
   std::mt19937 random(1);
   for (int joined = 0; joined < scenario.parties;) {
@@ -100,19 +100,14 @@ void run(const Scenario& scenario) {
   }
 
   // This is long enough for the gap to reach its limit.
-  Stopwatch ticks, replies;
   int launches = 0;
   for (Millis now = 5'000; now < 200'000; now += 20'000) {
     std::size_t invited = 0, seated = 0;
-    for (const auto& instruction : ticks.time([&] { return queue.tick(now); })) {
-      const auto& invite = std::get<Invite>(instruction);
-      for (PlayerId player : invite.players) {
-        invited++;
-        auto outcome = replies.time([&] { return queue.accept(invite.id, player, now); });
-        for (const auto& launch : outcome.instructions) {
-          seated += std::get<Launch>(launch).seats.size();
-          launches++;
-        }
+    for (const Invite& invite : as_invites(queue.tick(now))) {
+      invited += invite.players.size();
+      if (auto launch = queue.accept(invite, now)) {
+        seated += launch->seats.size();
+        launches++;
       }
     }
     assert(seated == invited);
@@ -120,14 +115,15 @@ void run(const Scenario& scenario) {
 
   std::printf("%-24s %5d parties, %4d launches, worst tick %7.1f ms, worst reply %5.1f ms, "
               "%" PRIu64 " searches abandoned\n",
-              scenario.name, scenario.parties, launches, ticks.worst_ms, replies.worst_ms,
-              queue.abandoned_searches());
+              scenario.name, scenario.parties, launches, queue.worst_tick_ms(),
+              queue.worst_reply_ms(), queue.abandoned_searches());
   std::fflush(stdout);
   assert((launches > 0) == scenario.has_matches);
 
   int seats = rules.team_count * std::reduce(rules.seats_per_role.begin(), rules.seats_per_role.end());
   assert(seats > 12 || queue.abandoned_searches() == 0);
-  assert(!scenario.promised_ms || std::max(ticks.worst_ms, replies.worst_ms) < *scenario.promised_ms);
+  double worst_ms = std::max(queue.worst_tick_ms(), queue.worst_reply_ms());
+  assert(!scenario.promised_ms || worst_ms < *scenario.promised_ms);
 }
 
 // The teams have to be level, and each rating has a low bit of its own, so no two teams ever are.
@@ -137,7 +133,7 @@ void run_hopeless_sixteen() {
   rules.seats_per_role = six_lanes;
   rules.initial_gap = rules.max_gap = 1 << 30;
   rules.team_limit = level;
-  Assembler queue(rules);
+  TimedQueue queue(rules);
 
   std::mt19937 random(1);
   for (PartyId id = 0; id < 16; id++) {
@@ -145,10 +141,9 @@ void run_hopeless_sixteen() {
     assert(!queue.join({id, 1, {{id, rating, 0}}}, 0));
   }
 
-  Stopwatch ticks;
-  assert(ticks.time([&] { return queue.tick(0); }).empty());
-  std::printf("6v6, 16 hopeless solos: a tick takes %.1f ms\n", ticks.worst_ms);
-  assert(queue.abandoned_searches() == 0 && ticks.worst_ms < 500);
+  assert(queue.tick(0).empty());
+  std::printf("6v6, 16 hopeless solos: a tick takes %.1f ms\n", queue.worst_tick_ms());
+  assert(queue.abandoned_searches() == 0 && queue.worst_tick_ms() < 500);
 }
 
 }  // namespace
