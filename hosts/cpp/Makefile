@@ -10,5 +10,8 @@ all: $(PROGRAMS)
 $(PROGRAMS): $(DIST)/%: %.cpp $(wildcard *.hpp) $(LIBRARY)
 	$(CXX) $(CXXFLAGS) -iquote $(DIST)/c $< $(LIBRARY) -pthread -o $@
 
+# Its recipes name their fields.
+$(DIST)/hunt: CXXFLAGS += -std=c++20
+
 $(DIST)/%.o: $(DIST)/c/%.c $(DIST)/c/assembler.h
 	$(CC) $(CFLAGS) -c $< -o $@
