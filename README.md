@@ -1,21 +1,22 @@
 # Playtest Match Assembler
 
-A matchmaking library for a C++ lobby with few players online. It builds teams around the longest
-wait, widens the allowed skill gap over time, and finds replacements when somebody declines. The
-lobby keeps the connections, the servers and the clock, and carries out the instructions that each
-call returns.
+This is a matchmaking library for a C++ lobby that has few players online, so that perfect matches
+rarely exist. It builds teams around the longest wait, widens the allowed skill gap over time, and finds
+replacements when somebody declines. The lobby keeps the connections, the servers and the clock. It
+reports what its players do, and carries out the instructions that each call returns.
 
-## Building it
+## Running it
+
+The library is written in Stet. These commands build it, and run [a small lobby](hosts/cpp/lobby.cpp)
+that plays out [one evening](hosts/cpp/lobby.expected). For a build to ship, write `release` in place of
+`build`.
 
     stet build --lib c assembler.stet -o dist/c
     make -C hosts/cpp
     dist/lobby
 
-That runs [a small lobby](hosts/cpp/lobby.cpp), which prints [this](hosts/cpp/lobby.expected).
-`dist/tests` runs the C++ tests, `dist/load` times large queues, and `dist/awkward` and `dist/hunt` time
-hard ones. `slow/hunt.sh` looks for harder. For a build to ship, write `release` in place of `build`.
-
-## Using it
+Here is a whole program of your own. It queues two duos, has them accept their invites, and prints the
+seats of the match that launches.
 
 ```cpp
 #include <iostream>
@@ -45,9 +46,23 @@ int main() {
 }
 ```
 
-    c++ -std=c++17 -Ihosts/cpp -Idist/c example.cpp dist/*.o dist/c/libassembler.a -pthread -o dist/example
+Save it as example.cpp, and then build and run it.
 
-[playtest.hpp](hosts/cpp/playtest.hpp) has the whole interface, and the defaults. Times are
+    c++ -std=c++17 -Ihosts/cpp -Idist/c example.cpp dist/*.o dist/c/libassembler.a -pthread -o dist/example
+    dist/example
+
+It prints each player's team and role.
+
+```text
+10: team 0, role 0
+11: team 0, role 1
+20: team 1, role 0
+21: team 1, role 1
+```
+
+## Calling it from a lobby
+
+[playtest.hpp](hosts/cpp/playtest.hpp) has the whole interface and its defaults. Times are
 milliseconds on the lobby's own clock. Use a steady one: if it steps back an hour, an unanswered invite
 holds its match for that much longer.
 
@@ -58,17 +73,17 @@ Assemblers, so a lobby with several has to keep each player in one. Leave each c
 | Call | When |
 |-|-|
 | `join` | A party queues. A solo player is a party of one. |
-| `tick` | Regularly, such as once a second. It ends overdue invites and forms matches. |
+| `tick` | Call it regularly, such as once a second. It ends overdue invites and forms matches. |
 | `accept`, `decline` | A player answers an invite. If they disconnect during one, call `decline`. |
 | `leave` | A whole party cancels, and gives up its waiting time. |
 | `report_build` | A queued party has moved to another build. Call it at once, even in a ready check. |
 
 | Instruction | What the lobby does |
 |-|-|
-| `Invite` | Shows the party a ready check. Teams and roles aren't final yet. |
-| `Launch` | Starts a server with these seats. The parties have left the queue. |
-| `Requeue` | Closes the party's ready check. It's already waiting again, from its original time. |
-| `Dismiss` | Tells a party that declined or timed out that it's out of the queue. |
+| `Invite` | It shows the party a ready check. Teams and roles aren't final yet. |
+| `Launch` | It starts a server with these seats. The parties have left the queue. |
+| `Requeue` | It closes the party's ready check. The party is already waiting again, from its original time. |
+| `Dismiss` | It tells a party that declined or timed out that it's out of the queue. |
 
 Carry out instructions in order. A call that's refused says why, and changes nothing. Expect
 `invite_closed` for a reply that comes too late.
@@ -77,14 +92,16 @@ Carry out instructions in order. A call that's refused says why, and changes not
 
 When a party's players have all moved to another build, call `report_build(party, build, now)` in
 place of leaving and joining again. The party keeps its waiting time and its place in line, and the next
-tick looks for a match on the new build. Reporting the build that it's already on does nothing.
+tick looks for a match on the new build. Reporting the build that it's already on does nothing,
+even in a ready check.
 
 Carry out this call's instructions too. A party that changes build in a ready check gets a `Requeue`,
 and its match goes on without it if the queue has a replacement on the old build.
 
 ### Keeping teams even
 
-Both of these are off by default.
+You can count players who queue together as stronger, and limit how far apart teams may be. Both are
+off by default.
 
 ```cpp
 rules.premade_bonus = 30;                             // Each player of a trio counts for 60 more.
@@ -98,14 +115,7 @@ wait in the match, up to 200. Parties that can't get that close are never matche
 
 - **Who plays.** Of all the matches that the rules allow, it takes the one with the longest wait, then
   the next longest, and so on. Equal waits go by the order of joining. A party that can't be matched
-  holds nobody up, unless a search gives up.
-- **Searches that give up.** Each halves `search_limit` in its circle, for the rest of that repair or of
-  that tick's new matches, so it can cost nearby parties a match too. A circle is the waiting parties of one build whose ratings link up in
-  steps of at most `max_gap`. It always gets just the matches that it would get alone. For two teams of
-  up to six with a team limit, one call's searches in a circle also share two or three seconds' worth of
-  work, or more with a higher `search_limit`. After that, any hard one gives up, and a match is made
-  with the parties found so far, who may not have the longest waits. A repair that has found none falls
-  through. The work is counted in steps, and not by the clock.
+  holds nobody up, unless [a search gives up](#how-long-it-takes-and-when-it-gives-up).
 - **The gap.** A party's rating is its players' mean, rounded down. No two parties in a match are
   further apart than the gap, which grows with the longest wait in that match.
 - **The team limit.** A player's strength is their rating plus `premade_bonus` for each party mate, and
@@ -120,70 +130,80 @@ wait in the match, up to 200. Parties that can't get that close are never matche
   hundreds of points, but keep to the limit.
 - **Declines.** Replacements are invited at once, and the others' answers stand. If the queue has
   none, the others are requeued. The decliner's party mates are dismissed with them, and get their
-  waiting time back by joining again within `rejoin_window_ms`.
+  waiting time back by joining again within `rejoin_window_ms`. That uses it up, and their whole new
+  party gets the longest wait that any member had kept.
 
-## Limits and times
+## How long it takes, and when it gives up
 
-The assembler is for thin queues and modes of up to 6v6. With no team limit, the search for two teams
-of up to six is exhaustive at the default `search_limit`. A larger mode can reach that limit and miss a
-match, which `abandoned_searches()` counts. In 11v11 with eleven roles and large parties, that happened
-in up to 5 of 100 queues that held just one match. Later ticks will miss it too, until the queue or the
-standards change. A higher `search_limit` misses fewer, and makes a tick slower.
-
-The time to answer runs from the time that's passed to the call, so a slow call eats into it. One that
-takes longer than `ready_timeout_ms` gets its own invitees dismissed.
+The assembler is for thin queues and modes of up to 6v6, and an ordinary lobby can leave its limits
+alone. With 50 parties, a typical tick takes under 1 ms. With a team limit, an ordinary 5v5 tick for 60
+parties takes under 50 ms. While `abandoned_searches()` is 0, no match has been missed.
 
 For two teams of up to six, with up to 500 parties and the default `search_limit`, every call takes under
-5 s, as far as [a hunt for awkward queues](hosts/cpp/hunt.cpp) can tell. These are a release build's
-times, and the slowest are ticks that also had dozens of matches to repair.
+5 s, as far as [a hunt for awkward queues](hosts/cpp/hunt.cpp) can tell. No time is promised for longer
+queues or larger modes. A slow call eats into the time to answer, which runs from the time that you pass
+in, so one that takes longer than `ready_timeout_ms` gets its own invitees dismissed.
 
-| Two teams of five or six, with 500 parties | A typical tick | The slowest found |
-|-|-|-|
-| With no team limit | 15 ms | 0.9 s |
-| With a team limit | 30 ms | 3.8 s, or 4.6 s on a busy machine |
+The rest of this section is for long queues, large modes and tight team limits.
 
-With 50 parties, a typical tick takes under 1 ms. If too few parties will play a role for each team to
-have its share, a tick sees that without searching, in any mode.
+### Searches that give up
 
-No time is promised for longer queues or larger modes. With 2,000 parties, a 5v5 tick typically takes
-0.2 s, but 3.5 s if a missing role arrives in a rush. A tick for 25 squads of four takes about 0.1 s with
-500 parties, and one for 255 squads takes 8 s with 800.
+A search builds a match a party at a time, and each half-built match that it tries is a *partial lineup*.
+It gives up after `search_limit` of those, which is 5,000 by default, and `abandoned_searches()` counts
+it. Later ticks will miss the same match, until the queue or the standards change. A higher
+`search_limit` misses fewer, and makes a tick slower.
 
-With 1,100 KiB of stack, a tick for 255 teams of ten with 1,275 duos throws, and one for teams of eight
-doesn't.
+A *circle* is the waiting parties of one build whose ratings link up in steps of at most `max_gap`. No
+match has parties from two circles, and a circle always gets just the matches that it would get alone.
+But its own searches share their limits, so a hard one can cost others in the circle a match.
 
-The last `accept` of a match settles its seats, which takes longest when players are off role.
+- Each search that gives up halves `search_limit` in its circle, for the rest of that repair or of that
+  tick's new matches.
+- For two teams of up to six with a team limit, one call's searches in a circle also share an allowance
+  of work. That's two or three seconds' worth, or more with a higher `search_limit`, and it's counted in
+  steps and not by the clock. Once it's spent, any hard search gives up, and the match is made with the
+  parties found so far, who may not have the longest waits. A repair that has found none falls through.
 
-| Mode | The last acceptance, with players off role |
-|-|-|
-| Up to twelve seats | under 20 ms |
-| 50v50 | 0.6 s |
-| 100v100 | 6 s |
+How likely a search is to give up depends on the mode.
 
-### With a team limit
+- **With no team limit,** a search for two teams of up to six never gives up at the default
+  `search_limit`. In 11v11 with eleven roles and large parties, up to 5 of 100 queues that held just one
+  match missed it.
+- **With a team limit,** the same promise holds for two teams of up to six and at most 16 parties, since
+  such a search may try 3,000 times `search_limit` partial lineups. A call then takes under half a
+  second. The more teams there are, and the tighter the limit, the more often other searches give up.
+  With 25 squads and only 70 parties, 2 of 20 queues got a match under the limit shown above, where all
+  did without one. Under a team limit, a lineup that only changes the last team counts as a quarter, and
+  a search also gives up if it has to place over 1,024 parties in one match.
+- **In any mode,** if too few parties will play a role for each team to have its share, a tick sees that
+  without searching.
 
-For two teams of up to six and at most 16 parties, no search gives up at the default `search_limit`,
-and a call takes under half a second. Such a search may try 3,000 times `search_limit` partial lineups.
-Any other gives up after `search_limit` of them, and is counted. In both, a lineup that only changes the
-last team counts as a quarter. A search also gives up if it has to place over 1,024 parties in one match.
+### Measured times
 
-An ordinary 5v5 tick with 60 parties takes under 50 ms. These figures are for random queues, except in
-the first row.
+These are a release build's ticks. The queues are random, except where they're called hard. The slowest
+with 500 parties also had dozens of matches to repair. A blank means that there's no figure.
 
-| Mode | Parties waiting | A typical tick | The slowest measured | Ticks that gave up a search |
-|-|-|-|-|-|
-| 6v6, ratings chosen to be hard | 16 | 30 ms | 0.15 s | none |
-| 5v5 | 60 | 3 ms | 50 ms, with no solos | 1 of 54,000 |
-| 5v5 | 500 | | 20 ms | none of 10 |
-| 4 squads of four | 16 | under 1 ms | 8 ms | 5 of 200 |
-| 12v12 | 200 | | 20 ms | none of 10 |
-| 25 squads of four | 500 | 45 ms | 0.4 s | 5 of 10 |
-| 255 squads of four | 800 | | 2 minutes | 1 of 1 |
+| Mode | Team limit | Parties | A typical tick | The slowest found | Ticks that gave up a search |
+|-|-|-|-|-|-|
+| 5v5 or 6v6 | no | 500 | 15 ms | 0.9 s, for a hard queue | none |
+| 5v5 or 6v6 | yes | 500 | 30 ms | 3.8 s, for a hard queue, or 4.6 s on a busy machine | |
+| 5v5 | no | 2,000 | 0.2 s | 3.5 s, when a missing role arrives in a rush | none |
+| 5v5 | yes | 60 | 3 ms | 50 ms, with no solos | 1 of 54,000 |
+| 6v6, hard ratings | yes | 16 | 30 ms | 0.15 s | none |
+| 12v12 | yes | 200 | | 20 ms | none of 10 |
+| 4 squads of four | yes | 16 | under 1 ms | 8 ms | 5 of 200 |
+| 25 squads of four | no | 500 | 0.1 s | | |
+| 25 squads of four | yes | 500 | 45 ms | 0.4 s | 5 of 10 |
+| 255 squads of four | no | 800 | | 8 s | |
+| 255 squads of four | yes | 800 | | 2 minutes | 1 of 1 |
 
-The more teams there are, and the tighter the limit, the more often a search gives up. With 25 squads
-and only 70 parties, 2 of 20 queues got a match under the limit above, where all did without one.
+The last `accept` of a match settles its seats, which is slowest when players are off role. It then takes
+under 20 ms with up to twelve seats, 0.6 s for 50v50, and 6 s for 100v100.
 
-## What's proved
+A huge match can run out of stack. With 1,100 KiB of stack, a tick for 255 teams of ten with 1,275 duos
+throws, and one for teams of eight doesn't.
+
+## What's proved, and what's only tested
 
 The numbers are those of the rules in [NOTES.md](NOTES.md). These are proved, for every call that
 returns:
@@ -244,7 +264,8 @@ A library that never formed a match would satisfy those proofs. These are only t
 - In the same way, that a party is only invited on the build that it last reported, and that equal
   waits are served in the order of joining (9).
 - That a circle gets the matches and the replacements that it would get alone (7). Random crowds are
-  compared alone and together, at limits so low that searches give up.
+  compared alone and together, at limits so low that searches give up. Examples test how a circle's
+  limit is halved, and that it keeps the match in hand once its allowance is spent.
 - That a call for two teams of up to six takes under 5 s (11), on queues that were made by hand or found
   by the hunt. A harder queue may exist.
 - In larger modes, just that full squads are matched and that `search_limit` soon ends a search, along
@@ -252,12 +273,21 @@ A library that never formed a match would satisfy those proofs. These are only t
 - That the default `search_limit` is enough for two teams of six. Their open seats have at most 2,080
   states, and with a team limit 16 parties have at most 3^15 partial lineups. Both counts were made by
   hand. [load.cpp](hosts/cpp/load.cpp) holds the default to them, and samples the two promised times.
-- The C++ wrapper, and its defaults.
+- That the C++ wrapper passes each call and answer on intact, and has the right defaults.
 
-## Where things are
+## Working on it
 
-[assembler.stet](assembler.stet) has the calls. In core/, `queue`, `ready_checks` and `kept_waits` hold
-the state, `selection`, `circles`, `packing`, `footprints` and `seating` find a match, `draft`, `squad`
-and `roster` find one within a team limit, and `balance`, `regroup` and `lineup` settle its teams.
-`fillings`, `windows` and `forecast` spare two small teams most of the searching. guarantees/ defines the
-terms that the calls' claims use, and tests/ tries the library as a lobby would.
+`stet prove` checks the proofs, and `stet test --scripts` runs the tests, including the C++ programs and
+the example above. `slow/hunt.sh` times the slowest queues that are known, and hunts for slower ones.
+
+- [assembler.stet](assembler.stet) has the calls, and guarantees/ defines the terms that their claims use.
+- In core/, `queue`, `ready_checks` and `kept_waits` hold the state.
+- `selection` chooses who plays, and returns a `pick` for each party. The `ledger` keeps the limits that
+  each of the `circles` has left.
+- Two searches fill a `mode` with parties, each seen as a `candidate`. `packing` goes by roles alone, with
+  `footprints` and `seating`. `draft` also keeps to a team limit, with `squad` and `roster`. For two small
+  teams, `fillings`, `windows` and `forecast` spare them most of the searching.
+- `balance`, `regroup` and `lineup` settle a match's teams and seats when it launches.
+- Each module's tests are beside it, and tests/ tries the library as a lobby would.
+- hosts/cpp/ has the C++ wrapper and its tests. Its `load` times large queues, and `awkward` and `hunt`
+  time hard ones. The wrapper needs C++17, and `hunt` needs C++20.
