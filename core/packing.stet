@@ -75,7 +75,12 @@ fn Pool.new(required: [read Candidate], optional: [read Candidate]) -> Pool {
 }
 
 fn largest_groups_first(parties: [read Candidate]) -> List<read Candidate> {
-  parties.filter(is_group).sorted_by(group => (-group.roles.size, group.roles[..]))
+  var groups = parties.filter(is_group)
+  groups.sort_with((a, b) => {
+    if a.roles.size == b.roles.size { a.roles < b.roles } else { a.roles.size > b.roles.size }
+  })
+
+  groups
 }
 
 fn is_group(party: Candidate) -> Bool { party.roles.size > 1 }
