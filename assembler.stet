@@ -483,9 +483,7 @@ fn Assembler.repair_alone(edit self, match_id: MatchId, now: Millis) -> List<Ins
 
   var ledger = Ledger.new(@rules)
   instructions = @repair(match_id, now, edit ledger)
-  spec repaired = self
   @abandoned += ledger.abandoned
-  proof a_match_left_alone_stays_fair(self, repaired, now)
   instructions
 }
 

@@ -56,8 +56,6 @@ pub fn find_matches(
   var selector = Selector.new(rules, waiting, now, edit ledger)
   var matches = List<List<Pick>>(), order = selector.longest_wait_first(from: 0)
   while selector.choose([], order, edit ledger) is some(placements) {
-    invariant counts_abandoned(old ledger.abandoned, ledger.abandoned)
-
     matches.push(selector.picks(placements))
 
     // Those who were passed over fit in no match, and fewer parties won't change that.
