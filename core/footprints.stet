@@ -21,6 +21,7 @@ pub fn Footprints.new(open: [Int], players: [RoleSet]) -> Footprints {
 
 // They come in descending order. If the players can fill the seats taken so far, and would all fit
 // in those and the later roles' seats, then one matching does both, so no step is ever undone.
+// `next` is inline, since backtracking spends much of its time here.
 pub Footprints is Iterator {
   inline fn next(edit self) -> List<Int>? {
     if not @taken.is_empty() and not @give_up_a_seat() { return none }

@@ -1,6 +1,7 @@
 // The teams and seats that a search has to fill.
 
 import ./fillings { Layout }
+import ./rules { max_roles }
 import ./subsets { max_members }
 
 // Two teams of up to six are small enough for a table of all that can be filled, so they have
@@ -13,7 +14,7 @@ pub type Mode {
   pub readonly seats_per_role: List<Int>,
   pub readonly team_size: Int,
   pub readonly shape: Shape,
-}
+} where seats_per_role.size <= max_roles
 
 pub fn Mode.new(team_count: u8, seats_per_role: [u8]) -> Mode {
   seats = seats_per_role.map(count => Int(count))
