@@ -180,8 +180,8 @@ How likely a search is to give up depends on the mode.
 
 ### Measured times
 
-These are a release build's ticks. The queues are random, except where they're called hard. The slowest
-with 500 parties also had dozens of matches to repair. A blank means that there's no figure.
+These are a release build's ticks. The queues are random, except where they're called hard. The hard ones
+of 500 parties also had dozens of matches to repair. A blank means that there's no figure.
 
 | Mode | Team limit | Parties | A typical tick | The slowest found | Ticks that gave up a search |
 |-|-|-|-|-|-|
